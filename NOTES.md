@@ -1,0 +1,31 @@
+# Notes
+
+## Open questions
+- **May a step skip a setting?** Here it may. Otherwise a poor middle setting would hide a good strict one behind it.
+- **What if the best step doesn't fit?** Here the suggestion passes over it, and goes on with the best one that does.
+- **May a plan switch a rule off?** Only if its engineer has given it a setting with no referrals.
+- **What if new figures put the adopted plan over capacity?** Here it stays in force as it was adopted, and everyone is warned.
+- **Should an admin be able to plan?** Here an admin can do all that a manager can, so that the first account can be the operations manager's.
+
+## Rules that always hold
+Who may see and do what:
+- Only people who were invited can sign in. Nobody else sees a rule, a figure or a plan.
+- Everyone on the team sees every rule, the tuning sheet and every adopted plan. Only managers and admins see email addresses.
+- An engineer adds rules, and edits, retires and restores their own. Nobody else can change a rule's figures, not even a manager or an admin.
+- Only a manager or an admin sets the capacity, adjusts the sheet, adopts a plan or hands a rule to another engineer.
+- A manager invites and disables engineers. Only an admin gives roles.
+
+Plans:
+- A plan has exactly one setting for each rule that isn't retired, with the figures that the rule had when the plan was adopted.
+- No plan is adopted with more referrals than the capacity.
+- An adopted plan is never changed or removed.
+- Nobody adopts figures that they haven't seen.
+- The suggestion never goes over capacity if any plan could fit.
+
+Figures:
+- A setting never catches more frauds than it refers payments.
+
+## Other rules
+- The suggestion starts each rule at its lightest setting, which is the one with the fewest referrals. Of two such, it's the one that catches more.
+- A step that catches no extra fraud is never suggested, even if there's room for it.
+- Of two steps that are equally good, the smaller is taken first, and then the one for the older rule.
