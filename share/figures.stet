@@ -1,0 +1,35 @@
+// A rule's settings, and the daily figures that its engineer expects of each.
+import unicode
+
+pub const max_settings = 8
+
+pub type Referrals = Int where 0 <= it <= 1_000_000, "Enter a whole number from 0 to 1,000,000."
+
+// A narrow rule may catch one fraud a week, so a day's figure has fractions.
+pub type Frauds = Decimal(2)
+pub type FraudsCaught = Frauds where 0 <= it <= 1_000_000, "Enter a number from 0 to 1,000,000."
+
+pub type SettingName = Text
+  where not it.is_blank() and it.char_count() <= 40, "Name the setting, in up to 40 characters."
+
+// The id stays the same when a setting is renamed or given new figures.
+pub data Setting { key id: Int, name: SettingName, referrals: Referrals, frauds: FraudsCaught }
+  where frauds.units <= referrals * 100, "A setting can't catch more frauds than it has referrals."
+
+pub type Settings = List<Setting>
+  where 1 <= it.size <= max_settings and are_distinct(it),
+    "A rule needs 1 to 8 settings, each with a name of its own."
+
+pub fn are_distinct(settings: [Setting]) -> Bool {
+  ids = Set.of(settings.map(setting => setting.id))
+  names = Set.of(settings.map(setting => unicode.name_key(setting.name)))
+  ids.size == settings.size and names.size == settings.size
+}
+
+pub type RuleName = Text
+  where not it.is_blank() and it.char_count() <= 80, "Name the rule, in up to 80 characters."
+
+pub type Note = Text where it.char_count() <= 1_000, "Keep this to 1,000 characters."
+
+// All that an engineer enters about a rule.
+pub data RuleDetails { name: RuleName, description: Note = "", settings: Settings }
