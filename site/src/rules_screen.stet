@@ -2,7 +2,7 @@
 import fields
 import extra/data_table { DataTable }
 import ../../src/rules { ShownRule }
-import ./layout { Layout }
+import ./layout { Shell }
 
 data RuleRow { id: Text, name: Text, owner: Text, updated_at: Moment }
 
@@ -12,7 +12,7 @@ fn RuleRow.new(rule: ShownRule) -> RuleRow {
   RuleRow { id: rule.id, name: rule.details.name, owner: rule.owner, updated_at: rule.updated_at }
 }
 
-view RulesScreen() at "/" in Layout {
+view RulesScreen() at "/" in Shell {
   live all_rules = await Server.rules.list()
   live columns = [
     data_table.column("name", "Rule"),
@@ -22,9 +22,8 @@ view RulesScreen() at "/" in Layout {
   live table = data_table.table(@all_rules.map(rule => RuleRow(rule)), row => row.id, @columns)
 
   <title>"Rules"</title>
-  <header>
+  <main class="flow">
     <h1>"Rules"</h1>
-    <button on.click={Server.sign_out("/")}>"Sign out"</button>
-  </header>
-  <DataTable table={@table} label="Rules" empty="No rules yet"/>
+    <DataTable table={@table} label="All rules" empty="No rules yet"/>
+  </main>
 }
