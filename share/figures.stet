@@ -33,3 +33,8 @@ pub type Note = Text where it.char_count() <= 1_000, "Keep this to 1,000 charact
 
 // All that an engineer enters about a rule.
 pub data RuleDetails { name: RuleName, description: Note = "", settings: Settings }
+
+// Puts the settings in order, from the lightest to the strictest.
+pub fn RuleDetails.ordered(self) -> RuleDetails {
+  RuleDetails { ..self, settings: @settings.sorted_by(it => (it.referrals, -it.frauds.units)) }
+}

@@ -1,7 +1,9 @@
-import test_tabs
-import server/scenarios { anonymous }
+import test_tabs { BrowserTab, css }
+import server/scenarios { anonymous, wait }
+import ../share/figures { setting }
 import ./account { joined }
 import ./main { play }
+import ./team { manager, velocity }
 
 with scenarios
 
@@ -9,5 +11,63 @@ test "a new server has no rules, and a visitor can't list them" with test_tabs {
   play(() => {
     expect joined("ann").open_tab("/").is_visible("No rules yet")
     expect anonymous().send(Server.rules.list()) fails e and e.kind is :signed_out
+  })
+}
+
+// Fills in a new rule, with its strictest setting first.
+fn fill_in(tab: BrowserTab) {
+  tab.type("Rule name", "Night spend")
+  tab.click("Remove setting 2")
+  tab.type("Name of setting 1", "Over $50")
+  tab.type("Referrals for setting 1", "90")
+  tab.type("Frauds for setting 1", "4.25")
+  tab.type("Name of setting 2", "Over $500")
+  tab.type("Referrals for setting 2", "20")
+  tab.type("Frauds for setting 2", "3")
+}
+
+test "an engineer adds a rule once, whatever the network does" with test_tabs {
+  play(() => {
+    ann = joined("ann")
+    tab = ann.open_tab("/")
+    tab.click("New rule")
+    fill_in(tab)
+    tab.set_network(each(:ok, :lost_reply(1), :repeat(5s)))
+    tab.click("Add rule")
+    wait(45s)
+    listed = ann.send(Server.rules.list())
+    expect listed.size == 1 and listed[0].owner == "ann"
+    expect listed[0].details.settings
+      == [setting(3, "Over $500", 20, 3), setting(1, "Over $50", 90, 4.25)]
+  })
+}
+
+test "a mistake in a rule is explained, and nothing is saved" with test_tabs {
+  (field, typed, message) = each(
+    ("Frauds for setting 2", "20.01", "can't catch more frauds than it has referrals"),
+    ("Frauds for setting 2", "-1", "Enter a number from 0 to 1,000,000."),
+    ("Referrals for setting 1", "-5", "Enter a whole number from 0 to 1,000,000."),
+    ("Name of setting 2", "over $50", "each with a name of its own"),
+    ("Rule name", "VELOCITY", "Another rule already has that name."),
+  )
+
+  play(() => {
+    ann = joined("ann")
+    _ = ann.send(Server.rules.add(velocity()))
+    tab = ann.open_tab("/rules/new")
+    fill_in(tab)
+    tab.type(field, typed)
+    tab.click("Add rule")
+    expect tab.has_text(css("form"), message) and tab.value(field) == typed
+    expect ann.send(Server.rules.list()).size == 1
+  })
+}
+
+test "a manager can't add a rule" with test_tabs {
+  play(() => {
+    maya = manager()
+    expect not maya.open_tab("/").is_visible("New rule")
+    expect maya.send(Server.rules.add(velocity())) fails e
+      and e.message == "Only an engineer can add or change a rule."
   })
 }

@@ -54,7 +54,7 @@ pub State is saved_state.Stored {
     )
 
     only_own_rules = rules.all_changes(before.rules, (_, old_row, new_row) => {
-      (old_row else new_row else return true).owner == tx.user_id
+      (old_row else new_row else return true).owner == tx.user_id and not roles.manages(tx.role)
     })
 
     tx.guard_rule("only its own engineer can change a rule", only_own_rules)

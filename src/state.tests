@@ -29,5 +29,6 @@ test "only its own engineer can change a rule" {
   id = each("old", "new")
   expect is_allowed("ann", current => current.rules.put(id, edited))
   expect not is_allowed("bo", current => current.rules.put(id, edited))
+  expect not is_allowed("ann", Role.manager.rank(), current => current.rules.put(id, edited))
   expect not is_allowed("bo", current => current.rules.put("old", rule_of("bo")))
 }

@@ -1,0 +1,103 @@
+// Where an engineer enters a rule and its settings.
+import editing { Draft }
+import icons { Icon }
+import router
+import ../../share/figures { RuleDetails, Setting, SettingName, max_settings }
+import ../../src/rules
+import ./layout { Field, Shell }
+
+const usual_names: List<SettingName> = ["Lenient", "Standard", "Strict"]
+
+view NewRuleScreen() at "/rules/new" in Shell {
+  var draft = Draft<RuleDetails>.blank().preset((edit new) => {
+    for i, name in usual_names {
+      edit setting = new.settings.add()
+      setting.id.set(i + 1)
+      setting.name.set(name)
+    }
+  })
+
+  <title>"New rule"</title>
+  <main class="flow narrow">
+    <h1>"New rule"</h1>
+    <form
+      class="card"
+      edits={edit @draft}
+      key={1}
+      on.submit={
+        _ = await Server.rules.add(form)
+        router.push("/")
+      }
+    >
+      <RuleFields rule={edit @draft}/>
+      <footer>
+        <button type="button" on.click={router.push("/")}>"Cancel"</button>
+        <button class="primary">"Add rule"</button>
+      </footer>
+    </form>
+  </main>
+}
+
+view RuleFields(edit rule: Draft<RuleDetails>) {
+  <Field label="Rule name" value={edit @rule.name} required autocomplete="off"/>
+  <div><label>"What it looks for" <textarea value={edit @rule.description}></textarea></label></div>
+  <div class="settings">
+    <hgroup>
+      <h2>"Settings"</h2>
+      <p>"Give what you expect of each on an ordinary day. They're put in order when you save."</p>
+    </hgroup>
+    <div class="setting headings" aria-hidden="true">
+      <span>"Name"</span>
+      <span>"Referrals"</span>
+      <span>"Frauds caught"</span>
+    </div>
+    for i, _ in @rule.settings {
+      <SettingFields
+        setting={edit @rule.settings[i]}
+        number={i + 1}
+        is_only_one={@rule.settings.size == 1}
+        on.remove={_ = @rule.settings.remove(i)}
+      />
+    }
+    <button
+      type="button"
+      class="small"
+      disabled={@rule.settings.size >= max_settings}
+      on.click={@rule.settings.add().id.set(Random.below(1 << 50))}
+    >
+      <Icon name={icons.plus}/>
+      "Add a setting"
+    </button>
+  </div>
+}
+
+view SettingFields(edit setting: Draft<Setting>, number: Int, is_only_one: Bool, on.remove) {
+  <div class="setting">
+    <div><input aria-label="Name of setting {number}" value={edit @setting.name} required/></div>
+    <div>
+      <input
+        aria-label="Referrals for setting {number}"
+        inputmode="numeric"
+        value={edit @setting.referrals}
+        required
+      />
+    </div>
+    <div>
+      <input
+        aria-label="Frauds for setting {number}"
+        inputmode="decimal"
+        value={edit @setting.frauds}
+        required
+      />
+    </div>
+    <button
+      type="button"
+      class="ghost icon"
+      aria-label="Remove setting {number}"
+      disabled={is_only_one}
+      on.click={on.remove()}
+    >
+      <Icon name={icons.x}/>
+    </button>
+  </div>
+}
