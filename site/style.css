@@ -19,3 +19,5 @@ fieldset[name=code] { display: contents }
 @media (min-width: 64rem) {
   .with-aside { grid-template-columns: minmax(0, 1fr) 21rem }
 }
+
+.note { max-width: 48rem; white-space: pre-line; overflow-wrap: anywhere }

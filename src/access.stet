@@ -4,6 +4,7 @@ import calls
 import server/backend { User }
 import server/private_rows { Private }
 import ./roles
+import ./state { Rule, State }
 
 // The whole team may read every row. Taking a User is what keeps visitors out, since only a
 // signed-in call has one.
@@ -17,4 +18,22 @@ pub fn check_is_engineer(user: User) {
   if roles.manages(user.role) {
     fail calls.forbidden("Only an engineer can add or change a rule.")
   }
+}
+
+pub fn rule(db: State, id: Str) -> Private<Rule> {
+  db.rules.get(id) else fail calls.not_found("There's no such rule.")
+}
+
+pub fn may_edit(user: User, row: Private<Rule>) -> Bool {
+  row.owner == user.id and not roles.manages(user.role)
+}
+
+pub fn rule_to_edit(db: State, user: User, id: Str) -> Rule {
+  check_is_engineer(user)
+  row = rule(db, id)
+  if not may_edit(user, row) {
+    fail calls.forbidden("That rule is another engineer's, so only they can change it.")
+  }
+
+  open(user, row)
 }

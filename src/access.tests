@@ -1,9 +1,12 @@
 import server/access_test { Customer }
 import server/scenarios { anonymous }
 import server/two_worlds
+import ../share/figures { RuleDetails, RuleName }
 import ./account { joined, signed_in }
 import ./main { play }
 import ./people { invited }
+import ./team { velocity }
+import ./rules
 
 // This fails if a user can see or change what's another's, or use what's only for staff. It finds
 // each export by itself, so keep it when you replace the example. If the app is meant to share
@@ -14,6 +17,7 @@ test "each route keeps users apart" with scenarios {
     :shared("/_calls/account/join"),
     :shared("/_calls/reset/*"),
     :shared("/_calls/rules/list"),
+    :shared("/_calls/rules/one"),
   ])
 }
 
@@ -46,6 +50,8 @@ fn set_up_users(name: Str) -> Customer {
   expect signed_out.post("/_calls/sign_out", "").status() == 204
   ((clerk, _), (leaver, leaver_id)) =
     (invited("clerk-{name}", :manager), invited("left-{name}", :manager))
+  rule_name = RuleName.of("Rule of {name}") else panic("the test's names are short")
+  _ = user.send(Server.rules.add(RuleDetails { ..velocity(), name: rule_name }))
   Customer {
     people: [user],
     staff: [copy admin, copy clerk],  // They may see every user's data.
@@ -53,7 +59,7 @@ fn set_up_users(name: Str) -> Customer {
     refused: [
       (signed_out, "/_calls/account/me /_calls/rules/*"),
       (copy clerk, only_for_admins),
-      (clerk, "/_calls/rules/* except /_calls/rules/list"),
+      (clerk, "/_calls/rules/* except /_calls/rules/list /_calls/rules/one"),
     ],
     leavers: [(leaver, admin.new_call(Server.people.set_disabled(leaver_id, true)))],
   }

@@ -1,5 +1,5 @@
 // The detection rules, which engineers look after.
-import calls
+import calls { Edit }
 import unicode
 import server/backend { Tx, User }
 import server/private_rows { Private }
@@ -8,7 +8,13 @@ import ./access
 import ./account
 import ./state { Rule, State }
 
-pub data ShownRule { key id: Text, details: RuleDetails, owner: Text, updated_at: Moment }
+pub data ShownRule {
+  key id: Text,
+  details: RuleDetails,
+  owner: Text,
+  updated_at: Moment,
+  may_edit: Bool,
+}
 
 fn shown(db: State, user: User, id: Str, row: Private<Rule>) -> ShownRule {
   rule = access.open(user, row)
@@ -17,11 +23,16 @@ fn shown(db: State, user: User, id: Str, row: Private<Rule>) -> ShownRule {
     details: rule.details,
     owner: account.name_of(db, row.owner),
     updated_at: rule.updated_at,
+    may_edit: access.may_edit(user, row),
   }
 }
 
 export query list(user: User, db: State) -> List<ShownRule> {
   db.rules.all().map(row => shown(db, user, row.key(), row.value()))
+}
+
+export query one(user: User, db: State, id: Text) -> ShownRule {
+  shown(db, user, id, access.rule(db, id))
 }
 
 // Returns the new rule's id.
@@ -31,6 +42,25 @@ export mutation add(user: User, edit db: State, edit tx: Tx, details: RuleDetail
   check_name_is_free(db, user, id, details.name)
   db.rules.insert(id, Private(user.id, Rule { details: details.ordered(), updated_at: tx.now }))
   id
+}
+
+export mutation update(
+  user: User,
+  edit db: State,
+  edit tx: Tx,
+  id: Text,
+  change: Edit<RuleDetails>,
+) -> RuleDetails {
+  rule = access.rule_to_edit(db, user, id)
+  details = change.over(rule.details).ordered()
+  check_name_is_free(db, user, id, details.name)
+
+  // Saving the form as it was mustn't make old figures look fresh.
+  if details != rule.details {
+    db.rules.put(id, Private(user.id, Rule { ..rule, details, updated_at: tx.now }))
+  }
+
+  details
 }
 
 fn check_name_is_free(db: State, user: User, id: Str, name: Str) {

@@ -1,9 +1,9 @@
 import test_tabs { BrowserTab, css }
 import server/scenarios { anonymous, wait }
 import ../share/figures { setting }
-import ./account { joined }
+import ./account { joined, signed_in }
 import ./main { play }
-import ./team { manager, velocity }
+import ./team { change_settings, manager, velocity }
 
 with scenarios
 
@@ -69,5 +69,50 @@ test "a manager can't add a rule" with test_tabs {
     expect not maya.open_tab("/").is_visible("New rule")
     expect maya.send(Server.rules.add(velocity())) fails e
       and e.message == "Only an engineer can add or change a rule."
+  })
+}
+
+test "a rule shows what each stricter setting adds to the one before" with test_tabs {
+  play(() => {
+    ann = joined("ann")
+    id = ann.send(Server.rules.add(velocity()))
+    tab = ann.open_tab("/rules/{id}")
+    tab.click("Edit")
+    tab.type("Frauds for setting 3", "10.75")
+    tab.click("Add a setting")
+    tab.type("Name of setting 4", "Off")
+    tab.type("Referrals for setting 4", "0")
+    tab.type("Frauds for setting 4", "0")
+    tab.click("Save")
+    expect tab.texts(css("tbody tr")) == [
+      "Off 0 0.0 – – –",
+      "Low 40 6.0 +40 +6.0 15.0 per 100",
+      "Mid 90 11.0 +50 +5.0 10.0 per 100",
+      "High 190 10.75 +100 −0.25 no gain",
+    ]
+
+    tab.click("Rules")
+    expect tab.texts(css("tbody tr")) == ["Velocity ann 4 0 to 190 0.0 to 11.0 now"]
+  })
+}
+
+test "neither another engineer, a manager nor an admin can change a rule" with test_tabs {
+  play(() => {
+    id = joined("ann").send(Server.rules.add(velocity()))
+    for other in [joined("bo"), manager(), signed_in("admin")] {
+      expect not other.open_tab("/rules/{id}").is_visible("Edit")
+      expect change_settings(other, id, [setting(1, "Low", 1, 1)]) fails e and e.kind is :forbidden
+      expect other.send(Server.rules.one(id)).details == velocity()
+    }
+  })
+}
+
+test "an edit from an old screen doesn't undo a newer one" {
+  play(() => {
+    ann = joined("ann")
+    id = ann.send(Server.rules.add(velocity()))
+    change_settings(ann, id, [setting(1, "Low", 45, 6)])
+    stale = Edit.of(velocity(), RuleDetails { ..velocity(), name: "Speed" })
+    expect ann.send(Server.rules.update(id, stale)) fails e and e.code == "changed_elsewhere"
   })
 }

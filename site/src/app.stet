@@ -7,6 +7,7 @@ import ./account_screen
 import ./people_screen
 import ./reset_screens
 import ./rule_form
+import ./rule_screen
 import ./rules_screen
 import ./sign_in { SignInForm }
 

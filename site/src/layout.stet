@@ -37,9 +37,9 @@ pub view Shell(children: view()) in Layout {
     <header>
       <a class="brand" href="/"><Icon name={icons.shield_check}/>"Workload Planner"</a>
       <nav>
-        <NavLink section=""><Icon name={icons.list_checks}/>"Rules"</NavLink>
+        <NavLink section="" href="/"><Icon name={icons.list_checks}/>"Rules"</NavLink>
         if @me.manages {
-          <NavLink section="people"><Icon name={icons.users}/>"People"</NavLink>
+          <NavLink section="people" href="/people"><Icon name={icons.users}/>"People"</NavLink>
         }
       </nav>
       <div class="row"><AccountMenu me={@me}/></div>
@@ -48,10 +48,10 @@ pub view Shell(children: view()) in Layout {
   </div>
 }
 
-view NavLink(section: Str, children: view()) {
+view NavLink(section: Str, children: view(), ...a) {
   live is_current = (router.segments().first() else "") == section
 
-  <a href="/{section}" aria-current={if @is_current { "page" }}>
+  <a aria-current={if @is_current { "page" }} ...>
     children()
   </a>
 }

@@ -25,14 +25,47 @@ view NewRuleScreen() at "/rules/new" in Shell {
       edits={edit @draft}
       key={1}
       on.submit={
-        _ = await Server.rules.add(form)
-        router.push("/")
+        id = await Server.rules.add(form)
+        router.push("/rules/{id}")
       }
     >
       <RuleFields rule={edit @draft}/>
       <footer>
         <button type="button" on.click={router.push("/")}>"Cancel"</button>
         <button class="primary">"Add rule"</button>
+      </footer>
+    </form>
+  </main>
+}
+
+view EditRuleScreen(id: Text) at "/rules/{id}/edit" in Shell {
+  live rule = await Server.rules.one(id)
+  var draft = Draft.of(@rule.details)
+
+  <title>"Edit {@rule.details.name}"</title>
+  <main class="flow narrow">
+    <hgroup>
+      <h1>"Edit {@rule.details.name}"</h1>
+      <p>
+        "New figures reach the tuning sheet at once. Adopted plans keep the ones that they had."
+      </p>
+    </hgroup>
+    if not @rule.may_edit {
+      <p class="alert warning">"Only its own engineer can change this rule."</p>
+    }
+    <form
+      class="card"
+      edits={edit @draft}
+      key={@rule.id}
+      on.submit={
+        await Server.rules.update(@rule.id, form)
+        router.push("/rules/{id}")
+      }
+    >
+      <RuleFields rule={edit @draft}/>
+      <footer>
+        <button type="button" on.click={router.push("/rules/{id}")}>"Cancel"</button>
+        <button class="primary" disabled={not @rule.may_edit}>"Save"</button>
       </footer>
     </form>
   </main>

@@ -3,16 +3,41 @@ import fields
 import icons { Icon }
 import extra/data_table { DataTable }
 import widgets/relative_time { RelativeTime }
+import ../../share/figures { Frauds }
 import ../../src/account
 import ../../src/rules { ShownRule }
 import ./layout { Shell }
+import ./words
 
-data RuleRow { id: Text, name: Text, owner: Text, updated_at: Moment }
+data RuleRow {
+  id: Text,
+  name: Text,
+  owner: Text,
+  setting_count: Int,
+  fewest_referrals: Int,
+  most_referrals: Int,
+  fewest_frauds: Frauds,
+  most_frauds: Frauds,
+  updated_at: Moment,
+}
 
 RuleRow is fields.Fields
 
 fn RuleRow.new(rule: ShownRule) -> RuleRow {
-  RuleRow { id: rule.id, name: rule.details.name, owner: rule.owner, updated_at: rule.updated_at }
+  settings = rule.details.settings
+  referrals = settings.map(setting => setting.referrals).sorted()
+  frauds = settings.map(setting => setting.frauds).sorted()
+  RuleRow {
+    id: rule.id,
+    name: rule.details.name,
+    owner: rule.owner,
+    setting_count: settings.size,
+    fewest_referrals: referrals[0],
+    most_referrals: referrals[settings.size - 1],
+    fewest_frauds: frauds[0],
+    most_frauds: frauds[settings.size - 1],
+    updated_at: rule.updated_at,
+  }
 }
 
 view RulesScreen() at "/" in Shell {
@@ -21,6 +46,9 @@ view RulesScreen() at "/" in Shell {
   live columns = [
     data_table.column("name", "Rule"),
     data_table.column("owner", "Engineer", filter: true),
+    data_table.column("setting_count", "Settings"),
+    data_table.column("most_referrals", "Referrals a day"),
+    data_table.column("most_frauds", "Frauds caught a day"),
     data_table.column("updated_at", "Updated"),
   ]
   live table = data_table.table(@all_rules.map(rule => RuleRow(rule)), row => row.id, @columns)
@@ -39,6 +67,9 @@ view RulesScreen() at "/" in Shell {
     <DataTable table={@table} label="All rules" empty="No rules yet">
       view cell(row, field) {
         match field {
+          "name" => <a class="row-link" href="/rules/{row.id}">{row.name}</a>
+          "most_referrals" => "{words.span(words.referrals(row.fewest_referrals), words.referrals(row.most_referrals))}"
+          "most_frauds" => "{words.span(words.frauds(row.fewest_frauds), words.frauds(row.most_frauds))}"
           "updated_at" => <RelativeTime at={row.updated_at} is_past={true}/>
           else => "{@table.cell_text(row, field)}"
         }

@@ -1,0 +1,19 @@
+// What it costs and catches to move a rule from one of its settings to another.
+import ./figures { Frauds, Setting }
+
+pub data Step { from: Setting, to: Setting }
+
+pub fn Step.extra_referrals(self) -> Int { Int(@to.referrals) - @from.referrals }
+
+pub fn Step.extra_frauds(self) -> Frauds { Frauds.units(@to.frauds.units - @from.frauds.units) }
+
+// The extra frauds for every 100 extra referrals, or none if there are no extra referrals.
+pub fn Step.frauds_per_100(self) -> F64? {
+  if @extra_referrals() <= 0 { return none }
+  F64(@extra_frauds().units) / F64(@extra_referrals())
+}
+
+// The step up to a setting from the one before it. The lightest setting has none.
+pub fn step_up_to(settings: [Setting], position: Int) -> Step? {
+  Step { from: try settings.get(position - 1), to: try settings.get(position) }
+}

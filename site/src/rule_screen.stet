@@ -1,0 +1,67 @@
+// One rule, and what each of its stricter settings would add.
+import fields
+import icons { Icon }
+import extra/data_table
+import widgets/relative_time { RelativeTime }
+import ../../share/figures { Setting }
+import ../../share/steps { Step, step_up_to }
+import ../../src/rules
+import ./layout { Shell }
+import ./words
+
+view RuleScreen(id: Text) at "/rules/{id}" in Shell {
+  live rule = await Server.rules.one(id)
+
+  <title>{@rule.details.name}</title>
+  <main class="flow">
+    <header>
+      <hgroup>
+        <h1>{@rule.details.name}</h1>
+        <p>
+          "Kept by {@rule.owner} · updated " <RelativeTime at={@rule.updated_at} is_past={true}/>
+        </p>
+      </hgroup>
+      if @rule.may_edit {
+        <a class="button primary" href="/rules/{id}/edit"><Icon name={icons.pencil}/>"Edit"</a>
+      }
+    </header>
+    if not @rule.details.description.is_blank() { <p class="note">{@rule.details.description}</p> }
+    <SettingsTable settings={@rule.details.settings}/>
+  </main>
+}
+
+data SettingRow { position: Int, name: Text }
+
+SettingRow is fields.Fields
+
+view SettingsTable(settings: [Setting]) {
+  live columns = [
+    data_table.column("name", "Setting", sortable: false),
+    figure_column("referrals", "Referrals a day"),
+    figure_column("frauds", "Frauds caught a day"),
+    figure_column("extra_referrals", "Extra referrals"),
+    figure_column("extra_frauds", "Extra frauds"),
+    figure_column("rate", "Frauds per extra referral"),
+  ]
+  live rows = List.filled_by(settings.size, i => SettingRow { position: i, name: settings[i].name })
+  live table = data_table.table(@rows, row => row.name, @columns)
+
+  <data_table.Table table={@table} label="Settings">
+    view cell(row, field) {
+      setting = settings.get(row.position) else return
+      match (field, step_up_to(settings, row.position)) {
+        ("name", _) => <strong>{setting.name}</strong>
+        ("referrals", _) => "{words.referrals(setting.referrals)}"
+        ("frauds", _) => "{words.frauds(setting.frauds)}"
+        ("extra_referrals", some(step)) => "{words.referrals_change(step.extra_referrals())}"
+        ("extra_frauds", some(step)) => "{words.frauds_change(step.extra_frauds())}"
+        ("rate", some(step)) => "{words.rate(step)}"
+        else => <span class="muted">"–"</span>
+      }
+    }
+  </data_table.Table>
+}
+
+fn figure_column(field: Str, label: Str) -> data_table.Column {
+  data_table.column(field, label, numeric: true, has_data: false)
+}

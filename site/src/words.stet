@@ -1,0 +1,30 @@
+// How figures are written, so that every screen agrees.
+import locale
+import ../../share/figures { Frauds }
+import ../../share/steps { Step }
+
+pub fn referrals(count: Int) -> Text { locale.number(count) }
+
+pub fn frauds(count: Frauds) -> Text {
+  locale.number(count, decimals: if count.units % 10 == 0 { 1 } else { 2 })
+}
+
+pub fn referrals_change(change: Int) -> Text { "{sign(change)}{referrals(change.abs())}" }
+
+pub fn frauds_change(change: Frauds) -> Text { "{sign(change.units)}{frauds(change.abs())}" }
+
+fn sign(change: Int) -> Str {
+  if change < 0 { "−" } else { "+" }
+}
+
+pub fn rate(step: Step) -> Text {
+  if step.frauds_per_100() is some(per_100) and per_100 > 0.0 {
+    "{locale.number(per_100, decimals: if per_100 < 1.0 { 2 } else { 1 })} per 100"
+  } else {
+    "no gain"
+  }
+}
+
+pub fn span(low: Str, high: Str) -> Text {
+  if low == high { low } else { "{low} to {high}" }
+}
