@@ -29,3 +29,7 @@ Figures:
 - The suggestion starts each rule at its lightest setting, which is the one with the fewest referrals. Of two such, it's the one that catches more.
 - A step that catches no extra fraud is never suggested, even if there's room for it.
 - Of two steps that are equally good, the smaller is taken first, and then the one for the older rule.
+- A rule has 1 to 8 settings with different names, kept in order of referrals. Referrals are whole numbers up to 1,000,000, and frauds have up to two decimals.
+- No two rules have the same name, whatever its case, even if one is retired.
+- A rule is retired and never deleted.
+- A rule can only be handed to an engineer who has accepted their invitation and isn't disabled. The rules of an engineer who is promoted or disabled stay on the sheet, and nobody can edit them until they're handed over.

@@ -55,7 +55,7 @@ fn set_up_users(name: Str) -> Customer {
   Customer {
     people: [user],
     staff: [copy admin, copy clerk],  // They may see every user's data.
-    staff_only: ["/_calls/people/*"],
+    staff_only: ["/_calls/people/*", "/_calls/handover/*"],
     refused: [
       (signed_out, "/_calls/account/me /_calls/rules/*"),
       (copy clerk, only_for_admins),

@@ -1,5 +1,5 @@
 // The detection rules, which engineers look after.
-import calls { Edit }
+import calls { Edit, Seen }
 import unicode
 import server/backend { Tx, User }
 import server/private_rows { Private }
@@ -11,8 +11,10 @@ import ./state { Rule, State }
 pub data ShownRule {
   key id: Text,
   details: RuleDetails,
+  owner_id: Text,
   owner: Text,
   updated_at: Moment,
+  is_retired: Bool,
   may_edit: Bool,
 }
 
@@ -21,8 +23,10 @@ fn shown(db: State, user: User, id: Str, row: Private<Rule>) -> ShownRule {
   ShownRule {
     id,
     details: rule.details,
+    owner_id: row.owner,
     owner: account.name_of(db, row.owner),
     updated_at: rule.updated_at,
+    is_retired: rule.is_retired,
     may_edit: access.may_edit(user, row),
   }
 }
@@ -61,6 +65,14 @@ export mutation update(
   }
 
   details
+}
+
+// A rule is never deleted, since adopted plans link to it.
+export mutation set_retired(user: User, edit db: State, seen: Seen<ShownRule>, is_retired: Bool) {
+  id = seen.value.id
+  rule = access.rule_to_edit(db, user, id)
+  seen.check_unchanged(shown(db, user, id, access.rule(db, id)))
+  db.rules.put(id, Private(user.id, Rule { ..rule, is_retired }))
 }
 
 fn check_name_is_free(db: State, user: User, id: Str, name: Str) {

@@ -3,7 +3,7 @@ import server/scenarios { anonymous, wait }
 import ../share/figures { setting }
 import ./account { joined, signed_in }
 import ./main { play }
-import ./team { change_settings, manager, velocity }
+import ./team { change_settings, manager, retire, velocity }
 
 with scenarios
 
@@ -92,7 +92,7 @@ test "a rule shows what each stricter setting adds to the one before" with test_
     ]
 
     tab.click("Rules")
-    expect tab.texts(css("tbody tr")) == ["Velocity ann 4 0 to 190 0.0 to 11.0 now"]
+    expect tab.texts(css("tbody tr")) == ["Velocity ann Active 4 0 to 190 0.0 to 11.0 now"]
   })
 }
 
@@ -114,5 +114,24 @@ test "an edit from an old screen doesn't undo a newer one" {
     change_settings(ann, id, [setting(1, "Low", 45, 6)])
     stale = Edit.of(velocity(), RuleDetails { ..velocity(), name: "Speed" })
     expect ann.send(Server.rules.update(id, stale)) fails e and e.code == "changed_elsewhere"
+  })
+}
+
+test "only its engineer retires a rule, and they can restore it" with test_tabs {
+  play(() => {
+    ann = joined("ann")
+    id = ann.send(Server.rules.add(velocity()))
+    for other in [joined("bo"), manager()] {
+      expect retire(other, id) fails e and e.kind is :forbidden
+    }
+
+    tab = ann.open_tab("/rules/{id}")
+    tab.click("Retire")
+    tab.click("Retire it")
+    tab.click("Rules")
+    expect tab.texts(css("tbody .status")) == ["Retired"]
+    tab.click("Velocity")
+    tab.click("Restore")
+    expect not ann.send(Server.rules.one(id)).is_retired
   })
 }

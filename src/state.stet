@@ -12,7 +12,7 @@ pub type UserName = Text
   where not it.is_blank() and it.char_count() <= 100, "Enter a name of up to 100 characters."
 
 // A detection rule. Its row's owner is the engineer who looks after it.
-pub data Rule { details: RuleDetails, updated_at: Moment }
+pub data Rule { details: RuleDetails, updated_at: Moment, is_retired: Bool = false }
 
 // The rules would tell a fraudster what gets through, so only access.stet can look inside them.
 pub type State {
@@ -46,17 +46,32 @@ pub State is saved_state.Stored {
   fn rules(before: State, after: State, edit tx: saved_state.Tx) {
     // A new table won't compile until it's listed here. Give it a rule, or write `name: _`.
     State { names, rules } = after
+    manages = roles.manages(tx.role)
 
     only_own_name = names.all_changes(before.names, (member_id, _, _) => member_id == tx.user_id)
-    tx.guard_rule(
-      "only a manager can set someone else's name",
-      only_own_name or roles.manages(tx.role),
-    )
+    tx.guard_rule("only a manager can set someone else's name", only_own_name or manages)
 
     only_own_rules = rules.all_changes(before.rules, (_, old_row, new_row) => {
-      (old_row else new_row else return true).owner == tx.user_id and not roles.manages(tx.role)
+      now = new_row else return false
+      was = old_row else return now.owner == tx.user_id and not manages
+      if manages {
+        inside(now) == inside(was)
+      } else {
+        was.owner == tx.user_id and now.owner == was.owner
+      }
     })
 
-    tx.guard_rule("only its own engineer can change a rule", only_own_rules)
+    kept_own_rules = tx.keeps_rule(
+      "only its engineer changes a rule, and only a manager hands it over",
+      only_own_rules,
+    )
+    proved require kept_own_rules
   }
+}
+
+// This is for `State.rules` alone, as the claim in main.stet makes sure.
+fn inside<T>(row: Private<T>) -> read T {
+  from row
+
+  row.read(private_rows.read_as(row.owner)) else panic("a row's owner can read it")
 }

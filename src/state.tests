@@ -18,17 +18,31 @@ fn is_allowed(user_id: Str, role: Int = 0, make_edit: fn(edit State)) -> Bool {
   tx.broken_rule is none  // It's an Error, whose text() is the rule's message, or else its name.
 }
 
+fn manager_may(make_edit: fn(edit State)) -> Bool {
+  is_allowed("maya", Role.manager.rank(), make_edit)
+}
+
 test "only a manager can set someone else's name" {
   expect is_allowed("ann", current => current.names.put("ann", "Ann"))
   expect not is_allowed("bo", current => current.names.put("ann", "Ann"))
   expect is_allowed("bo", Role.manager.rank(), current => current.names.put("ann", "Ann"))
 }
 
-test "only its own engineer can change a rule" {
+test "only its own engineer can add or change a rule" {
   edited = rule_of("ann", referrals: 20)
   id = each("old", "new")
   expect is_allowed("ann", current => current.rules.put(id, edited))
   expect not is_allowed("bo", current => current.rules.put(id, edited))
   expect not is_allowed("ann", Role.manager.rank(), current => current.rules.put(id, edited))
-  expect not is_allowed("bo", current => current.rules.put("old", rule_of("bo")))
+}
+
+test "only a manager hands a rule over, and it goes unchanged" {
+  expect not is_allowed(each("ann", "bo"), current => current.rules.put("old", rule_of("bo")))
+  expect manager_may(current => current.rules.put("old", rule_of("bo")))
+  expect not manager_may(current => current.rules.put("old", rule_of("bo", referrals: 20)))
+}
+
+test "nobody removes a rule" {
+  expect not is_allowed("ann", current => current.rules.remove("old"))
+  expect not manager_may(current => current.rules.remove("old"))
 }

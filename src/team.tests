@@ -1,5 +1,5 @@
 // The people and rules that the scenes share.
-import calls { Edit }
+import calls { Edit, Seen }
 import server/scenarios { TestClient }
 import ../share/figures { RuleDetails, Settings, setting }
 import ./people { invited }
@@ -17,4 +17,8 @@ pub fn velocity() -> RuleDetails {
 pub fn change_settings(engineer: TestClient, id: Str, settings: Settings) {
   details = engineer.send(Server.rules.one(id)).details
   _ = engineer.send(Server.rules.update(id, Edit.of(details, RuleDetails { ..details, settings })))
+}
+
+pub fn retire(engineer: TestClient, id: Str) {
+  engineer.send(Server.rules.set_retired(Seen.of(engineer.send(Server.rules.one(id))), true))
 }

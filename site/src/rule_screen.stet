@@ -5,12 +5,15 @@ import extra/data_table
 import widgets/relative_time { RelativeTime }
 import ../../share/figures { Setting }
 import ../../share/steps { Step, step_up_to }
+import ../../src/account
 import ../../src/rules
 import ./layout { Shell }
+import ./rule_actions { HandOverButton, RetireButton }
 import ./words
 
 view RuleScreen(id: Text) at "/rules/{id}" in Shell {
   live rule = await Server.rules.one(id)
+  live me = await Server.account.me()
 
   <title>{@rule.details.name}</title>
   <main class="flow">
@@ -21,10 +24,15 @@ view RuleScreen(id: Text) at "/rules/{id}" in Shell {
           "Kept by {@rule.owner} · updated " <RelativeTime at={@rule.updated_at} is_past={true}/>
         </p>
       </hgroup>
+      if @me.manages { <HandOverButton rule={@rule}/> }
       if @rule.may_edit {
+        <RetireButton rule={@rule}/>
         <a class="button primary" href="/rules/{id}/edit"><Icon name={icons.pencil}/>"Edit"</a>
       }
     </header>
+    if @rule.is_retired {
+      <p class="alert">"This rule is retired, so new plans leave it out."</p>
+    }
     if not @rule.details.description.is_blank() { <p class="note">{@rule.details.description}</p> }
     <SettingsTable settings={@rule.details.settings}/>
   </main>

@@ -9,10 +9,13 @@ import ../../src/rules { ShownRule }
 import ./layout { Shell }
 import ./words
 
+type Status = active | retired
+
 data RuleRow {
   id: Text,
   name: Text,
   owner: Text,
+  status: Status,
   setting_count: Int,
   fewest_referrals: Int,
   most_referrals: Int,
@@ -31,6 +34,7 @@ fn RuleRow.new(rule: ShownRule) -> RuleRow {
     id: rule.id,
     name: rule.details.name,
     owner: rule.owner,
+    status: if rule.is_retired { :retired } else { :active },
     setting_count: settings.size,
     fewest_referrals: referrals[0],
     most_referrals: referrals[settings.size - 1],
@@ -46,12 +50,14 @@ view RulesScreen() at "/" in Shell {
   live columns = [
     data_table.column("name", "Rule"),
     data_table.column("owner", "Engineer", filter: true),
+    data_table.column("status", "Status", filter: true),
     data_table.column("setting_count", "Settings"),
     data_table.column("most_referrals", "Referrals a day"),
     data_table.column("most_frauds", "Frauds caught a day"),
     data_table.column("updated_at", "Updated"),
   ]
-  live table = data_table.table(@all_rules.map(rule => RuleRow(rule)), row => row.id, @columns)
+  live rows = @all_rules.map(rule => RuleRow(rule))
+  live table = data_table.table(@rows, row => row.id, @columns, default_sort: "status,name")
 
   <title>"Rules"</title>
   <main class="flow">
@@ -68,6 +74,9 @@ view RulesScreen() at "/" in Shell {
       view cell(row, field) {
         match field {
           "name" => <a class="row-link" href="/rules/{row.id}">{row.name}</a>
+          "status" => <span class="status" class.success={row.status is :active}>
+            {@table.cell_text(row, field)}
+          </span>
           "most_referrals" => "{words.span(words.referrals(row.fewest_referrals), words.referrals(row.most_referrals))}"
           "most_frauds" => "{words.span(words.frauds(row.fewest_frauds), words.frauds(row.most_frauds))}"
           "updated_at" => <RelativeTime at={row.updated_at} is_past={true}/>
