@@ -26,6 +26,12 @@ pub fn are_distinct(settings: [Setting]) -> Bool {
   ids.size == settings.size and names.size == settings.size
 }
 
+pub fn total_referrals(settings: [Setting]) -> Int { settings.sum(setting => Int(setting.referrals)) }
+
+pub fn total_frauds(settings: [Setting]) -> Frauds {
+  Frauds.units(settings.sum(setting => Int(setting.frauds.units)))
+}
+
 pub type RuleName = Text
   where not it.is_blank() and it.char_count() <= 80, "Name the rule, in up to 80 characters."
 
