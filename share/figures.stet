@@ -26,7 +26,9 @@ pub fn are_distinct(settings: [Setting]) -> Bool {
   ids.size == settings.size and names.size == settings.size
 }
 
-pub fn total_referrals(settings: [Setting]) -> Int { settings.sum(setting => Int(setting.referrals)) }
+pub fn total_referrals(settings: [Setting]) -> Int {
+  settings.sum(setting => Int(setting.referrals))
+}
 
 pub fn total_frauds(settings: [Setting]) -> Frauds {
   Frauds.units(settings.sum(setting => Int(setting.frauds.units)))

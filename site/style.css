@@ -3,6 +3,8 @@
 /* The build works out the page's colors from this one. `stet doc PAGE-PARTS.look` has the other settings, and the classes. */
 @palette { color: #2f4fb5 }
 
+:root { --suggested: light-dark(#b45309, #fbbf24) }
+
 .sign-in { width: 100%; max-width: 24rem; margin: 8vh auto 0 }
 .sign-in .emblem { width: 2.5rem; height: 2.5rem; color: var(--primary-text) }
 .signed-out { visibility: hidden }
@@ -13,10 +15,12 @@
 fieldset[name=code] { display: contents }
 
 .shell > main.flow:not(.narrow) { max-width: 88rem }
+main.narrow > form { max-width: none }
 
 .with-aside { display: grid; gap: 1.5rem; grid-template-columns: minmax(0, 1fr); align-items: start }
 
 @media (min-width: 64rem) {
+  .shell > header { padding-inline: max(2.5rem, (100% - 83rem) / 2) }
   .with-aside { grid-template-columns: minmax(0, 1fr) 21rem }
 }
 

@@ -3,6 +3,7 @@
 import calls
 import server/backend { User }
 import server/private_rows { Private }
+import ../share/figures { RuleDetails }
 import ./roles
 import ./state { Rule, State }
 
@@ -22,6 +23,22 @@ pub fn check_is_engineer(user: User) {
 
 pub fn rule(db: State, id: Str) -> Private<Rule> {
   db.rules.get(id) else fail calls.not_found("There's no such rule.")
+}
+
+pub data ActiveRule { id: Text, owner_id: Text, details: RuleDetails }
+
+// The rules that a new plan has to cover, with the oldest first.
+pub fn active_rules(db: State, user: User) -> List<ActiveRule> {
+  var active = List<ActiveRule>()
+  for id in db.rules.all().keys() {
+    row = db.rules.get(id) else panic("that's one of the table's keys")
+    saved = open(user, row)
+    if not saved.is_retired {
+      active.push(ActiveRule { id, owner_id: row.owner, details: saved.details })
+    }
+  }
+
+  active
 }
 
 pub fn may_edit(user: User, row: Private<Rule>) -> Bool {

@@ -18,6 +18,7 @@ test "each route keeps users apart" with scenarios {
     :shared("/_calls/reset/*"),
     :shared("/_calls/rules/list"),
     :shared("/_calls/rules/one"),
+    :shared("/_calls/sheet/show"),
   ])
 }
 
@@ -55,9 +56,13 @@ fn set_up_users(name: Str) -> Customer {
   Customer {
     people: [user],
     staff: [copy admin, copy clerk],  // They may see every user's data.
-    staff_only: ["/_calls/people/*", "/_calls/handover/*"],
+    staff_only: [
+      "/_calls/people/*",
+      "/_calls/handover/*",
+      "/_calls/sheet/* except /_calls/sheet/show",
+    ],
     refused: [
-      (signed_out, "/_calls/account/me /_calls/rules/*"),
+      (signed_out, "/_calls/account/me /_calls/rules/* /_calls/sheet/*"),
       (copy clerk, only_for_admins),
       (clerk, "/_calls/rules/* except /_calls/rules/list /_calls/rules/one"),
     ],

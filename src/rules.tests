@@ -9,7 +9,7 @@ with scenarios
 
 test "a new server has no rules, and a visitor can't list them" with test_tabs {
   play(() => {
-    expect joined("ann").open_tab("/").is_visible("No rules yet")
+    expect joined("ann").open_tab("/rules").is_visible("No rules yet")
     expect anonymous().send(Server.rules.list()) fails e and e.kind is :signed_out
   })
 }
@@ -29,7 +29,7 @@ fn fill_in(tab: BrowserTab) {
 test "an engineer adds a rule once, whatever the network does" with test_tabs {
   play(() => {
     ann = joined("ann")
-    tab = ann.open_tab("/")
+    tab = ann.open_tab("/rules")
     tab.click("New rule")
     fill_in(tab)
     tab.set_network(each(:ok, :lost_reply(1), :repeat(5s)))
@@ -66,7 +66,7 @@ test "a mistake in a rule is explained, and nothing is saved" with test_tabs {
 test "a manager can't add a rule" with test_tabs {
   play(() => {
     maya = manager()
-    expect not maya.open_tab("/").is_visible("New rule")
+    expect not maya.open_tab("/rules").is_visible("New rule")
     expect maya.send(Server.rules.add(velocity())) fails e
       and e.message == "Only an engineer can add or change a rule."
   })

@@ -4,7 +4,7 @@ import server/members
 import server/private_rows { Private }
 import server/saved_state
 import server/store
-import ../share/figures { RuleDetails }
+import ../share/figures { Referrals, RuleDetails }
 import ./roles { Role }
 
 // A form shows the message that follows each `where`.
@@ -19,6 +19,9 @@ pub type State {
   // By user id. Show these to others, and not email addresses.
   pub names: store.Table<Text, UserName> = store.Table(),
   pub rules: store.Table<Text, Private<Rule>> = store.Table(),  // by id, so the oldest is first
+
+  // How many referrals the staff can review in a day.
+  pub capacity: Referrals? = none,
 }
 
 pub State is store.Tables
@@ -45,7 +48,7 @@ pub State is saved_state.Stored {
   // nothing is saved. state.tests breaks each one on purpose.
   fn rules(before: State, after: State, edit tx: saved_state.Tx) {
     // A new table won't compile until it's listed here. Give it a rule, or write `name: _`.
-    State { names, rules } = after
+    State { names, rules, capacity } = after
     manages = roles.manages(tx.role)
 
     only_own_name = names.all_changes(before.names, (member_id, _, _) => member_id == tx.user_id)
@@ -66,6 +69,10 @@ pub State is saved_state.Stored {
       only_own_rules,
     )
     proved require kept_own_rules
+
+    is_same_sheet = capacity == before.capacity
+    kept_sheet = tx.keeps_rule("only a manager changes the sheet", manages or is_same_sheet)
+    proved require kept_sheet
   }
 }
 

@@ -46,3 +46,8 @@ test "nobody removes a rule" {
   expect not is_allowed("ann", current => current.rules.remove("old"))
   expect not manager_may(current => current.rules.remove("old"))
 }
+
+test "only a manager changes the sheet" {
+  expect manager_may(current => current.capacity = 5)
+  expect not is_allowed("ann", current => current.capacity = 5)
+}

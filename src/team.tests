@@ -1,9 +1,10 @@
 // The people and rules that the scenes share.
 import calls { Edit, Seen }
 import server/scenarios { TestClient }
-import ../share/figures { RuleDetails, Settings, setting }
+import ../share/figures { Referrals, RuleDetails, Settings, setting }
 import ./people { invited }
 import ./rules
+import ./sheet
 
 pub fn manager(name: Str = "maya") -> TestClient { invited(name, :manager).0 }
 
@@ -12,6 +13,53 @@ pub fn velocity() -> RuleDetails {
     name: "Velocity",
     settings: [setting(1, "Low", 40, 6), setting(2, "Mid", 90, 11), setting(3, "High", 190, 13)],
   }
+}
+
+fn travel() -> RuleDetails {
+  RuleDetails {
+    name: "Travel",
+    settings: [setting(1, "Far", 30, 3), setting(2, "Near", 110, 7.25)],
+  }
+}
+
+fn gift_cards() -> RuleDetails {
+  RuleDetails {
+    name: "Gift cards",
+    settings: [setting(1, "Off", 0, 0), setting(2, "Large", 25, 0.5), setting(3, "All", 60, 7.5)],
+  }
+}
+
+// Maya is the manager. Ann has the rule Velocity, and Bo has Travel and Gift cards.
+pub data Team {
+  maya: TestClient,
+  ann: TestClient,
+  bo: TestClient,
+  velocity: Text,
+  travel: Text,
+  gift_cards: Text,
+}
+
+// The lightest settings send 70 referrals and catch 9 frauds. From there, the best steps are:
+// - Gift cards to All, at 12.5 per 100, which makes 130 and 16.5.
+// - Velocity to Mid, at 10 per 100, which makes 180 and 21.5.
+// - Travel to Near, at 5.3 per 100, which makes 260 and 25.75.
+// - Velocity to High, at 2 per 100, which makes 360 and 27.75.
+pub fn new_team(capacity: Referrals? = 200) -> Team {
+  (maya, ann, bo) = (manager(), invited("ann").0, invited("bo").0)
+  if capacity is some(given) { set_capacity(maya, given) }
+  Team {
+    velocity: ann.send(Server.rules.add(velocity())),
+    travel: bo.send(Server.rules.add(travel())),
+    gift_cards: bo.send(Server.rules.add(gift_cards())),
+    maya,
+    ann,
+    bo,
+  }
+}
+
+pub fn set_capacity(client: TestClient, capacity: Referrals) {
+  was = client.send(Server.sheet.show()).capacity
+  _ = client.send(Server.sheet.set_capacity(Edit.of(was, some(capacity))))
 }
 
 pub fn change_settings(engineer: TestClient, id: Str, settings: Settings) {

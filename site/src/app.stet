@@ -9,6 +9,7 @@ import ./reset_screens
 import ./rule_form
 import ./rule_screen
 import ./rules_screen
+import ./sheet_screen
 import ./sign_in { SignInForm }
 
 // The page's settings, which an ordinary app leaves as they are.
@@ -23,7 +24,7 @@ view ErrorPage(error: CallError) at else in Layout {
       <SignInForm/>
     } else {
       <h1>{error.message}</h1>
-      <a href="/">"Go to the start"</a>
+      <a href="/">"Go to the tuning sheet"</a>
     }
   </main>
 }

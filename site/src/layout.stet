@@ -37,7 +37,8 @@ pub view Shell(children: view()) in Layout {
     <header>
       <a class="brand" href="/"><Icon name={icons.shield_check}/>"Workload Planner"</a>
       <nav>
-        <NavLink section="" href="/"><Icon name={icons.list_checks}/>"Rules"</NavLink>
+        <NavLink section="" href="/"><Icon name={icons.sliders_horizontal}/>"Sheet"</NavLink>
+        <NavLink section="rules" href="/rules"><Icon name={icons.list_checks}/>"Rules"</NavLink>
         if @me.manages {
           <NavLink section="people" href="/people"><Icon name={icons.users}/>"People"</NavLink>
         }

@@ -31,7 +31,7 @@ view NewRuleScreen() at "/rules/new" in Shell {
     >
       <RuleFields rule={edit @draft}/>
       <footer>
-        <button type="button" on.click={router.push("/")}>"Cancel"</button>
+        <button type="button" on.click={router.push("/rules")}>"Cancel"</button>
         <button class="primary">"Add rule"</button>
       </footer>
     </form>

@@ -49,7 +49,7 @@ view SettingsTable(settings: [Setting]) {
     figure_column("frauds", "Frauds caught a day"),
     figure_column("extra_referrals", "Extra referrals"),
     figure_column("extra_frauds", "Extra frauds"),
-    figure_column("rate", "Frauds per extra referral"),
+    figure_column("rate", "Yield"),
   ]
   live rows = List.filled_by(settings.size, i => SettingRow { position: i, name: settings[i].name })
   live table = data_table.table(@rows, row => row.name, @columns)

@@ -44,7 +44,7 @@ fn RuleRow.new(rule: ShownRule) -> RuleRow {
   }
 }
 
-view RulesScreen() at "/" in Shell {
+view RulesScreen() at "/rules" in Shell {
   live all_rules = await Server.rules.list()
   live me = await Server.account.me()
   live columns = [

@@ -1,0 +1,28 @@
+.title { display: grid; gap: 0.2rem; justify-items: start; overflow-wrap: anywhere }
+.title > a { color: inherit; font-weight: 600; text-decoration: none }
+.title > a:hover { text-decoration: underline }
+
+.tiles { display: grid; gap: 0.5rem; grid-template-columns: repeat(auto-fill, minmax(9rem, 1fr)); width: 100%; padding-block: 0.25rem }
+
+.tile {
+  display: flex; flex-direction: column; align-items: stretch; gap: 0.05rem; padding: 0.45rem 0.6rem;
+  border: 1px solid var(--border); border-radius: var(--radius); background: var(--card);
+  font-size: 0.78rem; font-weight: 400; font-variant-numeric: tabular-nums; line-height: 1.35; text-align: start;
+}
+
+.tile.planned {
+  border-color: var(--primary); box-shadow: 0 0 0 1px var(--primary);
+  background: color-mix(in oklab, var(--primary) 9%, var(--card));
+}
+
+.name { flex: 1; font-size: 0.85rem; font-weight: 600; overflow-wrap: anywhere }
+.planned .name { color: var(--primary-text) }
+.line { display: flex; justify-content: space-between; gap: 0.4rem; color: var(--muted-foreground) }
+.line b { color: var(--foreground); font-weight: 500 }
+.foot { margin-top: 0.2rem; padding-top: 0.25rem; border-top: 1px dashed var(--border) }
+
+.legend, .marks { display: flex; align-items: center; gap: 0.3rem }
+.legend { color: var(--muted-foreground) }
+.mark { display: inline-flex }
+.mark :global(svg) { width: 0.95rem; height: 0.95rem }
+.suggested { color: var(--suggested) }

@@ -1,0 +1,71 @@
+import test_tabs { BrowserTab, css }
+import server/scenarios { becomes_true }
+import ../share/figures { setting }
+import ./main { play }
+import ./team { change_settings, manager, new_team, retire }
+
+with scenarios, test_tabs
+
+pub fn planned(tab: BrowserTab) -> List<Text> { tab.texts(css(".tile.planned .name")) }
+
+pub fn totals(tab: BrowserTab) -> List<Text> { tab.texts(css("aside dd")) }
+
+test "an empty sheet says what to do first" {
+  play(() => {
+    expect manager().open_tab("/").is_visible("There are no rules to tune yet")
+  })
+}
+
+test "the suggestion follows the capacity that the manager enters" {
+  play(() => {
+    tab = new_team(capacity: none).maya.open_tab("/")
+    expect planned(tab) == ["Low", "Far", "Off"] and totals(tab) == ["70", "No capacity yet", "9.0"]
+
+    tab.type("Daily capacity", "200")
+    tab.click("Set")
+    expect planned(tab) == ["Mid", "Far", "All"] and totals(tab) == ["180", "20 to spare", "21.5"]
+    expect tab.attribute(css("[role=meter]"), "aria-valuetext") == "180 of 200"
+
+    tab.type("Daily capacity", "260")
+    tab.click("Set")
+    expect planned(tab) == ["Mid", "Near", "All"] and totals(tab) == ["260", "0 to spare", "25.75"]
+
+    tab.type("Daily capacity", "69")
+    tab.click("Set")
+    expect totals(tab) == ["70", "1 over capacity", "9.0"]
+    expect tab.has_text(css("aside"), "Even the lightest settings send 70 referrals a day.")
+  })
+}
+
+test "each setting shows what it adds to the one before" {
+  play(() => {
+    tab = new_team().ann.open_tab("/")
+    expect tab.texts(css("tbody tr:first-child .tile")) == [
+      "Low 40 referrals 6.0 frauds lightest",
+      "Mid 90 referrals +50 11.0 frauds +5.0 10.0 per 100",
+      "High 190 referrals +100 13.0 frauds +2.0 2.0 per 100",
+    ]
+  })
+}
+
+test "the sheet follows the engineers' changes" {
+  play(() => {
+    team = new_team()
+    tab = team.maya.open_tab("/")
+    change_settings(team.bo, team.travel, [setting(1, "Far", 30, 3), setting(2, "Near", 50, 7)])
+    expect becomes_true(5s, () => planned(tab) == ["Mid", "Near", "All"])
+    retire(team.ann, team.velocity)
+    expect becomes_true(5s, () => totals(tab) == ["110", "90 to spare", "14.5"])
+  })
+}
+
+test "only a manager sets the capacity, and not from an old screen" {
+  play(() => {
+    team = new_team()
+    expect not team.ann.open_tab("/").is_visible("Set")
+    expect team.ann.send(Server.sheet.set_capacity(Edit.of(200, 900))) fails e
+      and e.kind is :forbidden
+    expect team.maya.send(Server.sheet.set_capacity(Edit.of(150, 900))) fails e
+      and e.code == "changed_elsewhere"
+  })
+}
