@@ -33,3 +33,6 @@ Figures:
 - No two rules have the same name, whatever its case, even if one is retired.
 - A rule is retired and never deleted.
 - A rule can only be handed to an engineer who has accepted their invitation and isn't disabled. The rules of an engineer who is promoted or disabled stay on the sheet, and nobody can edit them until they're handed over.
+- There is one draft plan, which all managers share. Until a capacity is entered, it has each rule at its lightest.
+- A rule that a manager holds stays at that setting, even over capacity and after a plan is adopted, until it's released. If that setting is removed, the rule follows the suggestion and is marked.
+- Holding a rule moves no other, unless "Refit the other rules" is on.

@@ -3,27 +3,55 @@
 import calls { Edit }
 import server/backend { Staff, User }
 import ../share/figures { Referrals, Setting, Settings }
-import ./access
+import ./access { ActiveRule }
 import ./account
+import ./adjusting { adjust }
 import ./state { State }
 import ./suggestion { suggest }
 
-pub data SheetRule { key id: Text, name: Text, owner: Text, settings: Settings, suggested: Setting }
+// Why the draft plan has the setting that it does for a rule.
+pub type Reason = suggested | held | refitted | held_setting_removed
 
-pub data Sheet { capacity: Referrals?, rules: List<SheetRule> }
+pub data SheetRule {
+  key id: Text,
+  name: Text,
+  owner: Text,
+  settings: Settings,
+  suggested: Setting,
+  planned: Setting,
+  reason: Reason,
+}
+
+pub data Sheet { capacity: Referrals?, refits: Bool, rules: List<SheetRule> }
 
 export query show(user: User, db: State) -> Sheet {
   active = access.active_rules(db, user)
   suggestion = suggest(active.map(rule => rule.details.settings), db.capacity else 0)
+  planned = planned_settings(db, active)
   rules = List.filled_by(active.size, i => SheetRule {
     id: active[i].id,
     name: active[i].details.name,
     owner: account.name_of(db, active[i].owner_id),
     settings: active[i].details.settings,
     suggested: suggestion.settings[i],
+    planned: planned[i],
+    reason: reason_for(planned[i], suggestion.settings[i], db.choices.get(active[i].id)),
   })
 
-  Sheet { capacity: db.capacity, rules }
+  Sheet { capacity: db.capacity, refits: db.refits, rules }
+}
+
+// The draft plan's setting for each of the rules.
+pub fn planned_settings(db: State, active: [ActiveRule]) -> List<Setting> {
+  choices = active.map(rule => db.choices.get(rule.id))
+  adjust(active.map(rule => rule.details.settings), choices, db.capacity else 0, db.refits)
+}
+
+fn reason_for(planned: Setting, suggested: Setting, choice: Int?) -> Reason {
+  match choice {
+    some(id) => if id == planned.id { :held } else { :held_setting_removed }
+    none => if planned == suggested { :suggested } else { :refitted }
+  }
 }
 
 export mutation set_capacity(_: Staff, edit db: State, change: Edit<Referrals?>) -> Referrals? {
@@ -31,3 +59,22 @@ export mutation set_capacity(_: Staff, edit db: State, change: Edit<Referrals?>)
     else fail calls.invalid("Enter how many referrals your staff can review in a day.")
   db.capacity
 }
+
+// Holds a rule at one setting, whatever the suggestion does.
+export mutation choose(staff: Staff, edit db: State, rule_id: Text, setting_id: Int) {
+  row = access.rule(db, rule_id)
+  rule = access.open(User.of_staff(staff), row)
+  if rule.is_retired { fail calls.invalid("Its engineer has retired that rule.") }
+  if adjusting.find(rule.details.settings, setting_id) is none {
+    fail calls.invalid("Its engineer has removed that setting.")
+  }
+
+  db.choices.put(rule_id, setting_id)
+}
+
+// Lets these rules follow the suggestion again.
+export mutation release(_: Staff, edit db: State, rule_ids: List<Text>) {
+  for id in rule_ids { db.choices.remove(id) }
+}
+
+export mutation set_refits(_: Staff, edit db: State, refits: Bool) { db.refits = refits }

@@ -6,7 +6,7 @@ import ./team { change_settings, manager, new_team, retire }
 
 with scenarios, test_tabs
 
-pub fn planned(tab: BrowserTab) -> List<Text> { tab.texts(css(".tile.planned .name")) }
+pub fn planned_names(tab: BrowserTab) -> List<Text> { tab.texts(css(".tile.planned .name")) }
 
 pub fn totals(tab: BrowserTab) -> List<Text> { tab.texts(css("aside dd")) }
 
@@ -19,16 +19,19 @@ test "an empty sheet says what to do first" {
 test "the suggestion follows the capacity that the manager enters" {
   play(() => {
     tab = new_team(capacity: none).maya.open_tab("/")
-    expect planned(tab) == ["Low", "Far", "Off"] and totals(tab) == ["70", "No capacity yet", "9.0"]
+    expect planned_names(tab) == ["Low", "Far", "Off"]
+      and totals(tab) == ["70", "No capacity yet", "9.0"]
 
     tab.type("Daily capacity", "200")
     tab.click("Set")
-    expect planned(tab) == ["Mid", "Far", "All"] and totals(tab) == ["180", "20 to spare", "21.5"]
+    expect planned_names(tab) == ["Mid", "Far", "All"]
+      and totals(tab) == ["180", "20 to spare", "21.5"]
     expect tab.attribute(css("[role=meter]"), "aria-valuetext") == "180 of 200"
 
     tab.type("Daily capacity", "260")
     tab.click("Set")
-    expect planned(tab) == ["Mid", "Near", "All"] and totals(tab) == ["260", "0 to spare", "25.75"]
+    expect planned_names(tab) == ["Mid", "Near", "All"]
+      and totals(tab) == ["260", "0 to spare", "25.75"]
 
     tab.type("Daily capacity", "69")
     tab.click("Set")
@@ -53,7 +56,7 @@ test "the sheet follows the engineers' changes" {
     team = new_team()
     tab = team.maya.open_tab("/")
     change_settings(team.bo, team.travel, [setting(1, "Far", 30, 3), setting(2, "Near", 50, 7)])
-    expect becomes_true(5s, () => planned(tab) == ["Mid", "Near", "All"])
+    expect becomes_true(5s, () => planned_names(tab) == ["Mid", "Near", "All"])
     retire(team.ann, team.velocity)
     expect becomes_true(5s, () => totals(tab) == ["110", "90 to spare", "14.5"])
   })

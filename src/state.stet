@@ -22,6 +22,12 @@ pub type State {
 
   // How many referrals the staff can review in a day.
   pub capacity: Referrals? = none,
+
+  // The id of the setting that a manager holds a rule at, by the rule's id.
+  pub choices: store.Table<Text, Int> = store.Table(),
+
+  // Whether the rules that aren't held are suggested afresh, around those that are.
+  pub refits: Bool = false,
 }
 
 pub State is store.Tables
@@ -48,7 +54,7 @@ pub State is saved_state.Stored {
   // nothing is saved. state.tests breaks each one on purpose.
   fn rules(before: State, after: State, edit tx: saved_state.Tx) {
     // A new table won't compile until it's listed here. Give it a rule, or write `name: _`.
-    State { names, rules, capacity } = after
+    State { names, rules, capacity, choices, refits } = after
     manages = roles.manages(tx.role)
 
     only_own_name = names.all_changes(before.names, (member_id, _, _) => member_id == tx.user_id)
@@ -71,6 +77,8 @@ pub State is saved_state.Stored {
     proved require kept_own_rules
 
     is_same_sheet = capacity == before.capacity
+      and refits == before.refits
+      and choices.all_changes(before.choices, (_, _, _) => false)
     kept_sheet = tx.keeps_rule("only a manager changes the sheet", manages or is_same_sheet)
     proved require kept_sheet
   }

@@ -50,4 +50,6 @@ test "nobody removes a rule" {
 test "only a manager changes the sheet" {
   expect manager_may(current => current.capacity = 5)
   expect not is_allowed("ann", current => current.capacity = 5)
+  expect not is_allowed("ann", current => current.refits = true)
+  expect not is_allowed("ann", current => current.choices.put("old", 1))
 }

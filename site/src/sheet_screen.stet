@@ -23,7 +23,7 @@ view SheetScreen() at "/" in Shell {
               "Each stricter setting shows its yield: the extra frauds per 100 extra referrals."
             </p>
           </hgroup>
-          <SheetTable rules={@shown.rules}/>
+          <SheetTable rules={@shown.rules} manages={@me.manages}/>
         </div>
         <Summary sheet={@shown} manages={@me.manages}/>
       </div>

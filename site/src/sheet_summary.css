@@ -12,3 +12,5 @@ aside { --gap: 0.85rem; order: -1 }
 .totals > div { display: block }
 .totals dt, .totals dd { margin: 0; font-size: 0.8rem; color: var(--muted-foreground) }
 .totals dt + dd { font-size: 1.75rem; font-weight: 600; line-height: 1.25; color: var(--foreground); font-variant-numeric: tabular-nums }
+
+.adjustments { display: flex; flex-wrap: wrap; align-items: center; justify-content: space-between; gap: 0.5rem }

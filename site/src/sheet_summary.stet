@@ -6,8 +6,9 @@ import ./load_meter { LoadMeter, Spare }
 import ./words
 
 pub view Summary(sheet: Sheet, manages: Bool) {
-  live planned = sheet.rules.map(rule => rule.suggested)
+  live planned = sheet.rules.map(rule => rule.planned)
   live referrals = total_referrals(@planned)
+  live suggested = sheet.rules.map(rule => rule.suggested)
 
   <aside class="card stack" aria-label="Draft plan">
     <h2>"Draft plan"</h2>
@@ -31,12 +32,18 @@ pub view Summary(sheet: Sheet, manages: Bool) {
       <div>
         <dt>"Frauds caught a day"</dt>
         <dd>{words.frauds(total_frauds(@planned))}</dd>
+        if @planned != @suggested {
+          <dd>
+            "{words.frauds_change(total_frauds(@planned) - total_frauds(@suggested))} vs. suggested"
+          </dd>
+        }
       </div>
     </dl>
     if sheet.capacity is some(capacity) {
       <LoadMeter referrals={@referrals} capacity={capacity}/>
       <NothingFits sheet={sheet} capacity={capacity}/>
     }
+    if manages { <Adjustments sheet={sheet}/> }
   </aside>
 }
 
@@ -56,6 +63,28 @@ view CapacityForm(capacity: Referrals?) {
       <button class="small">"Set"</button>
     </div>
   </form>
+}
+
+view Adjustments(sheet: Sheet) {
+  live held = sheet.rules.filter(rule => rule.reason is :held | :held_setting_removed)
+  live refits = Server.sheet.set_refits.pending.last()?.args.refits else sheet.refits
+
+  if not @held.is_empty() {
+    <div class="adjustments">
+      <label>
+        <input
+          type="checkbox"
+          role="switch"
+          checked={@refits}
+          on.change={Server.sheet.set_refits(checked)}
+        />
+        "Refit the other rules"
+      </label>
+      <button class="link small" on.click={await Server.sheet.release(@held.map(rule => rule.id))}>
+        "Release all"
+      </button>
+    </div>
+  }
 }
 
 view NothingFits(sheet: Sheet, capacity: Int) {

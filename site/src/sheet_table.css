@@ -10,6 +10,8 @@
   font-size: 0.78rem; font-weight: 400; font-variant-numeric: tabular-nums; line-height: 1.35; text-align: start;
 }
 
+button.tile:hover { border-color: var(--primary) }
+
 .tile.planned {
   border-color: var(--primary); box-shadow: 0 0 0 1px var(--primary);
   background: color-mix(in oklab, var(--primary) 9%, var(--card));

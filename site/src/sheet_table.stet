@@ -11,7 +11,7 @@ data Row { rule: SheetRule }
 
 Row is fields.Fields
 
-pub view SheetTable(rules: [SheetRule]) {
+pub view SheetTable(rules: [SheetRule], manages: Bool) {
   live columns = [
     data_table.column("rule.name", "Rule", width: 180, cell_class: "wrap", also_shows: [
       "rule.owner",
@@ -22,48 +22,90 @@ pub view SheetTable(rules: [SheetRule]) {
 
   <div class="row">
     <data_table.Search table={@table} label="Find a rule or engineer"/>
+    if manages {
+      <small class="muted">"Pick a setting to hold its rule there."</small>
+    }
     <small class="legend end"><SuggestedMark/>"Suggested"</small>
   </div>
   <data_table.Table table={@table} label="Settings for each rule" class="sheet">
     view cell(row, field) {
-      if field == "settings" { <Tiles rule={row.rule}/> } else { <RuleTitle rule={row.rule}/> }
+      if field == "settings" {
+        <Tiles rule={row.rule} manages={manages}/>
+      } else {
+        <RuleTitle rule={row.rule} manages={manages}/>
+      }
     }
   </data_table.Table>
   if rules.size > 10 { <data_table.Footer table={@table}/> }
 }
 
-view RuleTitle(rule: SheetRule) {
+view RuleTitle(rule: SheetRule, manages: Bool) {
   <div class="title">
     <a href="/rules/{rule.id}">{rule.name}</a>
     <small class="muted">{rule.owner}</small>
-  </div>
-}
-
-view Tiles(rule: SheetRule) {
-  <div class="tiles">
-    for i, setting in rule.settings {
-      <div class="tile" class.planned={setting == rule.suggested}>
-        <TileFace setting={setting} step={step_up_to(rule.settings, i)}>
-          if setting == rule.suggested { <SuggestedMark/> }
-        </TileFace>
+    if rule.reason is not :suggested {
+      <div class="row">
+        match rule.reason {
+          :held => <span class="badge primary"><Icon name={icons.pin}/>"Held"</span>
+          :held_setting_removed => <span class="badge warning">"Held setting removed"</span>
+          else => <span class="badge">"Refitted"</span>
+        }
+        if manages and rule.reason is not :refitted {
+          <button
+            class="link small"
+            aria-label="Release {rule.name}"
+            on.click={await Server.sheet.release([rule.id])}
+          >
+            "Release"
+          </button>
+        }
       </div>
     }
   </div>
 }
 
-view TileFace(setting: Setting, step: Step?, children: view()) {
+view Tiles(rule: SheetRule, manages: Bool) {
+  <div class="tiles">
+    for position, setting in rule.settings {
+      is_planned = setting == rule.planned
+      step = step_up_to(rule.settings, position)
+      if manages {
+        <button
+          class="plain tile"
+          class.planned={is_planned}
+          aria-label="{rule.name}: {setting.name}"
+          aria-describedby="figures-{rule.id}-{setting.id}"
+          aria-pressed={is_planned}
+          on.click={await Server.sheet.choose(rule.id, setting.id)}
+        >
+          <TileFace rule={rule} setting={setting} step={step}/>
+        </button>
+      } else {
+        <div class="tile" class.planned={is_planned} aria-current={if is_planned { "true" }}>
+          <TileFace rule={rule} setting={setting} step={step}/>
+        </div>
+      }
+    }
+  </div>
+}
+
+view TileFace(rule: SheetRule, setting: Setting, step: Step?) {
   <div class="name">{setting.name}</div>
-  <div class="line">
-    <div><b>{words.referrals(setting.referrals)}</b>" referrals"</div>
-    if step is some(up) { <div>{words.referrals_change(up.extra_referrals())}</div> }
-  </div>
-  <div class="line">
-    <div><b>{words.frauds(setting.frauds)}</b>" frauds"</div>
-    if step is some(up) { <div>{words.frauds_change(up.extra_frauds())}</div> }
-  </div>
-  <div class="line foot">
-    if step is some(up) { <b>{words.rate(up)}</b> } else { "lightest" }
-    <div class="marks">children()</div>
+  <div id="figures-{rule.id}-{setting.id}">
+    <div class="line">
+      <div><b>{words.referrals(setting.referrals)}</b>" referrals"</div>
+      if step is some(up) { <div>{words.referrals_change(up.extra_referrals())}</div> }
+    </div>
+    <div class="line">
+      <div><b>{words.frauds(setting.frauds)}</b>" frauds"</div>
+      if step is some(up) { <div>{words.frauds_change(up.extra_frauds())}</div> }
+    </div>
+    <div class="line foot">
+      if step is some(up) { <b>{words.rate(up)}</b> } else { "lightest" }
+      <div class="marks">
+        if setting == rule.suggested { <SuggestedMark/> }
+      </div>
+    </div>
   </div>
 }
 

@@ -1,0 +1,80 @@
+import test_tabs { css }
+import server/scenarios { becomes_true, kill, start }
+import ../share/figures { setting }
+import ./main { play }
+import ./sheet { planned_names, totals }
+import ./team { change_settings, new_team, retire }
+
+with scenarios, test_tabs
+
+test "a choice moves only its own rule, until the manager has the others refitted" {
+  play(() => {
+    tab = new_team().maya.open_tab("/")
+    tab.click("Travel: Near")
+    expect planned_names(tab) == ["Mid", "Near", "All"]
+    expect totals(tab) == ["260", "60 over capacity", "25.75", "+4.25 vs. suggested"]
+
+    tab.click("Refit the other rules")
+    expect planned_names(tab) == ["Mid", "Near", "Off"]
+    expect totals(tab) == ["200", "0 to spare", "18.25", "−3.25 vs. suggested"]
+    expect tab.texts(css("tbody .badge")) == ["Held", "Refitted"]
+
+    tab.click("Release all")
+    expect planned_names(tab) == ["Mid", "Far", "All"]
+      and totals(tab) == ["180", "20 to spare", "21.5"]
+  })
+}
+
+test "choices outlast a restart, and each can be released" {
+  play(() => {
+    team = new_team()
+    team.maya.send(Server.sheet.choose(team.velocity, 1))
+    team.maya.send(Server.sheet.choose(team.gift_cards, 2))
+    kill()
+    start([])
+    tab = team.maya.open_tab("/")
+    expect planned_names(tab) == ["Low", "Far", "Large"]
+    expect tab.texts(css(".tile:has(.suggested) .name")) == ["Mid", "Far", "All"]
+    tab.click("Release Velocity")
+    expect planned_names(tab) == ["Mid", "Far", "Large"]
+  })
+}
+
+test "if a chosen setting is removed, its rule goes back to the suggestion and says so" {
+  play(() => {
+    team = new_team()
+    tab = team.maya.open_tab("/")
+    tab.click("Velocity: High")
+    change_settings(team.ann, team.velocity, [setting(1, "Low", 40, 6), setting(9, "Max", 400, 14)])
+    expect becomes_true(5s, () => tab.is_visible("Held setting removed"))
+    expect planned_names(tab) == ["Low", "Far", "All"]
+  })
+}
+
+test "a setting that has gone can't be chosen from an old screen" {
+  play(() => {
+    team = new_team()
+    retire(team.bo, team.travel)
+    expect team.maya.send(Server.sheet.choose(team.travel, 1)) fails e
+      and e.message.contains("retired")
+    expect team.maya.send(Server.sheet.choose(team.velocity, 9)) fails e
+      and e.message.contains("removed")
+  })
+}
+
+test "an engineer sees the manager's choices, and can't make or undo any" {
+  play(() => {
+    team = new_team()
+    team.maya.send(Server.sheet.choose(team.velocity, 1))
+    tab = team.ann.open_tab("/")
+    expect planned_names(tab) == ["Low", "Far", "All"]
+    expect tab.count(css("tbody button, aside button, aside input")) == 0
+    for call in [
+      Server.sheet.choose(team.velocity, 3),
+      Server.sheet.release([team.velocity]),
+      Server.sheet.set_refits(true),
+    ] {
+      expect team.ann.send(call) fails e and e.kind is :forbidden
+    }
+  })
+}
