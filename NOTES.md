@@ -36,3 +36,4 @@ Figures:
 - There is one draft plan, which all managers share. Until a capacity is entered, it has each rule at its lightest.
 - A rule that a manager holds stays at that setting, even over capacity and after a plan is adopted, until it's released. If that setting is removed, the rule follows the suggestion and is marked.
 - Holding a rule moves no other, unless "Refit the other rules" is on.
+- The newest plan is the one in force. A plan with no rules can't be adopted, and nor can an exact repeat of the one in force.

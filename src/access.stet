@@ -5,7 +5,7 @@ import server/backend { User }
 import server/private_rows { Private }
 import ../share/figures { RuleDetails }
 import ./roles
-import ./state { Rule, State }
+import ./state { Plan, Rule, State }
 
 // The whole team may read every row. Taking a User is what keeps visitors out, since only a
 // signed-in call has one.
@@ -14,6 +14,8 @@ pub fn open<T>(_user: User, row: Private<T>) -> read T {
 
   row.read(private_rows.read_as(row.owner)) else panic("a row's owner can read it")
 }
+
+// ## Rules
 
 pub fn check_is_engineer(user: User) {
   if roles.manages(user.role) {
@@ -29,16 +31,18 @@ pub data ActiveRule { id: Text, owner_id: Text, details: RuleDetails }
 
 // The rules that a new plan has to cover, with the oldest first.
 pub fn active_rules(db: State, user: User) -> List<ActiveRule> {
-  var active = List<ActiveRule>()
-  for id in db.rules.all().keys() {
-    row = db.rules.get(id) else panic("that's one of the table's keys")
-    saved = open(user, row)
-    if not saved.is_retired {
-      active.push(ActiveRule { id, owner_id: row.owner, details: saved.details })
-    }
+  claim result.map(active => active.id) == state.active_ids(db.rules)
+  claim every active in result {
+    db.rules.row(active.id) is some(row) and state.inside(row).details == active.details
   }
 
-  active
+  ids = db.rules.all()
+    .keys()
+    .filter(id => db.rules.get(id) is some(row) and not open(user, row).is_retired)
+  ids.map(id => {
+    row = db.rules.get(id) else panic("that's one of the table's keys")
+    ActiveRule { id, owner_id: row.owner, details: open(user, row).details }
+  })
 }
 
 pub fn may_edit(user: User, row: Private<Rule>) -> Bool {
@@ -54,3 +58,13 @@ pub fn rule_to_edit(db: State, user: User, id: Str) -> Rule {
 
   open(user, row)
 }
+
+// ## Plans
+// Whatever changes the sheet or adopts a plan takes `Staff`, which only a manager or an admin has.
+
+pub fn adopted_plan(db: State, user: User, number: Int) -> Plan? {
+  row = try db.plans.get(number)
+  open(user, row)
+}
+
+pub fn plan_in_force(db: State, user: User) -> Plan? { adopted_plan(db, user, db.plans.size()) }

@@ -3,8 +3,10 @@ import server/backend
 import server/http
 import ./account
 import ./account_mail
+import ./adoption
 import ./handover
 import ./people
+import ./plans
 import ./reset
 import ./rules
 import ./sheet
@@ -20,8 +22,10 @@ pub fn config() -> http.Config {
 // A file's add_routes serves its queries and mutations.
 pub fn add(edit router: backend.Router) {
   account.add_routes(edit router)
+  adoption.add_routes(edit router)
   handover.add_routes(edit router)
   people.add_routes(edit router)
+  plans.add_routes(edit router)
   reset.add_routes(edit router)
   rules.add_routes(edit router)
   sheet.add_routes(edit router)

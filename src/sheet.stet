@@ -3,9 +3,11 @@
 import calls { Edit }
 import server/backend { Staff, User }
 import ../share/figures { Referrals, Setting, Settings }
-import ./access { ActiveRule }
+import ../share/plan { settings_of }
+import ./access
 import ./account
-import ./adjusting { adjust }
+import ./adjusting
+import ./adoption { Proposal }
 import ./state { State }
 import ./suggestion { suggest }
 
@@ -22,12 +24,19 @@ pub data SheetRule {
   reason: Reason,
 }
 
-pub data Sheet { capacity: Referrals?, refits: Bool, rules: List<SheetRule> }
+pub data Sheet {
+  capacity: Referrals?,
+  refits: Bool,
+  rules: List<SheetRule>,
+  proposal: Proposal,
+  obstacle: Text?,
+}
 
 export query show(user: User, db: State) -> Sheet {
   active = access.active_rules(db, user)
   suggestion = suggest(active.map(rule => rule.details.settings), db.capacity else 0)
-  planned = planned_settings(db, active)
+  proposal = adoption.propose(db, user)
+  planned = settings_of(proposal.lines)
   rules = List.filled_by(active.size, i => SheetRule {
     id: active[i].id,
     name: active[i].details.name,
@@ -38,13 +47,8 @@ export query show(user: User, db: State) -> Sheet {
     reason: reason_for(planned[i], suggestion.settings[i], db.choices.get(active[i].id)),
   })
 
-  Sheet { capacity: db.capacity, refits: db.refits, rules }
-}
-
-// The draft plan's setting for each of the rules.
-pub fn planned_settings(db: State, active: [ActiveRule]) -> List<Setting> {
-  choices = active.map(rule => db.choices.get(rule.id))
-  adjust(active.map(rule => rule.details.settings), choices, db.capacity else 0, db.refits)
+  obstacle = adoption.obstacle(proposal, access.plan_in_force(db, user))
+  Sheet { capacity: db.capacity, refits: db.refits, rules, proposal, obstacle }
 }
 
 fn reason_for(planned: Setting, suggested: Setting, choice: Int?) -> Reason {

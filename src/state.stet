@@ -4,7 +4,8 @@ import server/members
 import server/private_rows { Private }
 import server/saved_state
 import server/store
-import ../share/figures { Referrals, RuleDetails }
+import ../share/figures { Note, Referrals, RuleDetails }
+import ../share/plan { Line }
 import ./roles { Role }
 
 // A form shows the message that follows each `where`.
@@ -14,11 +15,23 @@ pub type UserName = Text
 // A detection rule. Its row's owner is the engineer who looks after it.
 pub data Rule { details: RuleDetails, updated_at: Moment, is_retired: Bool = false }
 
-// The rules would tell a fraudster what gets through, so only access.stet can look inside them.
+pub type Rules = store.Table<Text, Private<Rule>>
+
+// An adopted plan. `adopted_by` is the name that its manager had at the time.
+pub data Plan {
+  capacity: Referrals,
+  lines: List<Line>,
+  note: Note,
+  adopted_by: Text,
+  adopted_at: Moment,
+}
+
+// Rules and plans would tell a fraudster what gets through, so only access.stet can look inside
+// them.
 pub type State {
   // By user id. Show these to others, and not email addresses.
   pub names: store.Table<Text, UserName> = store.Table(),
-  pub rules: store.Table<Text, Private<Rule>> = store.Table(),  // by id, so the oldest is first
+  pub rules: Rules = store.Table(),  // by id, so the oldest is first
 
   // How many referrals the staff can review in a day.
   pub capacity: Referrals? = none,
@@ -28,6 +41,9 @@ pub type State {
 
   // Whether the rules that aren't held are suggested afresh, around those that are.
   pub refits: Bool = false,
+
+  // By number, from 1. The last is in force, and each one's owner is whoever adopted it.
+  pub plans: store.Table<Int, Private<Plan>> = store.Table(),
 }
 
 pub State is store.Tables
@@ -54,7 +70,7 @@ pub State is saved_state.Stored {
   // nothing is saved. state.tests breaks each one on purpose.
   fn rules(before: State, after: State, edit tx: saved_state.Tx) {
     // A new table won't compile until it's listed here. Give it a rule, or write `name: _`.
-    State { names, rules, capacity, choices, refits } = after
+    State { names, rules, capacity, choices, refits, plans } = after
     manages = roles.manages(tx.role)
 
     only_own_name = names.all_changes(before.names, (member_id, _, _) => member_id == tx.user_id)
@@ -81,11 +97,50 @@ pub State is saved_state.Stored {
       and choices.all_changes(before.choices, (_, _, _) => false)
     kept_sheet = tx.keeps_rule("only a manager changes the sheet", manages or is_same_sheet)
     proved require kept_sheet
+
+    plans_are_fixed = plans.all_old_rows(before.plans, _ => false)
+    kept_plans = tx.keeps_rule("an adopted plan is never changed or removed", plans_are_fixed)
+    proved require kept_plans
+
+    by_manager =
+      plans.all_new_values(before.plans, row => row.owner, id => manages and id == tx.user_id)
+    kept_adopters = tx.keeps_rule("only a manager adopts a plan, in their own name", by_manager)
+    proved require kept_adopters
+
+    fits = plans.all_changes(before.plans, (_, _, new_row) => {
+      row = new_row else return true
+      capacity is some(limit)
+        and inside(row).lines.sum(line => Int(line.setting.referrals)) <= limit
+    })
+
+    kept_capacity = tx.keeps_rule("no plan is adopted over capacity", fits)
+    proved require kept_capacity
+
+    is_whole = plans.all_changes(before.plans, (_, _, new_row) => {
+      row = new_row else return true
+      covers(inside(row).lines, rules)
+    })
+
+    kept_whole = tx.keeps_rule("a new plan has exactly one setting of each active rule", is_whole)
+    proved require kept_whole
   }
 }
 
-// This is for `State.rules` alone, as the claim in main.stet makes sure.
-fn inside<T>(row: Private<T>) -> read T {
+// Whether there's one line for each active rule and no other, with a setting that its rule has now.
+pub fn covers(lines: [Line], rules: Rules) -> Bool {
+  lines.map(line => line.rule_id) == active_ids(rules)
+    and lines.all(
+      line => rules.get(line.rule_id) is some(row)
+        and inside(row).details.settings.has(line.setting)
+    )
+}
+
+pub fn active_ids(rules: Rules) -> List<Text> {
+  rules.all().keys().filter(id => rules.get(id) is some(row) and not inside(row).is_retired)
+}
+
+// This is for `State.rules` and for claims alone, as the claim in main.stet makes sure.
+pub fn inside<T>(row: Private<T>) -> read T {
   from row
 
   row.read(private_rows.read_as(row.owner)) else panic("a row's owner can read it")

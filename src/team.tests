@@ -1,7 +1,8 @@
 // The people and rules that the scenes share.
-import calls { Edit, Seen }
+import calls { Edit, ExportCall, Seen }
 import server/scenarios { TestClient }
 import ../share/figures { Referrals, RuleDetails, Settings, setting }
+import ./adoption
 import ./people { invited }
 import ./rules
 import ./sheet
@@ -70,3 +71,10 @@ pub fn change_settings(engineer: TestClient, id: Str, settings: Settings) {
 pub fn retire(engineer: TestClient, id: Str) {
   engineer.send(Server.rules.set_retired(Seen.of(engineer.send(Server.rules.one(id))), true))
 }
+
+// The call that would adopt the sheet as it is now.
+pub fn adopting(client: TestClient) -> ExportCall<Int> {
+  Server.adoption.adopt(Seen.of(client.send(Server.sheet.show()).proposal), "")
+}
+
+pub fn adopt_draft(client: TestClient) { _ = client.send(adopting(client)) }

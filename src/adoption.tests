@@ -1,0 +1,104 @@
+import calls { Edit }
+import tasks
+import server/scenarios { TestClient, kill, start }
+import ../share/figures { RuleDetails, setting }
+import ./main { play }
+import ./plans { ShownPlan }
+import ./rules
+import ./sheet
+import ./team {
+  adopt_draft, adopting, change_settings, manager, new_team, retire, set_capacity, velocity,
+}
+
+with scenarios
+
+fn adopted(client: TestClient, number: Int) -> List<Text> {
+  lines = client.send(Server.plans.one(number)).lines
+  lines.map(line => "{line.rule_name} {line.setting.name} {line.setting.referrals}")
+}
+
+test "a plan can use all of the capacity, but not one referral more" {
+  play(() => {
+    team = new_team(capacity: 259)
+    team.maya.send(Server.sheet.choose(team.travel, 2))
+    expect adopt_draft(team.maya) fails e
+      and e.message == "This plan is 1 over capacity, so it can't be adopted."
+    set_capacity(team.maya, 260)
+    adopt_draft(team.maya)
+    expect adopted(team.ann, 1) == ["Velocity Mid 90", "Travel Near 110", "Gift cards All 60"]
+  })
+}
+
+test "a plan needs a capacity, a rule, a manager and something new" {
+  play(() => {
+    maya = manager()
+    expect adopt_draft(maya) fails e and e.message.starts_with("Enter the daily capacity")
+    set_capacity(maya, 100)
+    expect adopt_draft(maya) fails e and e.message == "There are no rules to plan for."
+    ann = account.joined("ann")
+    _ = ann.send(Server.rules.add(velocity()))
+    expect adopt_draft(ann) fails e and e.kind is :forbidden
+    adopt_draft(maya)
+    expect adopt_draft(maya) fails e and e.message == "This plan is already in force."
+  })
+}
+
+test "nothing that happens later rewrites an adopted plan" {
+  play(() => {
+    team = new_team()
+    adopt_draft(team.maya)
+    first = team.ann.send(Server.plans.one(1))
+
+    change_settings(team.ann, team.velocity, [setting(2, "Middle", 95, 9)])
+    retire(team.bo, team.travel)
+    _ = team.maya.send(Server.account.rename(Edit.of("maya", "Maya")))
+    set_capacity(team.maya, 100)
+    adopt_draft(team.maya)
+    kill()
+    start([])
+    expect team.ann.send(Server.plans.one(1)) == ShownPlan { ..first, is_in_force: false }
+    expect adopted(team.ann, 2) == ["Velocity Middle 95", "Gift cards Off 0"]
+  })
+}
+
+type Meanwhile = new_figures | new_rule | retirement | new_capacity | new_choice
+
+test "a plan isn't adopted if it has changed since the manager saw it" (meanwhile: Meanwhile) {
+  play(() => {
+    team = new_team()
+    stale = adopting(team.maya)
+    match meanwhile {
+      :new_figures => change_settings(team.bo, team.travel, [setting(1, "Far", 30, 2.99)])
+      :new_rule => _ = team.bo.send(Server.rules.add(RuleDetails { ..velocity(), name: "Speed" }))
+      :retirement => retire(team.bo, team.travel)
+      :new_capacity => set_capacity(manager("omar"), 199)
+      :new_choice => manager("omar").send(Server.sheet.choose(team.velocity, 1))
+    }
+
+    expect team.maya.send(stale) fails e and e.message.starts_with("The sheet has changed")
+    expect adopted(team.maya, 1) fails e and e.kind is :not_found
+  })
+}
+
+test "of two managers who adopt at once, one succeeds" {
+  play(() => {
+    managers = [new_team().maya, manager("omar")]
+    call = adopting(managers[0])
+    simulate(only: [], () => {
+      replies = tasks.map_index(2, i => managers[i].post_call(call))
+      expect replies.count(reply => reply.status() == 200) == 1
+    })
+
+    expect adopted(managers[0], 2) fails e and e.kind is :not_found
+  })
+}
+
+test "a plan is adopted once and whole, even if the server crashes or its disk fails" {
+  play(() => {
+    maya = new_team().maya
+    (same_key, call) = (maya.with_header("idempotency-key", "first-plan"), adopting(maya))
+    _ = simulate(() => same_key.post_call(call))
+    expect same_key.send(call) == 1
+    expect adopted(maya, 1) == ["Velocity Mid 90", "Travel Far 30", "Gift cards All 60"]
+  })
+}
