@@ -16,6 +16,10 @@ pub type SettingName = Text
 pub data Setting { key id: Int, name: SettingName, referrals: Referrals, frauds: FraudsCaught }
   where frauds.units <= referrals * 100, "A setting can't catch more frauds than it has referrals."
 
+pub fn Setting.has_same_figures(self, other: Setting) -> Bool {
+  @referrals == other.referrals and @frauds == other.frauds
+}
+
 pub type Settings = List<Setting>
   where 1 <= it.size <= max_settings and are_distinct(it),
     "A rule needs 1 to 8 settings, each with a name of its own."

@@ -5,3 +5,21 @@ import ./figures { Setting }
 pub data Line { key rule_id: Text, rule_name: Text, engineer: Text, setting: Setting }
 
 pub fn settings_of(lines: [Line]) -> List<Setting> { lines.map(line => line.setting) }
+
+pub fn setting_for(lines: [Line], rule_id: Str) -> Setting? {
+  lines.first_where(line => line.rule_id == rule_id)?.setting
+}
+
+// How a rule's line differs from the one in an earlier plan.
+pub type Change = unchanged | added | moved(was: Setting) | new_figures(was: Setting)
+
+pub fn change_in(line: Line, earlier: [Line]) -> Change {
+  was = setting_for(earlier, line.rule_id) else return :added
+  if was.id != line.setting.id { return :moved(was) }
+  if was.has_same_figures(line.setting) { :unchanged } else { :new_figures(was) }
+}
+
+// The earlier plan's lines for the rules that the later one doesn't have.
+pub fn dropped(earlier: [Line], later: [Line]) -> List<Line> {
+  earlier.filter(line => setting_for(later, line.rule_id) is none)
+}

@@ -25,3 +25,6 @@ main.narrow > form { max-width: none }
 }
 
 .note { max-width: 48rem; white-space: pre-line; overflow-wrap: anywhere }
+
+/* A first column that sorts as a number, but reads as a title. */
+.numbered tr > :first-child { text-align: start }

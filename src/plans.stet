@@ -1,7 +1,8 @@
 // The plans that have been adopted.
 import calls
 import server/backend { User }
-import ../share/plan { Line }
+import ../share/figures { Frauds, total_frauds, total_referrals }
+import ../share/plan { Line, settings_of }
 import ./access
 import ./state { State }
 
@@ -13,6 +14,7 @@ pub data ShownPlan {
   adopted_by: Text,
   adopted_at: Moment,
   is_in_force: Bool,
+  previous: List<Line>?,
 }
 
 export query one(user: User, db: State, number: Int) -> ShownPlan {
@@ -25,5 +27,34 @@ export query one(user: User, db: State, number: Int) -> ShownPlan {
     adopted_by: plan.adopted_by,
     adopted_at: plan.adopted_at,
     is_in_force: number == db.plans.size(),
+    previous: access.adopted_plan(db, user, number - 1)?.lines,
   }
+}
+
+pub data ListedPlan {
+  key number: Int,
+  capacity: Int,
+  referrals: Int,
+  frauds: Frauds,
+  note: Text,
+  adopted_by: Text,
+  adopted_at: Moment,
+}
+
+// Gives the newest first.
+export query list(user: User, db: State) -> List<ListedPlan> {
+  db.plans.all().reversed().map(row => {
+    saved = row.value()
+    plan = access.open(user, saved)
+    settings = settings_of(plan.lines)
+    ListedPlan {
+      number: row.key(),
+      capacity: plan.capacity,
+      referrals: total_referrals(settings),
+      frauds: total_frauds(settings),
+      note: plan.note,
+      adopted_by: plan.adopted_by,
+      adopted_at: plan.adopted_at,
+    }
+  })
 }

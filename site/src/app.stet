@@ -5,6 +5,8 @@ import site
 import ./layout { Layout }
 import ./account_screen
 import ./people_screen
+import ./plan_screen
+import ./plans_screen
 import ./reset_screens
 import ./rule_form
 import ./rule_screen

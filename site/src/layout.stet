@@ -39,6 +39,7 @@ pub view Shell(children: view()) in Layout {
       <nav>
         <NavLink section="" href="/"><Icon name={icons.sliders_horizontal}/>"Sheet"</NavLink>
         <NavLink section="rules" href="/rules"><Icon name={icons.list_checks}/>"Rules"</NavLink>
+        <NavLink section="plans" href="/plans"><Icon name={icons.flag}/>"Plans"</NavLink>
         if @me.manages {
           <NavLink section="people" href="/people"><Icon name={icons.users}/>"People"</NavLink>
         }

@@ -1,6 +1,7 @@
 // How figures are written, so that every screen agrees.
 import locale
 import ../../share/figures { Frauds }
+import ../../share/plan { Change }
 import ../../share/steps { Step }
 
 pub fn referrals(count: Int) -> Text { locale.number(count) }
@@ -27,4 +28,13 @@ pub fn rate(step: Step) -> Text {
 
 pub fn span(low: Str, high: Str) -> Text {
   if low == high { low } else { "{low} to {high}" }
+}
+
+pub fn line_change(change: Change) -> Text {
+  match change {
+    :unchanged => ""
+    :added => "Added"
+    :moved(was) => "Was {was.name}"
+    :new_figures(was) => "Figures were {referrals(was.referrals)} and {frauds(was.frauds)}"
+  }
 }

@@ -1,0 +1,54 @@
+import test_tabs { css }
+import server/scenarios { wait }
+import ../share/figures { RuleDetails, setting }
+import ./main { play }
+import ./rules
+import ./team { adopt_draft, change_settings, manager, new_team, retire, set_capacity }
+
+with scenarios, test_tabs
+
+test "before any plan is adopted, the screens say so" {
+  play(() => {
+    tab = manager().open_tab("/plans")
+    expect tab.is_visible("No plan has been adopted yet")
+    tab.visit("/plans/1")
+    expect tab.is_visible("There's no such plan.")
+  })
+}
+
+test "each plan shows its own figures, and what changed since the one before" {
+  play(() => {
+    team = new_team()
+    adopt_draft(team.maya)
+    wait(1h)
+    retire(team.bo, team.gift_cards)
+    change_settings(team.bo, team.travel, [setting(1, "Far", 35, 3.5)])
+    _ = team.ann.send(Server.rules.add(RuleDetails {
+      name: "Night",
+      settings: [setting(1, "On", 5, 0.25)],
+    }))
+
+    set_capacity(team.maya, 1_200)
+    adopt_draft(manager("omar"))
+
+    tab = team.ann.open_tab("/plans")
+    expect tab.texts(css("tbody tr")) == [
+      "Plan 2 In force Mar 1, 2027, 10:00 AM omar 1,200 230 16.75",
+      "Plan 1 Mar 1, 2027, 9:00 AM maya 200 180 21.5",
+    ]
+
+    tab.click("Plan 1")
+    expect tab.texts(css("dd")) == ["200", "180", "20 to spare", "21.5"]
+    expect tab.texts(css("tbody tr"))
+      == ["Velocity ann Mid 90 11.0", "Travel bo Far 30 3.0", "Gift cards bo All 60 7.5"]
+
+    tab.click("Replaced by plan 2")
+    expect tab.texts(css("dd")) == ["1,200", "230", "970 to spare", "16.75", "−4.75 vs. plan 1"]
+    expect tab.texts(css("tbody tr")) == [
+      "Velocity ann High Was Mid 190 13.0",
+      "Travel bo Far Figures were 30 and 3.0 35 3.5",
+      "Night ann On Added 5 0.25",
+    ]
+    expect tab.is_visible("Retired since plan 1: Gift cards")
+  })
+}
