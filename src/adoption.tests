@@ -1,6 +1,7 @@
 import calls { Edit }
 import tasks
-import server/scenarios { TestClient, kill, start }
+import test_tabs { css }
+import server/scenarios { TestClient, kill, start, wait }
 import ../share/figures { RuleDetails, setting }
 import ./main { play }
 import ./plans { ShownPlan }
@@ -100,5 +101,56 @@ test "a plan is adopted once and whole, even if the server crashes or its disk f
     _ = simulate(() => same_key.post_call(call))
     expect same_key.send(call) == 1
     expect adopted(maya, 1) == ["Velocity Mid 90", "Travel Far 30", "Gift cards All 60"]
+  })
+}
+
+// ## Through the page
+
+test "a manager reviews a plan and adopts it once, even if the reply is lost" with test_tabs {
+  play(() => {
+    team = new_team()
+    tab = team.maya.open_tab("/")
+    tab.click("Travel: Near")
+    expect tab.is_disabled("Review and adopt")
+    expect tab.is_visible("This plan is 60 over capacity, so it can't be adopted.")
+
+    tab.click("Gift cards: Off")
+    tab.click("Review and adopt")
+    expect tab.has_text(css("dialog"), "It uses 200 of 200 daily reviews, and should catch 18.25")
+    expect tab.texts(css("dialog li")) == ["Velocity Mid", "Travel Near", "Gift cards Off"]
+    tab.type("Note for the team (optional)", "Holiday travel")
+    tab.set_network(each(:ok, :lost_reply(1)))
+    tab.click("Adopt")
+    wait(10s)
+    expect tab.address() == "/plans/1" and tab.is_visible("Holiday travel")
+    expect team.ann.send(Server.plans.list()).size == 1
+  })
+}
+
+test "the review lists just what would change" with test_tabs {
+  play(() => {
+    team = new_team()
+    adopt_draft(team.maya)
+    retire(team.bo, team.gift_cards)
+    set_capacity(team.maya, 210)
+    tab = team.maya.open_tab("/")
+    tab.click("Review and adopt")
+    expect tab.has_text(css("dialog"), "It uses 200 of 210 daily reviews")
+    expect tab.texts(css("dialog li")) == ["Travel Was Far Near", "Gift cards Retired"]
+  })
+}
+
+test "figures that change during the review stop the first press" with test_tabs {
+  play(() => {
+    team = new_team()
+    tab = team.maya.open_tab("/")
+    tab.click("Review and adopt")
+    change_settings(team.bo, team.travel, [setting(1, "Far", 45, 3)])
+    wait(5s)
+    tab.click("Adopt")
+    expect tab.has_text(css("dialog"), "has changed since")
+    expect team.maya.send(Server.plans.list()).is_empty()
+    tab.click("Adopt")
+    expect adopted(team.maya, 1) == ["Velocity Mid 90", "Travel Far 45", "Gift cards All 60"]
   })
 }

@@ -3,7 +3,7 @@
 import calls { Edit }
 import server/backend { Staff, User }
 import ../share/figures { Referrals, Setting, Settings }
-import ../share/plan { settings_of }
+import ../share/plan { Line, settings_of }
 import ./access
 import ./account
 import ./adjusting
@@ -30,6 +30,7 @@ pub data Sheet {
   rules: List<SheetRule>,
   proposal: Proposal,
   obstacle: Text?,
+  in_force: List<Line>,  // This is empty until a plan has been adopted.
 }
 
 export query show(user: User, db: State) -> Sheet {
@@ -47,8 +48,15 @@ export query show(user: User, db: State) -> Sheet {
     reason: reason_for(planned[i], suggestion.settings[i], db.choices.get(active[i].id)),
   })
 
-  obstacle = adoption.obstacle(proposal, access.plan_in_force(db, user))
-  Sheet { capacity: db.capacity, refits: db.refits, rules, proposal, obstacle }
+  in_force = access.plan_in_force(db, user)
+  Sheet {
+    capacity: db.capacity,
+    refits: db.refits,
+    rules,
+    obstacle: adoption.obstacle(proposal, in_force),
+    proposal,
+    in_force: in_force?.lines else [],
+  }
 }
 
 fn reason_for(planned: Setting, suggested: Setting, choice: Int?) -> Reason {

@@ -2,6 +2,7 @@
 import editing { Draft }
 import ../../share/figures { Referrals, total_frauds, total_referrals }
 import ../../src/sheet { Sheet }
+import ./adopt_button { AdoptButton }
 import ./load_meter { LoadMeter, Spare }
 import ./words
 
@@ -43,7 +44,10 @@ pub view Summary(sheet: Sheet, manages: Bool) {
       <LoadMeter referrals={@referrals} capacity={capacity}/>
       <NothingFits sheet={sheet} capacity={capacity}/>
     }
-    if manages { <Adjustments sheet={sheet}/> }
+    if manages {
+      <Adjustments sheet={sheet}/>
+      <AdoptButton sheet={sheet}/>
+    }
   </aside>
 }
 
