@@ -37,3 +37,4 @@ Figures:
 - A rule that a manager holds stays at that setting, even over capacity and after a plan is adopted, until it's released. If that setting is removed, the rule follows the suggestion and is marked.
 - Holding a rule moves no other, unless "Refit the other rules" is on.
 - The newest plan is the one in force. A plan with no rules can't be adopted, and nor can an exact repeat of the one in force.
+- When the plan in force is added up by today's figures, a retired rule and one that isn't in the plan count as nothing, and a removed setting counts as it was adopted.

@@ -3,7 +3,7 @@
 /* The build works out the page's colors from this one. `stet doc PAGE-PARTS.look` has the other settings, and the classes. */
 @palette { color: #2f4fb5 }
 
-:root { --suggested: light-dark(#b45309, #fbbf24) }
+:root { --suggested: light-dark(#b45309, #fbbf24); --in-force: light-dark(#15803d, #4ade80) }
 
 .sign-in { width: 100%; max-width: 24rem; margin: 8vh auto 0 }
 .sign-in .emblem { width: 2.5rem; height: 2.5rem; color: var(--primary-text) }

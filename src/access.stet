@@ -4,6 +4,7 @@ import calls
 import server/backend { User }
 import server/private_rows { Private }
 import ../share/figures { RuleDetails }
+import ../share/plan { Line }
 import ./roles
 import ./state { Plan, Rule, State }
 
@@ -68,3 +69,7 @@ pub fn adopted_plan(db: State, user: User, number: Int) -> Plan? {
 }
 
 pub fn plan_in_force(db: State, user: User) -> Plan? { adopted_plan(db, user, db.plans.size()) }
+
+pub fn lines_in_force(db: State, user: User) -> List<Line> {
+  plan_in_force(db, user)?.lines else []
+}

@@ -21,6 +21,7 @@ test "each route keeps users apart" with scenarios {
     :shared("/_calls/rules/one"),
     :shared("/_calls/sheet/show"),
     :shared("/_calls/plans/*"),
+    :shared("/_calls/drift/show"),
   ])
 }
 
@@ -66,7 +67,10 @@ fn set_up_users(name: Str) -> Customer {
       "/_calls/sheet/* except /_calls/sheet/show",
     ],
     refused: [
-      (signed_out, "/_calls/account/me /_calls/plans/* /_calls/rules/* /_calls/sheet/*"),
+      (
+        signed_out,
+        "/_calls/account/me /_calls/drift/* /_calls/plans/* /_calls/rules/* /_calls/sheet/*",
+      ),
       (copy clerk, only_for_admins),
       (clerk, "/_calls/rules/* except /_calls/rules/list /_calls/rules/one"),
     ],

@@ -4,6 +4,7 @@ import server/http
 import ./account
 import ./account_mail
 import ./adoption
+import ./drift
 import ./handover
 import ./people
 import ./plans
@@ -23,6 +24,7 @@ pub fn config() -> http.Config {
 pub fn add(edit router: backend.Router) {
   account.add_routes(edit router)
   adoption.add_routes(edit router)
+  drift.add_routes(edit router)
   handover.add_routes(edit router)
   people.add_routes(edit router)
   plans.add_routes(edit router)

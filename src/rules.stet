@@ -3,7 +3,8 @@ import calls { Edit, Seen }
 import unicode
 import server/backend { Tx, User }
 import server/private_rows { Private }
-import ../share/figures { RuleDetails }
+import ../share/figures { RuleDetails, Setting }
+import ../share/plan { Line, setting_for }
 import ./access
 import ./account
 import ./state { Rule, State }
@@ -16,9 +17,10 @@ pub data ShownRule {
   updated_at: Moment,
   is_retired: Bool,
   may_edit: Bool,
+  in_force: Setting?,  // As the plan in force has it.
 }
 
-fn shown(db: State, user: User, id: Str, row: Private<Rule>) -> ShownRule {
+fn shown(db: State, user: User, id: Str, row: Private<Rule>, in_force: [Line]) -> ShownRule {
   rule = access.open(user, row)
   ShownRule {
     id,
@@ -28,16 +30,20 @@ fn shown(db: State, user: User, id: Str, row: Private<Rule>) -> ShownRule {
     updated_at: rule.updated_at,
     is_retired: rule.is_retired,
     may_edit: access.may_edit(user, row),
+    in_force: setting_for(in_force, id),
   }
 }
 
-export query list(user: User, db: State) -> List<ShownRule> {
-  db.rules.all().map(row => shown(db, user, row.key(), row.value()))
+fn look_up(db: State, user: User, id: Str) -> ShownRule {
+  shown(db, user, id, access.rule(db, id), access.lines_in_force(db, user))
 }
 
-export query one(user: User, db: State, id: Text) -> ShownRule {
-  shown(db, user, id, access.rule(db, id))
+export query list(user: User, db: State) -> List<ShownRule> {
+  in_force = access.lines_in_force(db, user)
+  db.rules.all().map(row => shown(db, user, row.key(), row.value(), in_force))
 }
+
+export query one(user: User, db: State, id: Text) -> ShownRule { look_up(db, user, id) }
 
 // Returns the new rule's id.
 export mutation add(user: User, edit db: State, edit tx: Tx, details: RuleDetails) -> Text {
@@ -71,7 +77,7 @@ export mutation update(
 export mutation set_retired(user: User, edit db: State, seen: Seen<ShownRule>, is_retired: Bool) {
   id = seen.value.id
   rule = access.rule_to_edit(db, user, id)
-  seen.check_unchanged(shown(db, user, id, access.rule(db, id)))
+  seen.check_unchanged(look_up(db, user, id))
   db.rules.put(id, Private(user.id, Rule { ..rule, is_retired }))
 }
 

@@ -3,7 +3,7 @@
 import calls { Edit }
 import server/backend { Staff, User }
 import ../share/figures { Referrals, Setting, Settings }
-import ../share/plan { Line, settings_of }
+import ../share/plan { Line, setting_for, settings_of }
 import ./access
 import ./account
 import ./adjusting
@@ -22,6 +22,7 @@ pub data SheetRule {
   suggested: Setting,
   planned: Setting,
   reason: Reason,
+  in_force: Setting?,
 }
 
 pub data Sheet {
@@ -37,6 +38,8 @@ export query show(user: User, db: State) -> Sheet {
   active = access.active_rules(db, user)
   suggestion = suggest(active.map(rule => rule.details.settings), db.capacity else 0)
   proposal = adoption.propose(db, user)
+  in_force = access.plan_in_force(db, user)
+  lines_in_force = in_force?.lines else []
   planned = settings_of(proposal.lines)
   rules = List.filled_by(active.size, i => SheetRule {
     id: active[i].id,
@@ -46,16 +49,16 @@ export query show(user: User, db: State) -> Sheet {
     suggested: suggestion.settings[i],
     planned: planned[i],
     reason: reason_for(planned[i], suggestion.settings[i], db.choices.get(active[i].id)),
+    in_force: setting_for(lines_in_force, active[i].id),
   })
 
-  in_force = access.plan_in_force(db, user)
   Sheet {
     capacity: db.capacity,
     refits: db.refits,
     rules,
     obstacle: adoption.obstacle(proposal, in_force),
     proposal,
-    in_force: in_force?.lines else [],
+    in_force: lines_in_force,
   }
 }
 

@@ -4,13 +4,16 @@ import locale
 import extra/data_table
 import ../../share/figures { total_frauds, total_referrals }
 import ../../share/plan { Line, change_in, dropped, settings_of }
+import ../../src/drift
 import ../../src/plans { ShownPlan }
+import ./drift_notice { DriftNotice }
 import ./layout { Shell }
 import ./load_meter { Spare }
 import ./words
 
 view PlanScreen(number: Int) at "/plans/{number}" in Shell {
   live adopted = await Server.plans.one(number)
+  live since_adoption = await Server.drift.show()
   live left_out = dropped(@adopted.previous else [], @adopted.lines).map(line => line.rule_name)
 
   <title>"Plan {number}"</title>
@@ -30,6 +33,9 @@ view PlanScreen(number: Int) at "/plans/{number}" in Shell {
     </header>
     if not @adopted.note.is_blank() { <p class="note">{@adopted.note}</p> }
     <Totals adopted={@adopted}/>
+    if @since_adoption is some(found) and found.plan_number == number {
+      <DriftNotice drift={found}/>
+    }
     <LinesTable lines={@adopted.lines} previous={@adopted.previous}/>
     if not @left_out.is_empty() {
       <p class="muted">"Retired since plan {number - 1}: {locale.list(@left_out)}"</p>

@@ -34,7 +34,7 @@ view RuleScreen(id: Text) at "/rules/{id}" in Shell {
       <p class="alert">"This rule is retired, so new plans leave it out."</p>
     }
     if not @rule.details.description.is_blank() { <p class="note">{@rule.details.description}</p> }
-    <SettingsTable settings={@rule.details.settings}/>
+    <SettingsTable settings={@rule.details.settings} in_force={@rule.in_force}/>
   </main>
 }
 
@@ -42,7 +42,7 @@ data SettingRow { position: Int, name: Text }
 
 SettingRow is fields.Fields
 
-view SettingsTable(settings: [Setting]) {
+view SettingsTable(settings: [Setting], in_force: Setting?) {
   live columns = [
     data_table.column("name", "Setting", sortable: false),
     figure_column("referrals", "Referrals a day"),
@@ -58,7 +58,10 @@ view SettingsTable(settings: [Setting]) {
     view cell(row, field) {
       setting = settings.get(row.position) else return
       match (field, step_up_to(settings, row.position)) {
-        ("name", _) => <strong>{setting.name}</strong>
+        ("name", _) => {
+          <strong>{setting.name}</strong>
+          if setting.id == in_force?.id { " " <span class="badge success">"In force"</span> }
+        }
         ("referrals", _) => "{words.referrals(setting.referrals)}"
         ("frauds", _) => "{words.frauds(setting.frauds)}"
         ("extra_referrals", some(step)) => "{words.referrals_change(step.extra_referrals())}"

@@ -16,6 +16,7 @@ data RuleRow {
   name: Text,
   owner: Text,
   status: Status,
+  in_force: Text,
   setting_count: Int,
   fewest_referrals: Int,
   most_referrals: Int,
@@ -35,6 +36,7 @@ fn RuleRow.new(rule: ShownRule) -> RuleRow {
     name: rule.details.name,
     owner: rule.owner,
     status: if rule.is_retired { :retired } else { :active },
+    in_force: if rule.in_force is some(setting) { setting.name } else { "" },
     setting_count: settings.size,
     fewest_referrals: referrals[0],
     most_referrals: referrals[settings.size - 1],
@@ -51,6 +53,7 @@ view RulesScreen() at "/rules" in Shell {
     data_table.column("name", "Rule"),
     data_table.column("owner", "Engineer", filter: true),
     data_table.column("status", "Status", filter: true),
+    data_table.column("in_force", "In force"),
     data_table.column("setting_count", "Settings"),
     data_table.column("most_referrals", "Referrals a day"),
     data_table.column("most_frauds", "Frauds caught a day"),
@@ -77,6 +80,7 @@ view RulesScreen() at "/rules" in Shell {
           "status" => <span class="status" class.success={row.status is :active}>
             {@table.cell_text(row, field)}
           </span>
+          "in_force" => <strong>{row.in_force}</strong>
           "most_referrals" => "{words.span(words.referrals(row.fewest_referrals), words.referrals(row.most_referrals))}"
           "most_frauds" => "{words.span(words.frauds(row.fewest_frauds), words.frauds(row.most_frauds))}"
           "updated_at" => <RelativeTime at={row.updated_at} is_past={true}/>

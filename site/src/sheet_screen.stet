@@ -1,13 +1,16 @@
 // The tuning sheet. A manager works on it, and engineers watch.
 import icons { Icon }
 import ../../src/account
+import ../../src/drift
 import ../../src/sheet
+import ./drift_notice { DriftNotice }
 import ./layout { Shell }
 import ./sheet_summary { Summary }
 import ./sheet_table { SheetTable }
 
 view SheetScreen() at "/" in Shell {
   live shown = await Server.sheet.show()
+  live since_adoption = await Server.drift.show()
   live me = await Server.account.me()
 
   <title>"Tuning sheet"</title>
@@ -23,6 +26,7 @@ view SheetScreen() at "/" in Shell {
               "Each stricter setting shows its yield: the extra frauds per 100 extra referrals."
             </p>
           </hgroup>
+          if @since_adoption is some(found) { <DriftNotice drift={found}/> }
           <SheetTable rules={@shown.rules} manages={@me.manages}/>
         </div>
         <Summary sheet={@shown} manages={@me.manages}/>

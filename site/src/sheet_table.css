@@ -28,3 +28,4 @@ button.tile:hover { border-color: var(--primary) }
 .mark { display: inline-flex }
 .mark :global(svg) { width: 0.95rem; height: 0.95rem }
 .suggested { color: var(--suggested) }
+.in-force { color: var(--in-force) }

@@ -26,6 +26,7 @@ pub view SheetTable(rules: [SheetRule], manages: Bool) {
       <small class="muted">"Pick a setting to hold its rule there."</small>
     }
     <small class="legend end"><SuggestedMark/>"Suggested"</small>
+    <small class="legend"><InForceMark/>"In force"</small>
   </div>
   <data_table.Table table={@table} label="Settings for each rule" class="sheet">
     view cell(row, field) {
@@ -104,6 +105,7 @@ view TileFace(rule: SheetRule, setting: Setting, step: Step?) {
       if step is some(up) { <b>{words.rate(up)}</b> } else { "lightest" }
       <div class="marks">
         if setting == rule.suggested { <SuggestedMark/> }
+        if setting.id == rule.in_force?.id { <InForceMark/> }
       </div>
     </div>
   </div>
@@ -113,4 +115,8 @@ view SuggestedMark() {
   <span class="mark suggested" role="img" aria-label="Suggested">
     <Icon name={icons.sparkles}/>
   </span>
+}
+
+view InForceMark() {
+  <span class="mark in-force" role="img" aria-label="In force"><Icon name={icons.flag}/></span>
 }

@@ -1,0 +1,56 @@
+import test_tabs { css }
+import server/scenarios { becomes_true }
+import ../share/figures { RuleDetails, setting }
+import ./main { play }
+import ./rules
+import ./team { adopt_draft, change_settings, new_team, retire, set_capacity, velocity }
+
+with scenarios, test_tabs
+
+test "everyone is told how the rules have moved from the plan in force" {
+  play(() => {
+    team = new_team()
+    adopt_draft(team.maya)
+    change_settings(team.ann, team.velocity, [setting(2, "Mid", 170, 12)])
+    change_settings(team.bo, team.travel, [setting(5, "Abroad", 1, 1)])
+    retire(team.bo, team.gift_cards)
+    _ = team.bo.send(Server.rules.add(RuleDetails { ..velocity(), name: "Night" }))
+
+    tab = team.ann.open_tab(each("/", "/plans/1"))
+    expect tab.texts(css(".drift strong, .drift p, .drift li")) == [
+      "The rules have changed since plan 1 was adopted.",
+      "By today's figures it sends 200 referrals a day, and the capacity is 200.",
+      "Velocity: “Mid” now has 170 referrals (was 90) and 12.0 frauds (was 11.0).",
+      "Travel: “Far” has been removed, and is counted as it was.",
+      "Night: not in that plan, so it isn't counted.",
+      "Gift cards: retired, so it isn't counted.",
+    ]
+  })
+}
+
+test "a cut in capacity brings a warning, until a plan that fits is adopted" {
+  play(() => {
+    team = new_team()
+    adopt_draft(team.maya)
+    tab = team.ann.open_tab("/")
+    expect tab.count(css(".drift")) == 0
+    set_capacity(team.maya, 179)
+    expect becomes_true(5s, () => tab.is_visible("Plan 1 is in force, but no longer fits."))
+    adopt_draft(team.maya)
+    expect becomes_true(5s, () => tab.count(css(".drift")) == 0)
+  })
+}
+
+test "the setting in force is marked, whatever the draft has" {
+  play(() => {
+    team = new_team()
+    adopt_draft(team.maya)
+    set_capacity(team.maya, 900)
+    tab = team.ann.open_tab("/")
+    expect tab.texts(css(".tile:has(.in-force) .name")) == ["Mid", "Far", "All"]
+    tab.click("Rules")
+    expect tab.texts(css("tbody strong")) == ["All", "Far", "Mid"]
+    tab.click("Velocity")
+    expect tab.texts(css("tbody tr:has(.badge) strong")) == ["Mid"]
+  })
+}
