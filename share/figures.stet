@@ -38,6 +38,12 @@ pub fn total_frauds(settings: [Setting]) -> Frauds {
   Frauds.units(settings.sum(setting => Int(setting.frauds.units)))
 }
 
+pub data Totals { referrals: Int, frauds: Frauds }
+
+pub fn Totals.new(settings: [Setting]) -> Totals {
+  Totals { referrals: total_referrals(settings), frauds: total_frauds(settings) }
+}
+
 pub type RuleName = Text
   where not it.is_blank() and it.char_count() <= 80, "Name the rule, in up to 80 characters."
 

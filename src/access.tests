@@ -22,6 +22,7 @@ test "each route keeps users apart" with scenarios {
     :shared("/_calls/sheet/show"),
     :shared("/_calls/plans/*"),
     :shared("/_calls/drift/show"),
+    :shared("/_calls/ranking/show"),
   ])
 }
 
@@ -69,7 +70,7 @@ fn set_up_users(name: Str) -> Customer {
     refused: [
       (
         signed_out,
-        "/_calls/account/me /_calls/drift/* /_calls/plans/* /_calls/rules/* /_calls/sheet/*",
+        "/_calls/account/me /_calls/drift/* /_calls/plans/* /_calls/ranking/* /_calls/rules/* /_calls/sheet/*",
       ),
       (copy clerk, only_for_admins),
       (clerk, "/_calls/rules/* except /_calls/rules/list /_calls/rules/one"),

@@ -8,6 +8,7 @@ import ./drift
 import ./handover
 import ./people
 import ./plans
+import ./ranking
 import ./reset
 import ./rules
 import ./sheet
@@ -28,6 +29,7 @@ pub fn add(edit router: backend.Router) {
   handover.add_routes(edit router)
   people.add_routes(edit router)
   plans.add_routes(edit router)
+  ranking.add_routes(edit router)
   reset.add_routes(edit router)
   rules.add_routes(edit router)
   sheet.add_routes(edit router)

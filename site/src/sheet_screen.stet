@@ -1,15 +1,24 @@
 // The tuning sheet. A manager works on it, and engineers watch.
 import icons { Icon }
+import widgets/tabs
 import ../../src/account
 import ../../src/drift
+import ../../src/ranking
 import ../../src/sheet
 import ./drift_notice { DriftNotice }
 import ./layout { Shell }
+import ./ranking_table { RankingTable }
 import ./sheet_summary { Summary }
 import ./sheet_table { SheetTable }
 
-view SheetScreen() at "/" in Shell {
+table Tab  | title: Str {
+  settings | "Settings by rule"
+  steps    | "Steps by yield"
+}
+
+view SheetScreen(edit show: Tab = :settings) at "/" in Shell {
   live shown = await Server.sheet.show()
+  live ranked = await Server.ranking.show()
   live since_adoption = await Server.drift.show()
   live me = await Server.account.me()
 
@@ -27,7 +36,21 @@ view SheetScreen() at "/" in Shell {
             </p>
           </hgroup>
           if @since_adoption is some(found) { <DriftNotice drift={found}/> }
-          <SheetTable rules={@shown.rules} manages={@me.manages}/>
+          <tabs.Tabs
+            id="sheet"
+            aria-label="Views"
+            items={Tab.all}
+            selected={@show}
+            on.select={@show = value}
+          >
+            view label(item) { {item.title} }
+          </tabs.Tabs>
+          <tabs.Panel id="sheet" class="stack">
+            match @show {
+              :settings => <SheetTable rules={@shown.rules} manages={@me.manages}/>
+              :steps => <RankingTable ranking={@ranked} capacity={@shown.capacity else 0}/>
+            }
+          </tabs.Panel>
         </div>
         <Summary sheet={@shown} manages={@me.manages}/>
       </div>

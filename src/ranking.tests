@@ -1,0 +1,28 @@
+import test_tabs { css }
+import server/scenarios
+import ./main { play }
+import ./team { new_team }
+
+with scenarios, test_tabs
+
+test "the steps are listed in order, with what more capacity would buy" {
+  play(() => {
+    tab = new_team().ann.open_tab("/")
+    tab.click("Steps by yield")
+    expect tab.has_text(css("main"), "the rules send 70 referrals and catch 9.0 frauds")
+    expect tab.texts(css("tbody tr")) == [
+      "1. Gift cards Off → All 12.5 per 100 +60 130 in all +7.5 16.5 in all Taken",
+      "2. Velocity Low → Mid 10.0 per 100 +50 180 in all +5.0 21.5 in all Taken",
+      "3. Travel Far → Near 5.3 per 100 +80 260 in all +4.25 25.75 in all Needs 60 more",
+      "4. Velocity Mid → High 2.0 per 100 +100 360 in all +2.0 27.75 in all Needs 160 more",
+    ]
+  })
+}
+
+test "a better step that didn't fit comes after the one that was taken in its place" {
+  play(() => {
+    steps = new_team(capacity: 120).ann.send(Server.ranking.show()).steps
+    expect steps.map(it => "{it.step.to.name} {it.is_taken}")
+      == ["Mid true", "All false", "Near false", "High false"]
+  })
+}
