@@ -1,6 +1,7 @@
 import test_tabs { css }
 import server/scenarios
 import ./main { play }
+import ./sheet
 import ./team { new_team }
 
 with scenarios, test_tabs
@@ -24,5 +25,21 @@ test "a better step that didn't fit comes after the one that was taken in its pl
     steps = new_team(capacity: 120).ann.send(Server.ranking.show()).steps
     expect steps.map(it => "{it.step.to.name} {it.is_taken}")
       == ["Mid true", "All false", "Near false", "High false"]
+  })
+}
+
+// The plot is 250 wide for 400 referrals, and 120 high for 30 frauds, measured from its top.
+test "the chart has the steps, the capacity and the draft in their places" {
+  play(() => {
+    team = new_team()
+    team.maya.send(Server.sheet.choose(team.gift_cards, 1))
+    tab = team.ann.open_tab("/")
+    expect tab.texts(css(".across text")) == ["0", "100", "200", "300", "400"]
+    expect tab.texts(css(".up text")) == ["0", "10", "20", "30"]
+    expect tab.attribute(css("polyline.taken"), "points") == "43.8,84.0 81.3,54.0 112.5,34.0"
+    expect tab.attribute(css("polyline.beyond"), "points") == "112.5,34.0 162.5,17.0 225.0,9.0"
+    expect tab.attribute(css("line.capacity"), "x1") == "125"
+    expect tab.attribute(css("circle.draft"), "cx") == "75"
+    expect tab.attribute(css("circle.draft"), "cy") == "64"
   })
 }

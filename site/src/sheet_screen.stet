@@ -52,7 +52,7 @@ view SheetScreen(edit show: Tab = :settings) at "/" in Shell {
             }
           </tabs.Panel>
         </div>
-        <Summary sheet={@shown} manages={@me.manages}/>
+        <Summary sheet={@shown} ranking={@ranked} manages={@me.manages}/>
       </div>
     }
   </main>

@@ -1,15 +1,16 @@
 // The panel beside the sheet, which has the capacity and what the draft plan adds up to.
 import editing { Draft }
-import ../../share/figures { Referrals, total_frauds, total_referrals }
+import ../../share/figures { Referrals, Totals }
+import ../../src/ranking { Ranking }
 import ../../src/sheet { Sheet }
 import ./adopt_button { AdoptButton }
+import ./curve { Curve }
 import ./load_meter { LoadMeter, Spare }
 import ./words
 
-pub view Summary(sheet: Sheet, manages: Bool) {
-  live planned = sheet.rules.map(rule => rule.planned)
-  live referrals = total_referrals(@planned)
-  live suggested = sheet.rules.map(rule => rule.suggested)
+pub view Summary(sheet: Sheet, ranking: Ranking, manages: Bool) {
+  live planned = Totals(sheet.rules.map(rule => rule.planned))
+  live suggested = Totals(sheet.rules.map(rule => rule.suggested))
 
   <aside class="card stack" aria-label="Draft plan">
     <h2>"Draft plan"</h2>
@@ -18,37 +19,40 @@ pub view Summary(sheet: Sheet, manages: Bool) {
     } else if sheet.capacity is some(capacity) {
       <p class="muted">"The team can review {words.referrals(capacity)} referrals a day."</p>
     }
-    <dl class="totals">
-      <div>
-        <dt>"Referrals a day"</dt>
-        <dd>{words.referrals(@referrals)}</dd>
-        <dd>
-          if sheet.capacity is some(capacity) {
-            <Spare referrals={@referrals} capacity={capacity}/>
-          } else {
-            "No capacity yet"
-          }
-        </dd>
-      </div>
-      <div>
-        <dt>"Frauds caught a day"</dt>
-        <dd>{words.frauds(total_frauds(@planned))}</dd>
-        if @planned != @suggested {
-          <dd>
-            "{words.frauds_change(total_frauds(@planned) - total_frauds(@suggested))} vs. suggested"
-          </dd>
-        }
-      </div>
-    </dl>
+    <DraftTotals planned={@planned} suggested={@suggested} capacity={sheet.capacity}/>
     if sheet.capacity is some(capacity) {
-      <LoadMeter referrals={@referrals} capacity={capacity}/>
-      <NothingFits sheet={sheet} capacity={capacity}/>
+      <LoadMeter referrals={@planned.referrals} capacity={capacity}/>
+      if ranking.start.referrals > capacity { <NothingFits fewest={ranking.start.referrals}/> }
     }
+    <Curve ranking={ranking} draft={@planned} capacity={sheet.capacity}/>
     if manages {
       <Adjustments sheet={sheet}/>
       <AdoptButton sheet={sheet}/>
     }
   </aside>
+}
+
+view DraftTotals(planned: Totals, suggested: Totals, capacity: Int?) {
+  <dl class="totals">
+    <div>
+      <dt>"Referrals a day"</dt>
+      <dd>{words.referrals(planned.referrals)}</dd>
+      <dd>
+        if capacity is some(limit) {
+          <Spare referrals={planned.referrals} capacity={limit}/>
+        } else {
+          "No capacity yet"
+        }
+      </dd>
+    </div>
+    <div>
+      <dt>"Frauds caught a day"</dt>
+      <dd>{words.frauds(planned.frauds)}</dd>
+      if planned != suggested {
+        <dd>"{words.frauds_change(planned.frauds - suggested.frauds)} vs. suggested"</dd>
+      }
+    </div>
+  </dl>
 }
 
 view CapacityForm(capacity: Referrals?) {
@@ -91,12 +95,9 @@ view Adjustments(sheet: Sheet) {
   }
 }
 
-view NothingFits(sheet: Sheet, capacity: Int) {
-  live fewest = total_referrals(sheet.rules.map(rule => rule.settings[0]))
-
-  if @fewest > capacity {
-    <p class="alert danger">
-      "Even the lightest settings send {words.referrals(@fewest)} referrals a day. A plan needs more capacity, or lighter settings from the engineers."
-    </p>
-  }
+view NothingFits(fewest: Int) {
+  <p class="alert danger">
+    "Even the lightest settings send {words.referrals(fewest)} referrals a day. "
+    "A plan needs more capacity, or lighter settings from the engineers."
+  </p>
 }
