@@ -15,7 +15,9 @@ pub type Change = unchanged | added | moved(was: Setting) | new_figures(was: Set
 
 pub fn change_in(line: Line, earlier: [Line]) -> Change {
   was = setting_for(earlier, line.rule_id) else return :added
-  if was.id != line.setting.id { return :moved(was) }
+
+  // A name often gives the threshold, so a new one may be a real change.
+  if was.id != line.setting.id or was.name != line.setting.name { return :moved(was) }
   if was.has_same_figures(line.setting) { :unchanged } else { :new_figures(was) }
 }
 

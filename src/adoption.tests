@@ -136,7 +136,7 @@ test "the review lists just what would change" with test_tabs {
     tab = team.maya.open_tab("/")
     tab.click("Review and adopt")
     expect tab.has_text(css("dialog"), "It uses 200 of 210 daily reviews")
-    expect tab.texts(css("dialog li")) == ["Travel Was Far Near", "Gift cards Retired"]
+    expect tab.texts(css("dialog li")) == ["Travel Was “Far” Near", "Gift cards Retired"]
   })
 }
 

@@ -11,7 +11,7 @@ pub type Difference =
   | added
   | retired
   | setting_removed(was: Setting)
-  | new_figures(was: Setting, now: Setting)
+  | edited(was: Setting, now: Setting)
 
 pub data DriftedRule { key id: Text, name: Text, difference: Difference }
 
@@ -43,7 +43,7 @@ fn drifted(rule: ActiveRule, lines: [Line]) -> DriftedRule? {
 fn difference_in(rule: ActiveRule, lines: [Line]) -> Difference? {
   was = setting_for(lines, rule.id) else return :added
   now = adjusting.find(rule.details.settings, was.id) else return :setting_removed(was)
-  if now.has_same_figures(was) { none } else { :new_figures(was, now) }
+  if now == was { none } else { :edited(was, now) }
 }
 
 fn retired(lines: [Line], active: [ActiveRule]) -> List<DriftedRule> {

@@ -20,11 +20,23 @@ test "everyone is told how the rules have moved from the plan in force" {
     expect tab.texts(css(".drift strong, .drift p, .drift li")) == [
       "The rules have changed since plan 1 was adopted.",
       "By today's figures it sends 200 referrals a day, and the capacity is 200.",
-      "Velocity: “Mid” now has 170 referrals (was 90) and 12.0 frauds (was 11.0).",
+      "Velocity: “Mid” now sends 170 (was 90) and catches 12.0 (was 11.0).",
       "Travel: “Far” has been removed, and is counted as it was.",
       "Night: not in that plan, so it isn't counted.",
       "Gift cards: retired, so it isn't counted.",
     ]
+  })
+}
+
+test "a setting that's only renamed counts as changed" {
+  play(() => {
+    team = new_team()
+    adopt_draft(team.maya)
+    change_settings(team.bo, team.travel, [setting(1, "Abroad", 30, 3)])
+    tab = team.maya.open_tab("/")
+    expect tab.texts(css(".drift li")) == ["Travel: “Far” now has the name “Abroad”."]
+    tab.click("Review and adopt")
+    expect tab.texts(css("dialog li")) == ["Travel Was “Far” Abroad"]
   })
 }
 

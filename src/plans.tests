@@ -45,7 +45,7 @@ test "each plan shows its own figures, and what changed since the one before" {
     tab.click("Replaced by plan 2")
     expect tab.texts(css("dd")) == ["1,200", "230", "970 to spare", "16.75", "−4.75 vs. plan 1"]
     expect tab.texts(css("tbody tr")) == [
-      "Velocity ann High Was Mid 190 13.0",
+      "Velocity ann High Was “Mid” 190 13.0",
       "Travel bo Far Figures were 30 and 3.0 35 3.5",
       "Night ann On Added 5 0.25",
     ]

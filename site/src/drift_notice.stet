@@ -1,4 +1,6 @@
 // Tells everyone when the plan in force no longer matches the rules, or no longer fits.
+import locale
+import ../../share/figures { Setting }
 import ../../src/drift { Difference, Drift }
 import ./words
 
@@ -33,11 +35,20 @@ fn describe(difference: Difference) -> Text {
     :added => "not in that plan, so it isn't counted."
     :retired => "retired, so it isn't counted."
     :setting_removed(was) => "“{was.name}” has been removed, and is counted as it was."
-    :new_figures(was, now) => {
-      referrals =
-        "{words.referrals(now.referrals)} referrals (was {words.referrals(was.referrals)})"
-      frauds = "{words.frauds(now.frauds)} frauds (was {words.frauds(was.frauds)})"
-      "“{now.name}” now has {referrals} and {frauds}."
-    }
+    :edited(was, now) => "“{was.name}” now {locale.list(edits(was, now))}."
   }
+}
+
+fn edits(was: Setting, now: Setting) -> List<Text> {
+  var parts = List<Text>()
+  if now.name != was.name { parts.push("has the name “{now.name}”") }
+  if now.referrals != was.referrals {
+    parts.push("sends {words.referrals(now.referrals)} (was {words.referrals(was.referrals)})")
+  }
+
+  if now.frauds != was.frauds {
+    parts.push("catches {words.frauds(now.frauds)} (was {words.frauds(was.frauds)})")
+  }
+
+  parts
 }

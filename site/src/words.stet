@@ -34,7 +34,7 @@ pub fn line_change(change: Change) -> Text {
   match change {
     :unchanged => ""
     :added => "Added"
-    :moved(was) => "Was {was.name}"
+    :moved(was) => "Was “{was.name}”"
     :new_figures(was) => "Figures were {referrals(was.referrals)} and {frauds(was.frauds)}"
   }
 }
