@@ -14,8 +14,8 @@ test "the steps are listed in order, with what more capacity would buy" {
     expect tab.texts(css("tbody tr")) == [
       "1. Gift cards Off → All 12.5 per 100 +60 130 in all +7.5 16.5 in all Taken",
       "2. Velocity Low → Mid 10.0 per 100 +50 180 in all +5.0 21.5 in all Taken",
-      "3. Travel Far → Near 5.3 per 100 +80 260 in all +4.25 25.75 in all Needs 60 more",
-      "4. Velocity Mid → High 2.0 per 100 +100 360 in all +2.0 27.75 in all Needs 160 more",
+      "3. Travel Far → Near 5.3 per 100 +80 260 in all +4.25 25.75 in all Would be 60 over",
+      "4. Velocity Mid → High 2.0 per 100 +100 360 in all +2.0 27.75 in all Would be 160 over",
     ]
   })
 }

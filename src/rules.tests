@@ -67,6 +67,7 @@ test "a manager can't add a rule" with test_tabs {
   play(() => {
     maya = manager()
     expect not maya.open_tab("/rules").is_visible("New rule")
+    expect maya.open_tab("/rules/new").is_disabled("Add rule")
     expect maya.send(Server.rules.add(velocity())) fails e
       and e.message == "Only an engineer can add or change a rule."
   })

@@ -13,7 +13,7 @@ PlanRow is fields.Fields
 view PlansScreen() at "/plans" in Shell {
   live adopted = await Server.plans.list()
   live columns = [
-    data_table.column("plan.number", "Plan"),
+    data_table.column("plan.number", "Plan", sortable: false),
     data_table.column("plan.adopted_at", "Adopted"),
     data_table.column("plan.adopted_by", "By"),
     data_table.column("plan.note", "Note", sortable: false, cell_class: "wrap"),

@@ -51,7 +51,7 @@ view StepCell(ranked: RankedStep, field: Str, capacity: Int) {
     />
     "outcome" if ranked.is_taken => <span class="status success">"Taken"</span>
     "outcome" => <span class="status">
-      "Needs {words.referrals(totals.referrals - capacity)} more"
+      "Would be {words.referrals(totals.referrals - capacity)} over"
     </span>
     else => <TwoLines
       main="{ranked.number}. {ranked.rule_name}"

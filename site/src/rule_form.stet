@@ -3,12 +3,14 @@ import editing { Draft }
 import icons { Icon }
 import router
 import ../../share/figures { RuleDetails, Setting, SettingName, max_settings }
+import ../../src/account
 import ../../src/rules
 import ./layout { Field, Shell }
 
 const usual_names: List<SettingName> = ["Lenient", "Standard", "Strict"]
 
 view NewRuleScreen() at "/rules/new" in Shell {
+  live me = await Server.account.me()
   var draft = Draft<RuleDetails>.blank().preset((edit new) => {
     for i, name in usual_names {
       edit setting = new.settings.add()
@@ -20,6 +22,9 @@ view NewRuleScreen() at "/rules/new" in Shell {
   <title>"New rule"</title>
   <main class="flow narrow">
     <h1>"New rule"</h1>
+    if @me.manages {
+      <p class="alert warning">"Only an engineer can add a rule."</p>
+    }
     <form
       class="card"
       edits={edit @draft}
@@ -32,7 +37,7 @@ view NewRuleScreen() at "/rules/new" in Shell {
       <RuleFields rule={edit @draft}/>
       <footer>
         <button type="button" on.click={router.push("/rules")}>"Cancel"</button>
-        <button class="primary">"Add rule"</button>
+        <button class="primary" disabled={@me.manages}>"Add rule"</button>
       </footer>
     </form>
   </main>

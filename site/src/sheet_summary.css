@@ -1,4 +1,5 @@
 aside { --gap: 0.85rem; order: -1 }
+aside > :global(button) { width: 100% }
 
 /* The totals stay in sight while the rules scroll. */
 @media (min-width: 64rem) {

@@ -25,8 +25,10 @@ pub view SheetTable(rules: [SheetRule], manages: Bool) {
     if manages {
       <small class="muted">"Pick a setting to hold its rule there."</small>
     }
-    <small class="legend end"><SuggestedMark/>"Suggested"</small>
-    <small class="legend"><InForceMark/>"In force"</small>
+    <div class="row end">
+      <small class="legend"><SuggestedMark/>"Suggested"</small>
+      <small class="legend"><InForceMark/>"In force"</small>
+    </div>
   </div>
   <data_table.Table table={@table} label="Settings for each rule" class="sheet">
     view cell(row, field) {
