@@ -52,3 +52,15 @@ test "each plan shows its own figures, and what changed since the one before" {
     expect tab.is_visible("Retired since plan 1: Gift cards")
   })
 }
+
+test "a plan downloads with the figures that it was adopted with" {
+  play(() => {
+    team = new_team()
+    adopt_draft(team.maya)
+    change_settings(team.bo, team.travel, [setting(1, "Far", 35, 3.5)])
+    tab = team.ann.open_tab("/plans/1")
+    tab.click("Download CSV")
+    expect tab.downloads()[0].text().lines()[1..].join("; ")
+      == "Velocity,ann,Mid,90,11.00; Travel,bo,Far,30,3.00; Gift cards,bo,All,60,7.50"
+  })
+}

@@ -1,5 +1,7 @@
 // One adopted plan, as it was on the day, and how it differs from the one before.
+import browser
 import fields
+import icons { Icon }
 import locale
 import extra/data_table
 import ../../share/figures { total_frauds, total_referrals }
@@ -9,6 +11,7 @@ import ../../src/plans { ShownPlan }
 import ./drift_notice { DriftNotice }
 import ./layout { Shell }
 import ./load_meter { Spare }
+import ./plan_csv { as_csv }
 import ./words
 
 view PlanScreen(number: Int) at "/plans/{number}" in Shell {
@@ -30,9 +33,13 @@ view PlanScreen(number: Int) at "/plans/{number}" in Shell {
         </div>
         <p>"Adopted by {@adopted.adopted_by} on {locale.date_time(@adopted.adopted_at)}"</p>
       </hgroup>
+      <button on.click={Files.download(File([as_csv(@adopted.lines)], "plan-{number}.csv"))}>
+        <Icon name={icons.download}/>
+        "Download CSV"
+      </button>
     </header>
     if not @adopted.note.is_blank() { <p class="note">{@adopted.note}</p> }
-    <Totals adopted={@adopted}/>
+    <PlanTotals adopted={@adopted}/>
     if @since_adoption is some(found) and found.plan_number == number {
       <DriftNotice drift={found}/>
     }
@@ -43,7 +50,7 @@ view PlanScreen(number: Int) at "/plans/{number}" in Shell {
   </main>
 }
 
-view Totals(adopted: ShownPlan) {
+view PlanTotals(adopted: ShownPlan) {
   live settings = settings_of(adopted.lines)
 
   <dl class="stats">
