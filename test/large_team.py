@@ -1,0 +1,92 @@
+#!/usr/bin/env python3
+"""Plans for 500 rules of 8 settings each on the built server, and checks what's adopted."""
+import http.cookiejar
+import json
+import os
+import random
+import re
+import subprocess
+import time
+import urllib.request
+import uuid
+
+URL = os.environ["URL"]
+PASSWORD = "a-password"
+RULE_COUNT = 500
+CAPACITY = 90_000
+
+
+def wait_for(attempt):
+    deadline = time.monotonic() + 60
+    while time.monotonic() < deadline:
+        try:
+            if result := attempt():
+                return result
+        except OSError:
+            pass  # The server isn't listening yet.
+        time.sleep(0.1)
+    raise TimeoutError
+
+
+def new_client():
+    cookies = urllib.request.HTTPCookieProcessor(http.cookiejar.CookieJar())
+    opener = urllib.request.build_opener(cookies, urllib.request.ProxyHandler({}))
+
+    def call(export, **arguments):
+        headers = {"Content-Type": "application/json", "Origin": URL, "Idempotency-Key": uuid.uuid4().hex}
+        request = urllib.request.Request(f"{URL}/_calls/{export}", json.dumps(arguments).encode(), headers)
+        return json.loads(opener.open(request, timeout=60).read() or "null")
+
+    return call
+
+
+def signed_in(email):
+    call = new_client()
+    call("account/sign_in", email=email, password=PASSWORD)
+    return call
+
+
+def invite_engineer(admin):
+    admin("people/invite", name="Ann", email="ann@example.com", role="engineer")
+    link = wait_for(lambda: re.search(r"/reset#([\w.-]+)", open("server.log").read()))
+    new_client()("reset/set_password", code=link[1], password=PASSWORD)
+    return signed_in("ann@example.com")
+
+
+def made_up_settings(chance):
+    """Each step yields less than the one before, so the suggestion has to take them one at a time."""
+    referrals = hundredths = 0
+    for level, rate in enumerate(sorted(chance.sample(range(1, 40), 8), reverse=True)):
+        extra = chance.randint(5, 60)
+        referrals += extra
+        hundredths += extra * rate
+        yield {"id": level, "name": f"Level {level}", "referrals": referrals, "frauds": hundredths / 100}
+
+
+def check():
+    admin = wait_for(lambda: signed_in("admin@example.com"))
+    engineer, chance = invite_engineer(admin), random.Random(1)
+    for number in range(RULE_COUNT):
+        details = {"name": f"Rule {number}", "description": "", "settings": list(made_up_settings(chance))}
+        engineer("rules/add", details=details)
+
+    admin("sheet/set_capacity", change={"was": None, "now": CAPACITY})
+    started = time.monotonic()
+    sheet, ranking = admin("sheet/show"), admin("ranking/show")
+    print(f"The sheet and its steps took {time.monotonic() - started:.2f} s.")
+    assert len(ranking["steps"]) == RULE_COUNT * 7
+
+    number = admin("adoption/adopt", seen=sheet["proposal"], note="")
+    lines = engineer("plans/one", number=number)["lines"]
+    assert [line["rule_name"] for line in lines] == [f"Rule {n}" for n in range(RULE_COUNT)]
+    assert CAPACITY - 60 < sum(line["setting"]["referrals"] for line in lines) <= CAPACITY
+
+
+settings = {**os.environ, "ADMIN_EMAIL": "admin@example.com", "ADMIN_PASSWORD": PASSWORD, "SMTP": "log"}
+with open("server.log", "w") as log:
+    server = subprocess.Popen([os.environ["PROGRAM"]], env=settings, stdout=log, stderr=log)
+try:
+    check()
+finally:
+    server.terminate()
+    server.wait()
