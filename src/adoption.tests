@@ -94,6 +94,32 @@ test "of two managers who adopt at once, one succeeds" {
   })
 }
 
+test "an adoption that races with an engineer's edit has the figures that were seen, or is refused" {
+  play(() => {
+    team = new_team()
+    call = adopting(team.maya)
+    heavier =
+      Edit.of(velocity(), RuleDetails { ..velocity(), settings: [setting(2, "Mid", 100, 11)] })
+    simulate(only: [], () => {
+      replies = tasks.map_index(2, i => {
+        if i == 0 {
+          team.maya.post_call(call)
+        } else {
+          team.ann.post_call(Server.rules.update(team.velocity, heavier))
+        }
+      })
+
+      expect replies[1].status() == 200
+      if replies[0].status() == 200 {
+        expect adopted(team.maya, 1)[0] == "Velocity Mid 90"
+      } else {
+        expect replies[0].contains("The sheet has changed")
+        expect team.maya.send(Server.plans.list()).is_empty()
+      }
+    })
+  })
+}
+
 test "a plan is adopted once and whole, even if the server crashes or its disk fails" {
   play(() => {
     maya = new_team().maya

@@ -43,3 +43,12 @@ test "only a manager hands a rule over, to an active engineer, from the owner th
     expect maya.send(Server.handover.give(seen, ann_id)) fails e and e.code == "changed_elsewhere"
   })
 }
+
+test "an engineer who is promoted can no longer change their rule's figures" {
+  play(() => {
+    (ann, ann_id) = invited("ann")
+    id = ann.send(Server.rules.add(velocity()))
+    signed_in("admin").send(Server.people.set_role(ann_id, :manager))
+    expect change_settings(ann, id, [setting(1, "Low", 1, 1)]) fails e and e.kind is :forbidden
+  })
+}

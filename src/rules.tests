@@ -136,3 +136,14 @@ test "only its engineer retires a rule, and they can restore it" with test_tabs 
     expect not ann.send(Server.rules.one(id)).is_retired
   })
 }
+
+test "the server refuses impossible figures that didn't come from the form" {
+  play(() => {
+    (frauds, status) = each(("10", 200), ("10.01", 400), ("-1", 400))
+    body = `{"details":{"name":"A","description":"","settings":[SETTING]}}`
+      .replace("SETTING", `{"id":1,"name":"On","referrals":10,"frauds":FRAUDS}`)
+      .replace("FRAUDS", frauds)
+    ann = joined("ann").with_header("idempotency-key", "by-hand")
+    expect ann.post("/_calls/rules/add", body).status() == status
+  })
+}
