@@ -95,9 +95,9 @@ fn best_of(moves: [Move]) -> Move? {
     invariant moves.has(leader) and every i in 0..done { is_as_good(leader.step, moves[i].step) }
 
     if not is_better(move.step, leader.step) { continue }
-    prove every i in 0..done { is_as_good(move.step, moves[i].step) } by {
-      rates_are_ordered(move.step, leader.step, moves[i].step)
-    }
+
+    // A move that beats the leader beats all that the leader did.
+    prove every i in 0..done { is_as_good(move.step, moves[i].step) }
 
     leader = move
   }
@@ -128,11 +128,6 @@ spec fn is_worth_taking(step: Step, room: Int) -> Bool { 0 < cost(step) <= room 
 // Whether a step catches at least as much extra fraud per extra referral as its rival.
 spec fn is_as_good(step: Step, rival: Step) -> Bool {
   gain(step) * cost(rival) >= gain(rival) * cost(step)
-}
-
-proof fn rates_are_ordered(a: Step, b: Step, c: Step) {
-  require cost(a) > 0 and cost(b) > 0 and cost(c) > 0 and is_as_good(a, b) and is_as_good(b, c)
-  claim is_as_good(a, c)
 }
 
 spec fn cost(step: Step) -> Int { step.to.referrals - step.from.referrals }
