@@ -66,3 +66,15 @@ test "the setting in force is marked, whatever the draft has" {
     expect tab.texts(css("tbody tr:has(.badge) strong")) == ["Mid"]
   })
 }
+
+test "a plan that has been replaced carries no warning" {
+  play(() => {
+    team = new_team()
+    adopt_draft(team.maya)
+    set_capacity(team.maya, 300)
+    adopt_draft(team.maya)
+    set_capacity(team.maya, 100)
+    expect team.ann.open_tab("/plans/1").count(css(".drift")) == 0
+    expect team.ann.open_tab("/plans/2").count(css(".drift")) == 1
+  })
+}

@@ -52,3 +52,11 @@ test "an engineer who is promoted can no longer change their rule's figures" {
     expect change_settings(ann, id, [setting(1, "Low", 1, 1)]) fails e and e.kind is :forbidden
   })
 }
+
+test "someone who hasn't accepted their invitation isn't offered a rule" {
+  play(() => {
+    (maya, _) = (manager(), invited("ann"))
+    maya.send(Server.people.invite("cy", "cy@example.com", :engineer))
+    expect maya.send(Server.handover.engineers()).map(it => it.name) == ["ann"]
+  })
+}

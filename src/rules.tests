@@ -147,3 +147,16 @@ test "the server refuses impossible figures that didn't come from the form" {
     expect ann.post("/_calls/rules/add", body).status() == status
   })
 }
+
+test "saving a rule as it was doesn't make its figures look fresh" {
+  play(() => {
+    ann = joined("ann")
+    id = ann.send(Server.rules.add(velocity()))
+    added_at = ann.send(Server.rules.one(id)).updated_at
+    wait(1m)
+    change_settings(ann, id, velocity().settings)
+    expect ann.send(Server.rules.one(id)).updated_at == added_at
+    change_settings(ann, id, [setting(1, "Low", 45, 6)])
+    expect ann.send(Server.rules.one(id)).updated_at > added_at
+  })
+}

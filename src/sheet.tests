@@ -72,3 +72,20 @@ test "only a manager sets the capacity, and not from an old screen" {
       and e.code == "changed_elsewhere"
   })
 }
+
+test "the bar shows the share of the capacity that's used, and any excess" {
+  play(() => {
+    (capacity, within, over) = each((200, "90", "0"), (56, "80", "20"))
+    tab = new_team(Referrals(capacity)).ann.open_tab("/")
+    expect tab.attribute(css(".meter .within"), "style") == "width: {within}%;"
+    expect tab.attribute(css(".meter .over"), "style") == "width: {over}%;"
+  })
+}
+
+test "a small yield isn't rounded to nothing" {
+  play(() => {
+    team = new_team()
+    change_settings(team.bo, team.travel, [setting(1, "Off", 0, 0), setting(2, "On", 2_500, 1)])
+    expect team.ann.open_tab("/").is_visible("0.04 per 100")
+  })
+}
