@@ -11,6 +11,7 @@ pub data Suggestion { settings: List<Setting>, moves: List<Move> }
 pub fn suggest(rules: [Settings], capacity: Int) -> Suggestion {
   claim is_plan(rules, result.settings)
   claim total_referrals(result.settings) <= max(capacity, total_referrals(rules.map(lightest)))
+  claim leaves_nothing_idle(rules, result.settings, capacity)
 
   climb(rules, rules.map(lightest), capacity)
 }
@@ -31,15 +32,7 @@ pub fn climb(rules: [Settings], start: [Setting], capacity: Int) -> Suggestion {
   // Nobody is given more to review on a rule without catching more fraud for it.
   claim every rule in 0..rules.size { is_no_worse(result.settings[rule], start[rule]) }
 
-  // No reviews are left idle that a stricter setting could use.
-  claim every rule in 0..rules.size {
-    every to in rules[rule] {
-      not is_worth_taking(
-        Step { from: result.settings[rule], to },
-        capacity - total_referrals(result.settings),
-      )
-    }
-  }
+  claim leaves_nothing_idle(rules, result.settings, capacity)
 
   var settings: List<Setting> = start, moves = List<Move>()
   loop {
@@ -117,6 +110,14 @@ fn is_better(step: Step, other: Step) -> Bool {
 
 pub spec fn is_plan(rules: [Settings], settings: [Setting]) -> Bool {
   settings.size == rules.size and every rule in 0..rules.size { rules[rule].has(settings[rule]) }
+}
+
+// Whether no stricter setting could catch more fraud with the reviews that are left over.
+spec fn leaves_nothing_idle(rules: [Settings], settings: [Setting], capacity: Int) -> Bool {
+  room = capacity - total_referrals(settings)
+  settings.size == rules.size and every rule in 0..rules.size {
+    every to in rules[rule] { not is_worth_taking(Step { from: settings[rule], to }, room) }
+  }
 }
 
 spec fn is_no_worse(setting: Setting, start: Setting) -> Bool {
