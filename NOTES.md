@@ -3,6 +3,7 @@
 ## Open questions
 - **May a step skip a setting?** Here it may. Otherwise a poor middle setting would hide a good strict one behind it.
 - **What if the best step doesn't fit?** Here the suggestion passes over it, and goes on with the best one that does.
+- **Should the app look for the very best plan?** Here it follows the brief's step-by-step method, which can miss a better mix when a large step just fails to fit. The sheet says so.
 - **May a plan switch a rule off?** Only if its engineer has given it a setting with no referrals.
 - **What if new figures put the adopted plan over capacity?** Here it stays in force as it was adopted, and everyone is warned.
 - **Should an admin be able to plan?** Here an admin can do all that a manager can, so that the first account can be the operations manager's.
