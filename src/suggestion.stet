@@ -11,10 +11,22 @@ pub data Suggestion { settings: List<Setting>, moves: List<Move> }
 pub fn suggest(rules: [Settings], capacity: Int) -> Suggestion {
   claim is_plan(rules, result.settings)
   claim total_referrals(result.settings) <= max(capacity, total_referrals(rules.map(lightest)))
+
+  // It fits if any plan would.
+  claim every other: List<Setting> {
+    if is_plan(rules, other) { load(result.settings) <= max(capacity, load(other)) }
+  }
+
   claim follows_method(rules, rules.map(lightest), result.moves, capacity)
   claim result.settings == after_moves(rules.map(lightest), result.moves)
   claim leaves_nothing_idle(rules, result.settings, capacity)
   claim every rule in 0..rules.size { wastes_nothing(rules[rule], result.settings[rule]) }
+
+  prove every other: List<Setting> {
+    if is_plan(rules, other) { load(rules.map(lightest)) <= load(other) }
+  } by {
+    lighter_settings_send_fewer(rules.map(lightest), other)
+  }
 
   climb(rules, rules.map(lightest), capacity)
 }
@@ -139,6 +151,9 @@ pub spec fn is_plan(rules: [Settings], settings: [Setting]) -> Bool {
   settings.size == rules.size and every rule in 0..rules.size { rules[rule].has(settings[rule]) }
 }
 
+// How many referrals a plan sends in a day.
+pub spec fn load(settings: [Setting]) -> Int { settings.sum(setting => setting.referrals) }
+
 // The plan that these moves lead to.
 pub spec fn after_moves(start: [Setting], moves: [Move]) -> [Setting] {
   claim result.size == start.size
@@ -161,7 +176,7 @@ pub spec fn follows_method(
 }
 
 pub spec fn is_best_move(rules: [Settings], current: [Setting], move: Move, capacity: Int) -> Bool {
-  room = capacity - current.sum(setting => setting.referrals)
+  room = capacity - load(current)
   current.size == rules.size
     and move.rule < rules.size
     and move.step.from == current[move.rule]
@@ -233,4 +248,12 @@ proof fn best_move_wastes_nothing(
       gain(rival) * cost(move.step) > gain(move.step) * cost(rival)
     }
   }
+}
+
+proof fn lighter_settings_send_fewer(lighter: [Setting], other: [Setting]) {
+  require lighter.size == other.size
+  require every i in 0..lighter.size { lighter[i].referrals <= other[i].referrals }
+  claim load(lighter) <= load(other)
+
+  if lighter.size > 0 { lighter_settings_send_fewer(lighter[1..], other[1..]) }
 }
