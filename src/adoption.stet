@@ -6,8 +6,9 @@ import ../share/figures { Note, Referrals, Setting, total_referrals }
 import ../share/plan { Line, settings_of }
 import ./access { ActiveRule }
 import ./account
-import ./adjusting { adjust }
+import ./adjusting { adjust, is_held, keeps_choices }
 import ./state { Plan, State }
+import ./suggestion { is_plan, load, suggest }
 
 // The plan that would be adopted now. It has its number, so that of two managers who decide at
 // once, the second is told.
@@ -15,9 +16,19 @@ pub data Proposal { number: Int, capacity: Referrals?, lines: List<Line> }
 
 pub fn propose(db: State, user: User) -> Proposal {
   claim state.covers(result.lines, db.rules)
+  claim state.keeps_holds(result.lines, db)
+
+  // With "Refit the other rules" on, it fits if any plan with the held settings would.
+  claim every other: List<Line> {
+    if db.refits and state.covers(other, db.rules) and state.keeps_holds(other, db) {
+      referrals_of(result.lines) <= max(db.capacity else 0, referrals_of(other))
+    }
+  }
 
   active = access.active_rules(db, user)
-  planned = planned_settings(db, active)
+  rules = active.map(rule => rule.details.settings)
+  choices = active.map(rule => db.choices.get(rule.id))
+  planned = adjust(rules, choices, db.capacity else 0, db.refits)
   lines = List.filled_by(active.size, i => Line {
     rule_id: active[i].id,
     rule_name: active[i].details.name,
@@ -25,17 +36,23 @@ pub fn propose(db: State, user: User) -> Proposal {
     setting: planned[i],
   })
 
+  prove referrals_of(lines) == load(planned) by { prove lines.map(line => line.setting) == planned }
+  prove every other: List<Line> {
+    if db.refits and state.covers(other, db.rules) and state.keeps_holds(other, db) {
+      load(planned) <= max(db.capacity else 0, referrals_of(other))
+    }
+  } by {
+    spec settings = other.map(line => line.setting)
+    prove other.size == active.size and every i in 0..active.size { other[i].rule_id == active[i].id }
+    prove is_plan(rules, settings)
+    prove keeps_choices(rules, choices, settings)
+    prove load(settings) == referrals_of(other)
+  }
+
   Proposal { number: db.plans.size() + 1, capacity: db.capacity, lines }
 }
 
-// The draft plan's setting for each of the rules.
-fn planned_settings(db: State, active: [ActiveRule]) -> List<Setting> {
-  claim result.size == active.size
-  claim every i in 0..active.size { active[i].details.settings.has(result[i]) }
-
-  choices = active.map(rule => db.choices.get(rule.id))
-  adjust(active.map(rule => rule.details.settings), choices, db.capacity else 0, db.refits)
-}
+spec fn referrals_of(lines: [Line]) -> Int { lines.sum(line => line.setting.referrals) }
 
 // Returns why a proposal can't be adopted, or none if it can. The sheet shows this too.
 pub fn obstacle(proposal: Proposal, in_force: Plan?) -> Text? {

@@ -123,6 +123,14 @@ pub State is saved_state.Stored {
 
     kept_whole = tx.keeps_rule("a new plan has exactly one setting of each active rule", is_whole)
     proved require kept_whole
+
+    is_as_held = plans.all_changes(before.plans, (_, _, new_row) => {
+      row = new_row else return true
+      keeps_holds(inside(row).lines, after)
+    })
+
+    kept_holds = tx.keeps_rule("a new plan has each setting that a manager holds", is_as_held)
+    proved require kept_holds
   }
 }
 
@@ -133,6 +141,15 @@ pub fn covers(lines: [Line], rules: Rules) -> Bool {
       line => rules.get(line.rule_id) is some(row)
         and inside(row).details.settings.has(line.setting)
     )
+}
+
+// Whether each rule that a manager holds is at that setting, unless the setting has been removed.
+pub fn keeps_holds(lines: [Line], db: State) -> Bool {
+  lines.all(line => {
+    held = db.choices.get(line.rule_id) else return true
+    row = db.rules.get(line.rule_id) else return true
+    line.setting.id == held or inside(row).details.settings.all(setting => setting.id != held)
+  })
 }
 
 pub fn active_ids(rules: Rules) -> List<Text> {

@@ -99,3 +99,11 @@ test "a new plan has exactly one setting of each active rule" {
   expect not may_adopt([line_for("old"), line_for(each("old", "retired", "unknown"), off)])
   expect not may_adopt([line_for("old", setting(1, "Low", 9, 1))])
 }
+
+test "a new plan has each setting that a manager holds, unless it has been removed" {
+  (held, is_kept) = each((1, true), (3, false), (9, true))
+  expect is_kept == manager_may(current => {
+    current.choices.put("old", held)
+    current.plans.put(2, plan_of([line_for("old")]))
+  })
+}
