@@ -17,6 +17,7 @@ pub data Proposal { number: Int, capacity: Referrals?, lines: List<Line> }
 pub fn propose(db: State, user: User) -> Proposal {
   claim state.covers(result.lines, db.rules)
   claim state.keeps_holds(result.lines, db)
+  claim state.has_current_names(result.lines, db)
 
   // With "Refit the other rules" on, it fits if any plan with the held settings would.
   claim every other: List<Line> {
@@ -98,7 +99,7 @@ export mutation adopt(
     capacity: proposal.capacity else panic("having no capacity is an obstacle"),
     lines: proposal.lines,
     note,
-    adopted_by: account.name_of(db, user.id),
+    adopted_by: account.name_of(db, tx.user_id),
     adopted_at: tx.now,
   }
 

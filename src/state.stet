@@ -6,6 +6,7 @@ import server/saved_state
 import server/store
 import ../share/figures { Note, Referrals, RuleDetails }
 import ../share/plan { Line }
+import ./account
 import ./roles { Role }
 
 // A form shows the message that follows each `where`.
@@ -107,31 +108,54 @@ pub State is saved_state.Stored {
     kept_adopters = tx.keeps_rule("only a manager adopts a plan, in their own name", by_manager)
     proved require kept_adopters
 
-    fits = plans.all_changes(before.plans, (_, _, new_row) => {
-      row = new_row else return true
-      capacity is some(limit)
-        and inside(row).lines.sum(line => Int(line.setting.referrals)) <= limit
+    fits = all_new_plans(before, after, (_, plan) => {
+      capacity is some(limit) and plan.lines.sum(line => Int(line.setting.referrals)) <= limit
     })
 
     kept_capacity = tx.keeps_rule("no plan is adopted over capacity", fits)
     proved require kept_capacity
 
-    is_whole = plans.all_changes(before.plans, (_, _, new_row) => {
-      row = new_row else return true
-      covers(inside(row).lines, rules)
-    })
-
+    is_whole = all_new_plans(before, after, (_, plan) => covers(plan.lines, rules))
     kept_whole = tx.keeps_rule("a new plan has exactly one setting of each active rule", is_whole)
     proved require kept_whole
 
-    is_as_held = plans.all_changes(before.plans, (_, _, new_row) => {
-      row = new_row else return true
-      keeps_holds(inside(row).lines, after)
-    })
-
+    is_as_held = all_new_plans(before, after, (_, plan) => keeps_holds(plan.lines, after))
     kept_holds = tx.keeps_rule("a new plan has each setting that a manager holds", is_as_held)
     proved require kept_holds
+
+    is_true_record = all_new_plans(before, after, (_, plan) => {
+      capacity == plan.capacity
+        and has_current_names(plan.lines, after)
+        and plan.adopted_by == account.name_of(after, tx.user_id)
+        and plan.adopted_at == tx.now
+    })
+
+    kept_record = tx.keeps_rule("a new plan records the capacity, names and time", is_true_record)
+    proved require kept_record
+
+    // The plan in force is found by counting them, so a gap would leave none in force.
+    is_next = all_new_plans(before, after, (number, _) => number == before.plans.size() + 1)
+    kept_numbers = tx.keeps_rule("a new plan has the next number", is_next)
+    proved require kept_numbers
+
+    is_news = all_new_plans(before, after, (number, plan) => {
+      not plan.lines.is_empty()
+        and not (plans.get(number - 1) is some(last)
+          and inside(last).capacity == plan.capacity
+          and inside(last).lines == plan.lines)
+    })
+
+    kept_news = tx.keeps_rule("a new plan isn't empty, or a repeat of the last", is_news)
+    proved require kept_news
   }
+}
+
+// Whether each plan that a change saves passes this test, which is also given its number.
+fn all_new_plans(before: State, after: State, passes: fn(Int, Plan) -> Bool) -> Bool {
+  after.plans.all_changes(before.plans, (number, _, new_row) => {
+    row = new_row else return true
+    passes(number, inside(row))
+  })
 }
 
 // Whether there's one line for each active rule and no other, with a setting that its rule has now.
@@ -150,6 +174,15 @@ pub fn keeps_holds(lines: [Line], db: State) -> Bool {
     row = db.rules.get(line.rule_id) else return true
     line.setting.id == held or inside(row).details.settings.all(setting => setting.id != held)
   })
+}
+
+// Whether each line has the names that its rule and that rule's engineer have now.
+pub fn has_current_names(lines: [Line], db: State) -> Bool {
+  lines.all(
+    line => db.rules.get(line.rule_id) is some(row)
+      and line.rule_name == inside(row).details.name
+      and line.engineer == account.name_of(db, row.owner)
+  )
 }
 
 pub fn active_ids(rules: Rules) -> List<Text> {

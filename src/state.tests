@@ -15,37 +15,40 @@ fn line_for(rule_id: Str, chosen: Setting = setting(1, "Low", 10, 1)) -> Line {
   Line { rule_id, rule_name: "Velocity", engineer: "Ann", setting: chosen }
 }
 
-fn plan_of(lines: [Line], note: Note = "") -> Private<Plan> {
-  Private("maya", Plan {
-    capacity: 99,
-    lines,
-    note,
-    adopted_by: "Maya",
-    adopted_at: Moment.epoch(),
-  })
+// A plan as Maya would adopt it now.
+fn plan_of(lines: [Line]) -> Plan {
+  Plan { capacity: 10, lines, note: "", adopted_by: "Maya", adopted_at: Moment.epoch() }
 }
 
-// Returns whether the rules let `user_id` make this edit, starting from a State in which Ann has
-// one active rule and one retired, with an adopted plan and a capacity of 10.
-fn is_allowed(user_id: Str, role: Int = 0, make_edit: fn(edit State)) -> Bool {
+// Returns the first rule that `user_id` would break by this edit. It starts from a State in which
+// Ann has one active rule and one retired, with a capacity of 10 and a plan adopted for 12.
+fn broken_by(user_id: Str, role: Int, make_edit: fn(edit State)) -> Text? {
   var before = State { capacity: 10 }
+  before.names.insert("ann", "Ann")
+  before.names.insert("maya", "Maya")
   before.rules.insert("old", rule_of("ann"))
   before.rules.insert("retired", rule_of("ann", is_retired: true))
-  before.plans.insert(1, plan_of([line_for("old")]))
+  before.plans.insert(1, Private("maya", Plan { ..plan_of([line_for("old")]), capacity: 12 }))
   var after = copy before, tx = saved_state.fake_tx(user_id, Moment.epoch(), role)
   make_edit(edit after)
   saved_state.run_rules(before, after, edit tx)
-  tx.broken_rule is none  // It's an Error, whose text() is the rule's message, or else its name.
+  tx.broken_rule.map(error => "{error.text()}")
 }
 
-fn manager_may(make_edit: fn(edit State)) -> Bool {
-  is_allowed("maya", Role.manager.rank(), make_edit)
+fn is_allowed(user_id: Str, role: Int = 0, make_edit: fn(edit State)) -> Bool {
+  broken_by(user_id, role, make_edit) is none
 }
+
+fn broken_by_manager(make_edit: fn(edit State)) -> Text? {
+  broken_by("maya", Role.manager.rank(), make_edit)
+}
+
+fn manager_may(make_edit: fn(edit State)) -> Bool { broken_by_manager(make_edit) is none }
 
 test "only a manager can set someone else's name" {
-  expect is_allowed("ann", current => current.names.put("ann", "Ann"))
-  expect not is_allowed("bo", current => current.names.put("ann", "Ann"))
-  expect is_allowed("bo", Role.manager.rank(), current => current.names.put("ann", "Ann"))
+  expect is_allowed("ann", current => current.names.put("ann", "Annie"))
+  expect not is_allowed("bo", current => current.names.put("ann", "Annie"))
+  expect is_allowed("bo", Role.manager.rank(), current => current.names.put("ann", "Annie"))
 }
 
 test "only its own engineer can add or change a rule" {
@@ -74,36 +77,82 @@ test "only a manager changes the sheet" {
   expect not is_allowed("ann", current => current.choices.put("old", 1))
 }
 
+// ## Plans
+// A bad plan often breaks several rules, so these tests name the one that has to refuse it.
+
 test "an adopted plan is never changed or removed" {
-  expect not manager_may(current => current.plans.put(1, plan_of([line_for("old")], "Edited")))
-  expect not manager_may(current => current.plans.remove(1))
+  rule = "an adopted plan is never changed or removed"
+  edited = Private("maya", plan_of([line_for("old")]))
+  expect broken_by_manager(current => current.plans.put(1, edited)) == rule
+  expect broken_by_manager(current => current.plans.remove(1)) == rule
 }
 
 test "only a manager adopts a plan, in their own name" {
-  mayas = plan_of([line_for("old")])
+  mayas = Private("maya", plan_of([line_for("old")]))
   expect manager_may(current => current.plans.put(2, mayas))
-  expect not is_allowed("maya", current => current.plans.put(2, mayas))
-  expect not is_allowed("omar", Role.manager.rank(), current => current.plans.put(2, mayas))
+  (user_id, role) = each(("maya", Role.engineer), ("omar", Role.manager))
+  expect broken_by(user_id, role.rank(), current => current.plans.put(2, mayas))
+    == "only a manager adopts a plan, in their own name"
 }
 
-fn may_adopt(lines: [Line]) -> Bool { manager_may(current => current.plans.put(2, plan_of(lines))) }
+fn broken_by_adopting(plan: Plan, number: Int = 2) -> Text? {
+  broken_by_manager(current => current.plans.put(number, Private("maya", plan)))
+}
 
 test "no plan is adopted over capacity, whatever capacity it says that it had" {
-  expect not may_adopt([line_for("old", setting(2, "High", 11, 2))])
+  plan = Plan { ..plan_of([line_for("old", setting(2, "High", 11, 2))]), capacity: each(10, 99) }
+  expect broken_by_adopting(plan) == "no plan is adopted over capacity"
 }
 
 test "a new plan has exactly one setting of each active rule" {
+  rule = "a new plan has exactly one setting of each active rule"
   off = setting(3, "Off", 0, 0)
-  expect may_adopt([line_for("old", off)])
-  expect not may_adopt([])
-  expect not may_adopt([line_for("old"), line_for(each("old", "retired", "unknown"), off)])
-  expect not may_adopt([line_for("old", setting(1, "Low", 9, 1))])
+  extra = line_for(each("old", "retired", "unknown"), off)
+  expect broken_by_adopting(plan_of([line_for("old", off)])) is none
+  expect broken_by_adopting(plan_of([])) == rule
+  expect broken_by_adopting(plan_of([line_for("old"), extra])) == rule
+  expect broken_by_adopting(plan_of([line_for("old", setting(1, "Low", 9, 1))])) == rule
 }
 
 test "a new plan has each setting that a manager holds, unless it has been removed" {
   (held, is_kept) = each((1, true), (3, false), (9, true))
   expect is_kept == manager_may(current => {
     current.choices.put("old", held)
-    current.plans.put(2, plan_of([line_for("old")]))
+    current.plans.put(2, Private("maya", plan_of([line_for("old")])))
   })
+}
+
+test "a new plan records the capacity, names and time as they were" {
+  line = line_for("old")
+  plan = plan_of([line])
+  for untrue in [
+    Plan { ..plan, capacity: 11 },
+    Plan { ..plan, adopted_by: "Ann" },
+    Plan { ..plan, adopted_at: Moment.epoch() + 1s },
+    plan_of([Line { ..line, rule_name: "Speed" }]),
+    plan_of([Line { ..line, engineer: "Maya" }]),
+  ] {
+    expect broken_by_adopting(untrue) == "a new plan records the capacity, names and time"
+  }
+}
+
+test "a new plan has the next number" {
+  expect broken_by_adopting(plan_of([line_for("old")]), number: each(0, 3))
+    == "a new plan has the next number"
+}
+
+test "a new plan isn't empty, or a repeat of the last" {
+  rule = "a new plan isn't empty, or a repeat of the last"
+  expect rule == broken_by_manager(current => {
+    current.capacity = 12
+    current.plans.put(2, Private("maya", Plan { ..plan_of([line_for("old")]), capacity: 12 }))
+  })
+
+  // Only an engineer can retire a rule, so this starts from a State that has none.
+  before = State { capacity: 10 }
+  var after = copy before, tx = saved_state.fake_tx("maya", Moment.epoch(), Role.manager.rank())
+  after.names.put("maya", "Maya")
+  after.plans.put(1, Private("maya", plan_of([])))
+  saved_state.run_rules(before, after, edit tx)
+  expect tx.broken_rule is some(error) and error.text() == rule
 }
