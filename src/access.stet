@@ -34,7 +34,9 @@ pub data ActiveRule { id: Text, owner_id: Text, details: RuleDetails }
 pub fn active_rules(db: State, user: User) -> List<ActiveRule> {
   claim result.map(active => active.id) == state.active_ids(db.rules)
   claim every active in result {
-    db.rules.row(active.id) is some(row) and row.owner == active.owner_id and state.inside(row).details == active.details
+    db.rules.row(active.id) is some(row)
+      and row.owner == active.owner_id
+      and state.inside(row).details == active.details
   }
 
   ids = db.rules.all()

@@ -44,7 +44,8 @@ pub fn propose(db: State, user: User) -> Proposal {
     }
   } by {
     spec settings = other.map(line => line.setting)
-    prove other.size == active.size and every i in 0..active.size { other[i].rule_id == active[i].id }
+    prove other.size == active.size
+      and every i in 0..active.size { other[i].rule_id == active[i].id }
     prove is_plan(rules, settings)
     prove keeps_choices(rules, choices, settings)
     prove load(settings) == referrals_of(other)

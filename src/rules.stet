@@ -82,6 +82,8 @@ export mutation set_retired(user: User, edit db: State, seen: Seen<ShownRule>, i
 }
 
 fn check_name_is_free(db: State, user: User, id: Str, name: Str) {
+  claim succeeds == state.no_other_is_named(name, id, db.rules)
+
   wanted = unicode.name_key(name)
   for row in db.rules.all() {
     if row.key() != id and unicode.name_key(access.open(user, row.value()).details.name) == wanted {

@@ -1,5 +1,6 @@
 // What the server saves, and the rules that it follows. Rows are held in memory, and each change is
 // synced to a log on disk before the reply is sent.
+import unicode
 import server/members
 import server/private_rows { Private }
 import server/saved_state
@@ -93,6 +94,25 @@ pub State is saved_state.Stored {
     )
     proved require kept_own_rules
 
+    has_own_name = rules.all_changes(before.rules, (id, old_row, new_row) => {
+      now = new_row else return true
+      name = inside(now).details.name
+      (old_row is some(was) and inside(was).details.name == name) or is_free(name, id, rules)
+    })
+
+    kept_names = tx.keeps_rule("no rule is given a name that another has", has_own_name)
+    proved require kept_names
+
+    // The sheet takes each setting to be a step up from the one before it.
+    is_ordered = rules.all_new_values(
+      before.rules,
+      row => inside(row).details.settings,
+      settings => settings.is_sorted_by(setting => setting.referrals),
+    )
+
+    kept_order = tx.keeps_rule("a rule's settings are in order of referrals", is_ordered)
+    proved require kept_order
+
     is_same_sheet = capacity == before.capacity
       and refits == before.refits
       and choices.all_changes(before.choices, (_, _, _) => false)
@@ -147,6 +167,28 @@ pub State is saved_state.Stored {
 
     kept_news = tx.keeps_rule("a new plan isn't empty, or a repeat of the last", is_news)
     proved require kept_news
+  }
+}
+
+// Whether no rule but the one with this id has the name. Retired rules count, and case doesn't.
+fn is_free(name: Str, id: Str, rules: Rules) -> Bool {
+  claim result == no_other_is_named(name, id, rules)
+
+  wanted = unicode.name_key(name)
+  for row in rules.all() {
+    if row.key() != id and unicode.name_key(inside(row.value()).details.name) == wanted {
+      return false
+    }
+  }
+
+  true
+}
+
+pub spec fn no_other_is_named(name: Str, id: Str, rules: Rules) -> Bool {
+  every other: Text {
+    if other != id and rules.row(other) is some(row) {
+      unicode.name_key(inside(row).details.name) != unicode.name_key(name)
+    }
   }
 }
 

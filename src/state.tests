@@ -1,11 +1,16 @@
 // These tests break each rule in `State.rules` on purpose. The mutations never do, so nothing else
 // would notice if a rule were weakened or removed.
-import ../share/figures { Setting, setting }
+import ../share/figures { RuleName, Setting, setting }
 
-fn rule_of(owner: Str, referrals: Referrals = 10, is_retired: Bool = false) -> Private<Rule> {
+fn rule_of(
+  owner: Str,
+  name: RuleName = "Velocity",
+  referrals: Referrals = 10,
+  is_retired: Bool = false,
+) -> Private<Rule> {
   details = RuleDetails {
-    name: "Velocity",
-    settings: [setting(1, "Low", referrals, 1), setting(2, "High", 11, 2), setting(3, "Off", 0, 0)],
+    name,
+    settings: [setting(3, "Off", 0, 0), setting(1, "Low", referrals, 1), setting(2, "High", 11, 2)],
   }
 
   Private(owner, Rule { details, updated_at: Moment.epoch(), is_retired })
@@ -27,7 +32,7 @@ fn broken_by(user_id: Str, role: Int, make_edit: fn(edit State)) -> Text? {
   before.names.insert("ann", "Ann")
   before.names.insert("maya", "Maya")
   before.rules.insert("old", rule_of("ann"))
-  before.rules.insert("retired", rule_of("ann", is_retired: true))
+  before.rules.insert("retired", rule_of("ann", name: "Travel", is_retired: true))
   before.plans.insert(1, Private("maya", Plan { ..plan_of([line_for("old")]), capacity: 12 }))
   var after = copy before, tx = saved_state.fake_tx(user_id, Moment.epoch(), role)
   make_edit(edit after)
@@ -52,7 +57,7 @@ test "only a manager can set someone else's name" {
 }
 
 test "only its own engineer can add or change a rule" {
-  edited = rule_of("ann", referrals: 20)
+  edited = rule_of("ann", name: "Speed", referrals: 5)
   id = each("old", "new")
   expect is_allowed("ann", current => current.rules.put(id, edited))
   expect not is_allowed("bo", current => current.rules.put(id, edited))
@@ -62,12 +67,24 @@ test "only its own engineer can add or change a rule" {
 test "only a manager hands a rule over, and it goes unchanged" {
   expect not is_allowed(each("ann", "bo"), current => current.rules.put("old", rule_of("bo")))
   expect manager_may(current => current.rules.put("old", rule_of("bo")))
-  expect not manager_may(current => current.rules.put("old", rule_of("bo", referrals: 20)))
+  expect not manager_may(current => current.rules.put("old", rule_of("bo", referrals: 5)))
 }
 
 test "nobody removes a rule" {
   expect not is_allowed("ann", current => current.rules.remove("old"))
   expect not manager_may(current => current.rules.remove("old"))
+}
+
+test "no rule is given a name that another has, in any case, even if that one is retired" {
+  (id, name) = each(("new", "Velocity"), ("new", " VELOCITY"), ("new", "travel"), ("old", "Travel"))
+  expect broken_by("ann", 0, current => current.rules.put(id, rule_of("ann", name: name)))
+    == "no rule is given a name that another has"
+  expect is_allowed("ann", current => current.rules.put("old", rule_of("ann", name: "VELOCITY")))
+}
+
+test "a rule's settings are in order of referrals" {
+  expect broken_by("ann", 0, current => current.rules.put("old", rule_of("ann", referrals: 12)))
+    == "a rule's settings are in order of referrals"
 }
 
 test "only a manager changes the sheet" {
