@@ -86,6 +86,20 @@ export mutation adopt(
   seen: Seen<Proposal>,
   note: Note,
 ) -> Int {
+  // Nobody adopts figures that they haven't seen.
+  claim if succeeds {
+    db.plans.row(result) is some(row)
+      and result == seen.value.number
+      and state.inside(row).lines == seen.value.lines
+      and seen.value.capacity == state.inside(row).capacity
+      and state.inside(row).note == note
+  }
+
+  // It's refused only if the sheet has changed, or for the reason that the sheet showed.
+  claim succeeds
+    == (seen.value == propose(old db, User.of_staff(staff))
+      and obstacle(seen.value, access.plan_in_force(old db, User.of_staff(staff))) is none)
+
   user = User.of_staff(staff)
   proposal = propose(db, user)
   seen.check_unchanged(
