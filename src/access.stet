@@ -39,6 +39,11 @@ pub fn active_rules(db: State, user: User) -> List<ActiveRule> {
       and state.inside(row).details == active.details
   }
 
+  claim every id: Text {
+    result.any(active => active.id == id)
+      == (db.rules.row(id) is some(row) and not state.inside(row).is_retired)
+  }
+
   ids = db.rules.all()
     .keys()
     .filter(id => db.rules.get(id) is some(row) and not open(user, row).is_retired)
