@@ -35,6 +35,29 @@ pub data Sheet {
 }
 
 export query show(user: User, db: State) -> Sheet {
+  spec options = access.active_rules(db, user).map(rule => rule.details.settings)
+
+  // The settings that it shows as planned are those that would be adopted.
+  claim if succeeds {
+    result.proposal == adoption.propose(db, user)
+      and result.rules.size == result.proposal.lines.size
+      and every i, line in result.proposal.lines {
+        result.rules[i].id == line.rule_id and result.rules[i].planned == line.setting
+      }
+  }
+
+  // Its suggestion is for the active rules and today's capacity.
+  claim if succeeds {
+    result.rules.map(rule => rule.suggested) == suggest(options, db.capacity else 0).settings
+  }
+
+  // Unless the others are refitted, only a hold takes a rule off its suggested setting.
+  claim if succeeds and not db.refits {
+    every rule in result.rules {
+      rule.planned == rule.suggested or db.choices.row(rule.id) == rule.planned.id
+    }
+  }
+
   active = access.active_rules(db, user)
   suggestion = suggest(active.map(rule => rule.details.settings), db.capacity else 0)
   proposal = adoption.propose(db, user)
