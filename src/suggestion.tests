@@ -48,17 +48,17 @@ test "if nothing fits, each rule is at its lightest, wherever that's listed" {
 // ## Against a slow model
 
 // Small figures make ties and exact fits common.
-type Small = Int where 0 <= it <= 12
-type Drawn = List<(Small, Small)> where 1 <= it.size <= 5
+pub type Small = Int where 0 <= it <= 12
+pub type Drawn = List<(Small, Small)> where 1 <= it.size <= 5
 
-fn drawn_rule(drawn: Drawn) -> Settings {
+pub fn drawn_rule(drawn: Drawn) -> Settings {
   rule_with(drawn.map(((referrals, halves)) => {
     (Referrals(referrals), FraudsCaught(Frauds.units(min(referrals, halves) * 50)))
   }))
 }
 
 // Tries every plan that differs in one rule, and sorts them by their rate.
-fn slow_suggestion(rules: [Settings], capacity: Int) -> List<Setting> {
+pub fn slow_suggestion(rules: [Settings], capacity: Int) -> List<Setting> {
   var plan =
     rules.map(rule => copy rule.sorted_by(it => -it.frauds.units).sorted_by(it => it.referrals)[0])
   loop {

@@ -1,0 +1,254 @@
+// Runs generated actions on the server and on a plain model of NOTES.md, and compares all that the
+// team is shown after each. Proofs can't tell that a mutation saves what it was asked to.
+import calls { Edit, Seen }
+import server/scenarios { TestClient, kill, start }
+import ../share/figures { Referrals, RuleDetails, RuleName, Setting, Settings }
+import ../share/plan { Line }
+import ./drift { Difference }
+import ./handover { Ownership }
+import ./main { play }
+import ./people { invited }
+import ./plans
+import ./ranking
+import ./rules
+import ./sheet { Reason }
+import ./suggestion { Drawn, drawn_rule, slow_suggestion }
+import ./team { adopt_draft, change_settings, manager, set_capacity }
+
+type Which = first | second | third
+type Engineer = ann | bo
+type SettingId = Int where 0 <= it <= 2
+type Capacity = Int where 0 <= it <= 40
+
+type Action =
+  | new_figures(Engineer, Which, Drawn)
+  | retire_or_restore(Engineer, Which)
+  | hand_over(Which, Engineer)
+  | new_capacity(Capacity)
+  | hold(Which, SettingId)
+  | release(Which)
+  | switch_refits
+  | adopt
+  | restart
+
+type Actions = List<Action> where it.size <= 16
+
+// ## The model
+
+data ModelRule {
+  id: Text,
+  name: Text,
+  owner: Engineer,
+  settings: Settings,
+  is_retired: Bool = false,
+  held: Int? = none,
+}
+
+data Model {
+  rules: List<ModelRule> = [],
+  capacity: Int,
+  refits: Bool = false,
+  plans: List<(Int, List<Line>)> = [],  // Each has its capacity.
+}
+
+fn in_order(drawn: Drawn) -> Settings {
+  drawn_rule(drawn).sorted_by(it => -it.frauds.units).sorted_by(it => it.referrals)
+}
+
+fn ModelRule.setting(self, id: Int?) -> Setting? { @settings.first_where(it => it.id == id) }
+
+fn Model.active(self) -> List<ModelRule> { @rules.filter(rule => not rule.is_retired) }
+
+fn Model.suggested(self) -> List<Setting> {
+  slow_suggestion(@active().map(rule => rule.settings), @capacity)
+}
+
+// The held rules take their share of the capacity first, and the rest are suggested without them.
+fn Model.draft(self) -> List<Line> {
+  (active, suggested) = (@active(), @suggested())
+  left = @capacity - active.sum(rule => Int(rule.setting(rule.held)?.referrals else 0))
+  free = active.filter(rule => rule.setting(rule.held) is none)
+  var refitted = slow_suggestion(free.map(rule => rule.settings), left), lines = List<Line>()
+  for i, rule in active {
+    setting = rule.setting(rule.held) else if @refits { refitted.remove(0) } else { suggested[i] }
+    lines.push(Line { rule_id: rule.id, rule_name: rule.name, engineer: rule.owner.name, setting })
+  }
+
+  lines
+}
+
+fn Model.may_adopt(self) -> Bool {
+  lines = @draft()
+  not lines.is_empty()
+    and lines.sum(line => Int(line.setting.referrals)) <= @capacity
+    and @plans.last() != some((@capacity, lines))
+}
+
+// ## Acting on both
+
+data People { maya: TestClient, engineers: List<(TestClient, Text)> }
+
+fn is_accepted(call: fn() fails calls.CallError) -> Bool {
+  call() catch e {
+    expect e.kind is :forbidden | :invalid
+    return false
+  }
+
+  true
+}
+
+fn act(action: Action, people: People, edit model: Model) {
+  maya = people.maya
+  match action {
+    :new_figures(who, which, drawn) => {
+      edit rule = model.rules[Int(which)]
+      client = people.engineers[Int(who)].0
+      expect is_accepted(() => change_settings(client, rule.id, drawn_rule(drawn)))
+        == (who == rule.owner)
+      if who == rule.owner { rule.settings = in_order(drawn) }
+    }
+    :retire_or_restore(who, which) => {
+      edit rule = model.rules[Int(which)]
+      client = people.engineers[Int(who)].0
+      seen = Seen.of(client.send(Server.rules.one(rule.id)))
+      expect is_accepted(() => client.send(Server.rules.set_retired(seen, not rule.is_retired)))
+        == (who == rule.owner)
+      if who == rule.owner { rule.is_retired = not rule.is_retired }
+    }
+    :hand_over(which, to) => {
+      edit rule = model.rules[Int(which)]
+      seen = Seen.of(Ownership { rule_id: rule.id, owner_id: people.engineers[Int(rule.owner)].1 })
+      maya.send(Server.handover.give(seen, people.engineers[Int(to)].1))
+      rule.owner = to
+    }
+    :new_capacity(capacity) => {
+      set_capacity(maya, capacity)
+      model.capacity = capacity
+    }
+    :hold(which, id) => {
+      edit rule = model.rules[Int(which)]
+      can_hold = not rule.is_retired and rule.setting(id) is not none
+      expect is_accepted(() => maya.send(Server.sheet.choose(rule.id, id))) == can_hold
+      if can_hold { rule.held = id }
+    }
+    :release(which) => {
+      maya.send(Server.sheet.release([model.rules[Int(which)].id]))
+      model.rules[Int(which)].held = none
+    }
+    :switch_refits => {
+      model.refits = not model.refits
+      maya.send(Server.sheet.set_refits(model.refits))
+    }
+    :adopt => {
+      expect is_accepted(() => adopt_draft(maya)) == model.may_adopt()
+      if model.may_adopt() { model.plans.push((model.capacity, model.draft())) }
+    }
+    :restart => {
+      kill()
+      start([])
+    }
+  }
+}
+
+// ## Comparing them
+
+fn expect_same_sheet(client: TestClient, model: Model) {
+  shown = client.send(Server.sheet.show())
+  (active, suggested, draft) = (model.active(), model.suggested(), model.draft())
+  expect shown.proposal.lines == draft and (shown.obstacle is none) == model.may_adopt()
+  for i, rule in active {
+    reason: Reason = if rule.setting(rule.held) is not none {
+      :held
+    } else if rule.held is not none {
+      :held_setting_removed
+    } else if draft[i].setting != suggested[i] {
+      :refitted
+    } else {
+      :suggested
+    }
+
+    row = shown.rules[i]
+    expect (row.settings, row.suggested, row.reason) == (rule.settings, suggested[i], reason)
+  }
+}
+
+// Replays the listed steps from the lightest settings, and adds up the whole plan after each.
+fn expect_same_steps(client: TestClient, model: Model) {
+  active = model.active()
+  var settings = active.map(rule => copy rule.settings[0]), taken = copy settings
+  for ranked in client.send(Server.ranking.show()).steps {
+    rule = active.find_where(it => it.name == ranked.rule_name) else panic("no such rule")
+    expect ranked.step.from == settings[rule]
+    settings[rule] = ranked.step.to
+    expect ranked.totals.referrals == settings.sum(it => Int(it.referrals))
+    expect ranked.totals.frauds.units == settings.sum(it => Int(it.frauds.units))
+    if ranked.is_taken { taken = settings }
+  }
+
+  expect taken == model.suggested()
+  expect settings == slow_suggestion(active.map(rule => rule.settings), 1_000)
+}
+
+fn expect_same_plans(client: TestClient, model: Model) {
+  expect client.send(Server.plans.list()).size == model.plans.size
+  for i, adopted in model.plans {
+    shown = client.send(Server.plans.one(i + 1))
+    expect (shown.capacity, shown.lines) == adopted
+    expect shown.is_in_force == (i + 1 == model.plans.size)
+  }
+}
+
+fn expect_same_drift(client: TestClient, model: Model) {
+  shown = client.send(Server.drift.show())
+  expect (shown is none) == model.plans.is_empty()
+  (some(drift), some((_, lines))) = (shown, model.plans.last()) else return
+  var referrals = 0
+  for rule in model.rules {
+    adopted = lines.first_where(line => line.rule_id == rule.id)?.setting
+    difference: Difference? = match (adopted, rule.setting(adopted?.id)) {
+      (none, _) => if rule.is_retired { none } else { :added }
+      _ if rule.is_retired => :retired
+      (some(was), none) => :setting_removed(was)
+      (some(was), some(now)) => if now == was { none } else { :edited(was, now) }
+    }
+
+    expect drift.rules.first_where(it => it.id == rule.id)?.difference == difference
+    if adopted is some(was) and not rule.is_retired {
+      referrals += (rule.setting(was.id) else was).referrals
+    }
+  }
+
+  expect (drift.referrals, drift.capacity) == (referrals, model.capacity)
+}
+
+test "the server agrees with a plain model" (
+  drawn: (Drawn, Drawn, Drawn),
+  capacity: Capacity,
+  actions: Actions,
+) with scenarios {
+  set_time_limit(5m)
+  play(() => {
+    people = People { maya: manager(), engineers: [invited("ann"), invited("bo")] }
+    set_capacity(people.maya, capacity)
+    var model = Model { capacity }
+    for (name, owner, figures) in [
+      ("A", Engineer.ann, drawn.0),
+      ("B", Engineer.ann, drawn.1),
+      ("C", Engineer.bo, drawn.2),
+    ] {
+      details = RuleDetails { name, settings: drawn_rule(figures) }
+      id = people.engineers[Int(owner)].0.send(Server.rules.add(details))
+      model.rules.push(ModelRule { id, name, owner, settings: in_order(figures) })
+    }
+
+    // Adopting first gives the later actions a plan to drift from.
+    for action in [Action.adopt] + actions {
+      act(action, people, edit model)
+      reader = people.engineers[0].0
+      expect_same_sheet(reader, model)
+      expect_same_steps(reader, model)
+      expect_same_plans(reader, model)
+      expect_same_drift(reader, model)
+    }
+  })
+}
