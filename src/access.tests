@@ -1,3 +1,4 @@
+import calls { Seen }
 import server/access_test { Customer }
 import server/scenarios { TestClient, anonymous }
 import server/two_worlds
@@ -5,7 +6,9 @@ import ../share/figures { RuleDetails, RuleName }
 import ./account { joined, signed_in }
 import ./main { play }
 import ./people { invited }
-import ./team { adopt_draft, retire, set_capacity, velocity }
+import ./team { adopt_draft, change_settings, set_capacity, velocity }
+import ./handover { Ownership }
+import ./roles { Role }
 import ./rules
 import ./sheet
 
@@ -14,7 +17,7 @@ import ./sheet
 // something, list that here.
 test "each route keeps users apart" with scenarios {
   set_time_limit(5m)
-  access_test.run(play, set_up_users, [
+  access_test.run(play_with_a_plan, set_up_users, [
     :shared("/_calls/account/join"),
     :shared("/_calls/reset/*"),
     :shared("/_calls/rules/list"),
@@ -50,14 +53,25 @@ const only_for_admins = """
   /_calls/people/set_disabled
   """
 
+const only_for_the_team = """
+  /_calls/* except /_calls/account/join /_calls/account/sign_in /_calls/reset/* /_calls/session
+  /_calls/sign_out
+  """
+
 // This is called for each of two users, on one server. If the test can't make an export work, it
 // prints a line to add here, and a release waits for that.
 fn set_up_users(name: Str) -> Customer {
   (user, signed_out, admin) = (joined(name), joined("old-{name}"), signed_in("admin"))
   expect signed_out.post("/_calls/sign_out", "").status() == 204
-  ((clerk, _), (leaver, leaver_id)) =
-    (invited("clerk-{name}", :manager), invited("left-{name}", :manager))
-  plan_for_one_rule(name, user, admin)
+  ((clerk, _), (leaver, leaver_id)) = (invited("clerk-{name}", :manager), invited("left-{name}"))
+  disabled_manager = disabled("gone-{name}", :manager)
+  admin.send(Server.sheet.choose(add_rule("Rule of {name}", user), 2))
+
+  // This gives the leaver something to lose.
+  handed = user.send(Server.rules.one(add_rule("Old rule of {name}", user)))
+  ownership = Ownership { rule_id: handed.id, owner_id: handed.owner_id }
+  admin.send(Server.handover.give(Seen.of(ownership), leaver_id))
+  change_settings(leaver, handed.id, handed.details.settings)
   Customer {
     people: [user],
     staff: [copy admin, copy clerk],  // They may see every user's data.
@@ -68,10 +82,8 @@ fn set_up_users(name: Str) -> Customer {
       "/_calls/sheet/* except /_calls/sheet/show",
     ],
     refused: [
-      (
-        signed_out,
-        "/_calls/account/me /_calls/drift/* /_calls/plans/* /_calls/ranking/* /_calls/rules/* /_calls/sheet/*",
-      ),
+      (signed_out, only_for_the_team),
+      (disabled_manager, only_for_the_team),
       (copy clerk, only_for_admins),
       (clerk, "/_calls/rules/* except /_calls/rules/list /_calls/rules/one"),
     ],
@@ -79,12 +91,30 @@ fn set_up_users(name: Str) -> Customer {
   }
 }
 
-// The test needs both users' plans to be the same size, so the rule is retired afterward.
-fn plan_for_one_rule(name: Str, engineer: TestClient, manager: TestClient) {
-  rule_name = RuleName.of("Rule of {name}") else panic("the test's names are short")
-  id = engineer.send(Server.rules.add(RuleDetails { ..velocity(), name: rule_name }))
-  set_capacity(manager, 1_000_000)  // This leaves room for the rules that the test makes up.
-  manager.send(Server.sheet.choose(id, 2))
-  adopt_draft(manager)
-  retire(engineer, id)
+// Returns someone who signed in, and whose account was then disabled.
+fn disabled(name: Str, role: Role) -> TestClient {
+  (client, id) = invited(name, role)
+  signed_in("admin").send(Server.people.set_disabled(id, true))
+  client
+}
+
+// The team has one capacity and one run of plans, so these come before either user does.
+fn play_with_a_plan(scene: fn()) {
+  play(() => {
+    admin = signed_in("admin")
+    _ = joined("founder").send(Server.rules.add(velocity()))
+    set_capacity(admin, 1_000_000)  // This leaves room for the rules that the test makes up.
+    adopt_draft(admin)
+    scene()
+  })
+}
+
+// The test can't make up an edit or a retirement, so this sends one of each for it to copy. Neither
+// changes anything, so they work more than once.
+fn add_rule(name: Str, engineer: TestClient) -> Text {
+  details = RuleDetails { ..velocity(), name: RuleName.of(name) else panic("the name is short") }
+  id = engineer.send(Server.rules.add(details))
+  change_settings(engineer, id, details.settings)
+  engineer.send(Server.rules.set_retired(Seen.of(engineer.send(Server.rules.one(id))), false))
+  id
 }
