@@ -2,7 +2,7 @@ import calls { Seen }
 import server/access_test { Customer }
 import server/scenarios { TestClient, anonymous }
 import server/two_worlds
-import ../share/figures { RuleDetails, RuleName }
+import ../share/figures { RuleDetails, RuleName, setting }
 import ./account { joined, signed_in }
 import ./main { play }
 import ./people { invited }
@@ -44,6 +44,23 @@ test "only a manager can tell what an engineer's email address is" with scenario
     )
 
     expect adopt_draft(bo) fails e and e.kind is :forbidden
+  })
+}
+
+test "nobody outside the team can tell what's in a rule or a plan" with scenarios {
+  set_time_limit(5m)
+  two_worlds.run(play, worlds => {
+    (admin, ann, leaver) = (signed_in("admin"), joined("ann"), disabled("omar", :manager))
+    other = RuleDetails { name: "Night spend", settings: [setting(1, "Over $500", 20, 3)] }
+    _ = worlds.secretly_either(
+      owner: ann,
+      outsiders: [leaver, anonymous()],
+      () => ann.post_call(Server.rules.add(velocity())),
+      () => ann.post_call(Server.rules.add(other)),
+    )
+
+    set_capacity(admin, 200)
+    adopt_draft(admin)
   })
 }
 
