@@ -1,6 +1,8 @@
+import calls { Edit }
+import tasks
 import test_tabs { css }
 import server/scenarios
-import ../share/figures { setting }
+import ../share/figures { RuleDetails, setting }
 import ./account { signed_in }
 import ./main { play }
 import ./people { invited }
@@ -58,5 +60,37 @@ test "someone who hasn't accepted their invitation isn't offered a rule" {
     (maya, _) = (manager(), invited("ann"))
     maya.send(Server.people.invite("cy", "cy@example.com", :engineer))
     expect maya.send(Server.handover.engineers()).map(it => it.name) == ["ann"]
+  })
+}
+
+test "nor can they be handed one by a call that skips the page" {
+  play(() => {
+    (maya, (ann, ann_id)) = (manager(), invited("ann"))
+    seen = Seen.of(Ownership { rule_id: ann.send(Server.rules.add(velocity())), owner_id: ann_id })
+    maya.send(Server.people.invite("cy", "cy@example.com", :engineer))
+    cy = maya.send(Server.people.list()).first_where(it => it.is_invited) else panic("not listed")
+    expect maya.send(Server.handover.give(seen, cy.id)) fails e and e.kind is :invalid
+  })
+}
+
+test "a rule that's edited as it's handed over ends up with its new engineer" {
+  play(() => {
+    (maya, (ann, ann_id), (_, bo_id)) = (manager(), invited("ann"), invited("bo"))
+    id = ann.send(Server.rules.add(velocity()))
+    seen = Seen.of(Ownership { rule_id: id, owner_id: ann_id })
+    edited = RuleDetails { ..velocity(), name: "Speed" }
+    simulate(only: [], () => {
+      replies = tasks.map_index(2, i => {
+        if i == 0 {
+          maya.post_call(Server.handover.give(seen, bo_id))
+        } else {
+          ann.post_call(Server.rules.update(id, Edit.of(velocity(), edited)))
+        }
+      })
+
+      rule = maya.send(Server.rules.one(id))
+      expect replies[0].status() == 200 and rule.owner == "bo"
+      expect replies[1].status() == if rule.details == edited { 200 } else { 403 }
+    })
   })
 }

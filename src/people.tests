@@ -60,3 +60,30 @@ test "an admin can disable another, even the first, but not themselves" with sce
     expect ann.send(Server.people.set_disabled(ann_id, true)) fails e and e.kind is :forbidden
   })
 }
+
+test "a manager can't demote or rename anyone by inviting them again" with scenarios {
+  play(() => {
+    ((maya, _), admin) = (invited("maya", :manager), signed_in("admin"))
+    _ = (invited("ann"), invited("omar", :manager))
+    admin.send(Server.people.invite("cy", "cy@example.com", :manager))
+    everyone = admin.send(Server.people.list())
+
+    // An address that has joined is taken, and a manager who is only invited is still her equal.
+    (name, status) = each(("admin", 409), ("ann", 409), ("omar", 409), ("cy", 403))
+    inviting = Server.people.invite("Renamed", "{name}@example.com", :engineer)
+    expect maya.post_call(inviting).status() == status
+    expect admin.send(Server.people.list()) == everyone
+  })
+}
+
+test "a withdrawn invitation lets nobody in" with scenarios {
+  play(() => {
+    (admin, since) = (signed_in("admin"), checkpoint())
+    admin.send(Server.people.invite("cy", "cy@example.com", :engineer))
+    code = mailed_code("cy", since)
+    admin.send(Server.people.withdraw(id_of(admin, "cy")))
+    expect anonymous().send(Server.reset.set_password(code, "a-password")) fails e
+      and e.code == "bad-link"
+    expect admin.send(Server.people.list()).size == 1
+  })
+}

@@ -1,3 +1,4 @@
+import tasks
 import test_tabs { BrowserTab, css }
 import server/scenarios { anonymous, wait }
 import ../share/figures { setting }
@@ -158,5 +159,27 @@ test "saving a rule as it was doesn't make its figures look fresh" {
     expect ann.send(Server.rules.one(id)).updated_at == added_at
     change_settings(ann, id, [setting(1, "Low", 45, 6)])
     expect ann.send(Server.rules.one(id)).updated_at > added_at
+  })
+}
+
+test "a rule can't be renamed as another, even a retired one" {
+  play(() => {
+    (ann, bo) = (joined("ann"), joined("bo"))
+    retire(bo, bo.send(Server.rules.add(RuleDetails { ..velocity(), name: "Café" })))
+    id = ann.send(Server.rules.add(velocity()))
+    renamed = Edit.of(velocity(), RuleDetails { ..velocity(), name: " CAFE\u{301}" })
+    expect ann.send(Server.rules.update(id, renamed)) fails e
+      and e.message == "Another rule already has that name."
+  })
+}
+
+test "of two engineers who take one name at once, one succeeds" {
+  play(() => {
+    engineers = [joined("ann"), joined("bo")]
+    simulate(only: [], () => {
+      replies = tasks.map_index(2, i => engineers[i].post_call(Server.rules.add(velocity())))
+      expect replies.map(reply => reply.status()).sorted() == [200, 400]
+      expect engineers[0].send(Server.rules.list()).size == 1
+    })
   })
 }
