@@ -9,6 +9,7 @@ pub data Move { rule: Size, step: Step }
 pub data Suggestion { settings: List<Setting>, moves: List<Move> }
 
 pub fn suggest(rules: [Settings], capacity: Int) -> Suggestion {
+  claim terminates
   claim is_plan(rules, result.settings)
   claim total_referrals(result.settings) <= max(capacity, total_referrals(rules.map(lightest)))
 
@@ -44,6 +45,7 @@ pub fn lightest(settings: Settings) -> Setting {
 // Goes on from `start` until no step that would catch more fraud fits.
 pub fn climb(rules: [Settings], start: [Setting], capacity: Int) -> Suggestion {
   proved require is_plan(rules, start)
+  claim terminates
   claim is_plan(rules, result.settings)
   claim total_referrals(result.settings) <= max(capacity, total_referrals(start))
 
@@ -61,6 +63,7 @@ pub fn climb(rules: [Settings], start: [Setting], capacity: Int) -> Suggestion {
 
   var settings: List<Setting> = start, moves = List<Move>()
   loop {
+    decreases max(capacity - load(settings), 0)
     invariant settings == after_moves(start, moves)
     invariant follows_method(rules, start, moves, capacity)
     invariant every rule in 0..rules.size {
