@@ -76,7 +76,9 @@ pub State is saved_state.Stored {
     manages = roles.manages(tx.role)
 
     only_own_name = names.all_changes(before.names, (member_id, _, _) => member_id == tx.user_id)
-    tx.guard_rule("only a manager can set someone else's name", only_own_name or manages)
+    kept_own_name =
+      tx.keeps_rule("only a manager can set someone else's name", only_own_name or manages)
+    proved require kept_own_name
 
     only_own_rules = rules.all_changes(before.rules, (_, old_row, new_row) => {
       now = new_row else return false
