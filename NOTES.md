@@ -18,10 +18,12 @@ Who may see and do what:
 
 Plans:
 - A plan has exactly one setting for each rule that isn't retired, with the figures that the rule had when the plan was adopted.
+- A plan records the capacity and the names as they were when it was adopted.
 - No plan is adopted with more referrals than the capacity.
 - An adopted plan is never changed or removed.
 - Nobody adopts figures that they haven't seen.
 - The suggestion never goes over capacity if any plan could fit.
+- A setting that a manager holds is never overruled. With "Refit the other rules" on, the draft fits if any plan with the held settings would.
 
 Figures:
 - A setting never catches more frauds than it refers payments.

@@ -21,23 +21,42 @@ To read it, start at src/state.stet (the data and its rules), src/access.stet (w
 ## What's proved
 For every mutation, and checked again at each save:
 - Only its own engineer changes a rule. A manager can hand it over, but can't change what's in it.
-- Only a manager or an admin changes the capacity, adjusts the sheet or adopts a plan.
-- A new plan has exactly one setting for each rule that isn't retired, with that rule's current figures, and its referrals are within the capacity.
+- No rule is given a name that another has, and a rule's settings are saved in order of referrals.
+- Only a manager or an admin changes the capacity, adjusts the sheet, adopts a plan or sets someone else's name.
+- A new plan has exactly one setting for each rule that isn't retired, with that rule's current figures. It keeps every held setting that still exists, and its referrals are within the capacity.
+- A new plan records the capacity, the time, and the names of its rules, their engineers and its manager, as they then were. It has the next number, and isn't empty or a repeat of the last.
 - An adopted plan is never changed or removed.
 
-For the functions that decide, whatever they're given:
-- The suggestion has one setting of each rule, and fits if the lightest settings do. It doesn't stop while a stricter setting that catches more would still fit.
-- The function that picks the next step picks one whose extra fraud per extra referral is the highest.
-- A setting that the manager holds is never overruled.
-- The check before adoption objects only if there's no capacity, there are no rules, the plan is over capacity or it's already in force.
+The suggestion, for any rules and capacity:
+- It starts each rule at its lightest. Each step is the one with the most extra fraud per extra referral of all that then fit, with ties settled as NOTES.md says, and those steps lead to the suggested settings.
+- It comes to an end, has one setting of each rule, and fits if any plan would.
+- It doesn't stop while a stricter setting that catches more would still fit, or leave a rule where another of its settings would catch more with no more referrals.
+- The list of steps has just those steps, and then the ones that more capacity would buy, each of which is over capacity. Every running total is that of the whole plan after its step.
+
+The sheet and adopting, for any saved data:
+- The sheet's suggestion is for the active rules and today's capacity, and its draft is the plan that would be adopted.
+- The draft never overrules a hold. With "Refit the other rules" off, a hold moves no other rule. With it on, the draft fits if any plan with the held settings would.
+- What's adopted is exactly the proposal that the page sent as seen. Adopting is refused only if that has changed, there's no capacity, there are no rules, it's over capacity or it's already in force.
+- The total behind "no longer fits" is that of the plan in force, by today's figures as NOTES.md counts them. Every rule that has been added or retired since, or whose adopted setting has changed or gone, is listed.
 
 The compiler also checks that a query can only look inside a rule or a plan on behalf of someone who is signed in.
 
+### Where the proofs stop
+- They end at the server's answers, and don't cover what the page draws or sends.
+- The rules about saving cover this build's changes, and not rows that a backup or another release brings.
+- They trust Stet's store, its sign-in and its comparison of names, and say nothing of a call that panics.
+- They don't say that the suggestion is the best possible plan, and it isn't always.
+
+## What's checked as it arrives
+A setting never catches more frauds than it has referrals, and a rule has 1 to 8 settings with different names. Their types refuse anything else, in a form or a request.
+
 ## What's only tested
-- That the sheet gives those functions the right rules and capacity, and that the whole suggestion, with its ties, matches a slow model.
-- That an out-of-date screen can't adopt or overwrite anything unseen.
-- Races, lost replies, crashes and restarts. Invitations, roles, and who sees email addresses.
-- All of the page, including its totals, the chart and the warning about drift.
+- The whole server against a plain model, on generated edits, holds, handovers, adoptions and restarts (src/model.tests). That covers what the proofs leave out: that each edit saves what was asked for, which settings a refit picks, the sheet's "Held" and "Refitted" marks, that the list of steps is given today's rules and capacity, how each drifted rule is described, that no other is listed, and reading plans back.
+- That no reply shows an email address to an engineer, or anything in a rule or a plan to a visitor or a disabled account.
+- Invitations, roles, and whom a rule can be handed to.
+- That an out-of-date screen can't overwrite a rule or the capacity.
+- Lost replies, crashes and restarts. Four races, each in about ten orders.
+- All of the page, including its own totals, the chart and the download.
 - A team with 500 rules of 8 settings, whose sheet takes about a second to work out. That time grows with the square of the number of rules.
 
 ## Stet's page parts
