@@ -180,3 +180,17 @@ test "figures that change during the review stop the first press" with test_tabs
     expect adopted(team.maya, 1) == ["Velocity Mid 90", "Travel Far 45", "Gift cards All 60"]
   })
 }
+
+test "figures that change during the review are shown there, even if the totals don't move"
+    with test_tabs {
+  play(() => {
+    team = new_team()
+    tab = team.maya.open_tab("/")
+    tab.click("Review and adopt")
+    change_settings(team.bo, team.travel, [setting(1, "Far", 45, 3)])
+    change_settings(team.ann, team.velocity, [setting(2, "Mid", 75, 11)])
+    wait(5s)
+    expect tab.has_text(css("dialog"), "It uses 180 of 200 daily reviews")
+    expect tab.has_text(css("dialog li", showing: "Travel"), "45 referrals, 3.0 frauds")
+  })
+}
