@@ -7,6 +7,7 @@ import ./main { play }
 import ./plans { ShownPlan }
 import ./rules
 import ./sheet
+import ./suggestion { Drawn, drawn_rule }
 import ./team {
   adopt_draft, adopting, change_settings, manager, new_team, retire, set_capacity, velocity,
 }
@@ -192,5 +193,40 @@ test "figures that change during the review are shown there, even if the totals 
     wait(5s)
     expect tab.has_text(css("dialog"), "It uses 180 of 200 daily reviews")
     expect tab.has_text(css("dialog li", showing: "Travel"), "45 referrals, 3.0 frauds")
+  })
+}
+
+type Redrawn = (Drawn?, Drawn?, Drawn?)
+
+test "each figure that's adopted was in the review, or was already in force" (
+  has_plan: Bool,
+  redrawn: Redrawn,
+) with test_tabs {
+  set_time_limit(5m)
+  play(() => {
+    team = new_team()
+    if has_plan { adopt_draft(team.maya) }
+    in_force = team.maya.send(Server.sheet.show()).in_force
+    for (engineer, id, drawn) in [
+      (team.ann, team.velocity, redrawn.0),
+      (team.bo, team.travel, redrawn.1),
+      (team.bo, team.gift_cards, redrawn.2),
+    ] {
+      if drawn is some(figures) { change_settings(engineer, id, drawn_rule(figures)) }
+    }
+
+    set_capacity(team.maya, 300)
+    tab = team.maya.open_tab("/")
+    tab.click("Review and adopt")
+    reviewed = tab.texts(css("dialog li"))
+    tab.click("Adopt")
+    for line in team.maya.send(Server.plans.one(if has_plan { 2 } else { 1 })).lines {
+      if in_force.has(line) { continue }
+      chosen = line.setting
+      shown = "{chosen.name} {chosen.referrals} referrals, {chosen.frauds}"
+      expect reviewed.any(
+        row => row.starts_with(line.rule_name) and row.contains(shown.strip_suffix("0") else shown)
+      )
+    }
   })
 }
