@@ -21,7 +21,7 @@ Plans:
 - A plan records the capacity and the names as they were when it was adopted.
 - No plan is adopted with more referrals than the capacity.
 - An adopted plan is never changed or removed.
-- Nobody adopts figures that they haven't seen.
+- Nobody adopts figures that they haven't been shown. The review lists each setting and figure that differs from the plan in force.
 - The suggestion never goes over capacity if any plan could fit.
 - A setting that a manager holds is never overruled. With "Refit the other rules" on, the draft fits if any plan with the held settings would.
 

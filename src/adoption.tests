@@ -144,7 +144,12 @@ test "a manager reviews a plan and adopts it once, even if the reply is lost" wi
     tab.click("Gift cards: Off")
     tab.click("Review and adopt")
     expect tab.has_text(css("dialog"), "It uses 200 of 200 daily reviews, and should catch 18.25")
-    expect tab.texts(css("dialog li")) == ["Velocity Mid", "Travel Near", "Gift cards Off"]
+    expect tab.texts(css("dialog li")) == [
+      "Velocity Mid 90 referrals, 11.0 frauds",
+      "Travel Near 110 referrals, 7.25 frauds",
+      "Gift cards Off 0 referrals, 0.0 frauds",
+    ]
+
     tab.type("Note for the team (optional)", "Holiday travel")
     tab.set_network(each(:ok, :lost_reply(1)))
     tab.click("Adopt")
@@ -163,7 +168,8 @@ test "the review lists just what would change" with test_tabs {
     tab = team.maya.open_tab("/")
     tab.click("Review and adopt")
     expect tab.has_text(css("dialog"), "It uses 200 of 210 daily reviews")
-    expect tab.texts(css("dialog li")) == ["Travel Was “Far” Near", "Gift cards Retired"]
+    expect tab.texts(css("dialog li"))
+      == ["Travel Was “Far” Near 110 referrals, 7.25 frauds", "Gift cards Retired"]
   })
 }
 

@@ -36,7 +36,7 @@ test "a setting that's only renamed counts as changed" {
     tab = team.maya.open_tab("/")
     expect tab.texts(css(".drift li")) == ["Travel: “Far” now has the name “Abroad”."]
     tab.click("Review and adopt")
-    expect tab.texts(css("dialog li")) == ["Travel Was “Far” Abroad"]
+    expect tab.texts(css("dialog li")) == ["Travel Was “Far” Abroad 30 referrals, 3.0 frauds"]
   })
 }
 

@@ -67,7 +67,12 @@ view Changes(lines: [Line], in_force: [Line]) {
               <small>{words.line_change(change_in(line, in_force))}</small>
             }
           </div>
-          <strong>{line.setting.name}</strong>
+          <div class="setting">
+            <strong>{line.setting.name}</strong>
+            <small>
+              "{words.referrals(line.setting.referrals)} referrals, {words.frauds(line.setting.frauds)} frauds"
+            </small>
+          </div>
         </li>
       }
       for line in @left_out {
