@@ -183,3 +183,19 @@ test "of two engineers who take one name at once, one succeeds" {
     })
   })
 }
+
+// ## Unsaved work
+
+test "a new rule is still in its form after a look at the sheet" with test_tabs {
+  play(() => {
+    ann = joined("ann")
+    tab = ann.open_tab("/rules/new")
+    fill_in(tab)
+    tab.click("Sheet")
+    tab.back()
+    expect tab.value("Rule name") == "Night spend"
+    tab.click("Add rule")
+    expect ann.send(Server.rules.list())[0].details.settings
+      == [setting(3, "Over $500", 20, 3), setting(1, "Over $50", 90, 4.25)]
+  })
+}
