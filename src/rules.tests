@@ -199,3 +199,61 @@ test "a new rule is still in its form after a look at the sheet" with test_tabs 
       == [setting(3, "Over $500", 20, 3), setting(1, "Over $50", 90, 4.25)]
   })
 }
+
+type Row = Int where 1 <= it <= 3
+type Entry = rename | add_setting | remove_setting(Row) | retype(Row, u8)
+type Entries = List<Entry> where it.size <= 5
+type Detour = reload | link_and_back | closed_tab
+
+// An entry that the form has no place for is left out.
+fn enter(tab: BrowserTab, entry: Entry) {
+  count = tab.count(css("input[inputmode=numeric]"))
+  match entry {
+    :rename => tab.type("Rule name", "Night spend")
+    :add_setting => tab.click("Add a setting")
+    :remove_setting(row) => if count > 1 and row <= count { tab.click("Remove setting {row}") }
+    :retype(row, figure) => if row <= count { tab.type("Referrals for setting {row}", "{figure}") }
+  }
+}
+
+fn entered(tab: BrowserTab) -> List<Text> {
+  var values = [tab.value("Rule name")].list()
+  for row in 1..=tab.count(css("input[inputmode=numeric]")) {
+    for part in ["Name of", "Referrals for", "Frauds for"] {
+      values.push(tab.value("{part} setting {row}"))
+    }
+  }
+
+  values
+}
+
+test "whatever was entered in a rule's form is there when its engineer comes back" (
+  is_new: Bool,
+  entries: Entries,
+  detour: Detour,
+) with test_tabs {
+  set_time_limit(5m)
+  play(() => {
+    ann = joined("ann")
+    id = ann.send(Server.rules.add(velocity()))
+    address = if is_new { "/rules/new" } else { "/rules/{id}/edit" }
+    var tab = ann.open_tab(address)
+    for entry in entries { enter(tab, entry) }
+    before = entered(tab)
+    wait(2s)
+    match detour {
+      :reload => tab.reload()
+      :link_and_back => {
+        tab.click("Sheet")
+        tab.back()
+      }
+      :closed_tab => {
+        tab.close()
+        tab = ann.open_tab(address)
+      }
+    }
+
+    wait(2s)
+    expect entered(tab) == before
+  })
+}
