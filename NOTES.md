@@ -34,6 +34,7 @@ Figures:
 - Of two steps that are equally good, the smaller is taken first, and then the one for the older rule.
 - A rule has 1 to 8 settings with different names, kept in order of referrals. Referrals are whole numbers up to 1,000,000, and frauds have up to two decimals.
 - No two rules have the same name, whatever its case, even if one is retired.
+- What's entered in a rule's form is kept on the device until it's saved or canceled, or its engineer signs out.
 - A rule is retired and never deleted.
 - A rule can only be handed to an engineer who has accepted their invitation and isn't disabled. The rules of an engineer who is promoted or disabled stay on the sheet, and nobody can edit them until they're handed over.
 - There is one draft plan, which all managers share. Until a capacity is entered, it has each rule at its lightest.

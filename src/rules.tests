@@ -257,3 +257,52 @@ test "whatever was entered in a rule's form is there when its engineer comes bac
     expect entered(tab) == before
   })
 }
+
+type Ending = saved | canceled | signed_out
+
+test "a rule's form starts afresh once it's saved or canceled, or its engineer signs out" (
+  is_new: Bool,
+  ending: Ending,
+) with test_tabs {
+  play(() => {
+    ann = joined("ann")
+    id = ann.send(Server.rules.add(velocity()))
+    address = if is_new { "/rules/new" } else { "/rules/{id}/edit" }
+    tab = ann.open_tab(address)
+    fill_in(tab)
+    wait(2s)
+    match ending {
+      :saved => tab.click(if is_new { "Add rule" } else { "Save" })
+      :canceled => tab.click("Cancel")
+      :signed_out => {
+        tab.click("Account menu")
+        tab.click("Sign out")
+        tab.type("Email", "ann@example.com")
+        tab.type("Password", "a-password")
+        tab.click("Sign in")
+      }
+    }
+
+    tab.visit(address)
+    wait(2s)
+    saved_name = signed_in("admin").send(Server.rules.one(id)).details.name
+    expect tab.value("Rule name") == if is_new { "" } else { saved_name }
+    expect is_new or (saved_name == "Night spend") == (ending is :saved)
+  })
+}
+
+test "an edit that was left unsaved doesn't undo figures that were saved since" with test_tabs {
+  play(() => {
+    ann = joined("ann")
+    id = ann.send(Server.rules.add(velocity()))
+    tab = ann.open_tab("/rules/{id}/edit")
+    tab.type("Referrals for setting 1", "41")
+    tab.click("Sheet")
+    newer = [setting(1, "Low", 45, 6), setting(2, "Mid", 95, 11)]
+    change_settings(ann, id, newer)
+    tab.back()
+    wait(2s)
+    tab.click("Save")
+    expect ann.send(Server.rules.one(id)).details.settings == newer
+  })
+}

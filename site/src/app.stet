@@ -14,8 +14,8 @@ import ./rules_screen
 import ./sheet_screen
 import ./sign_in { SignInForm }
 
-// The page's settings, which an ordinary app leaves as they are.
-const config = site.Config {}
+// A half-entered rule is kept on the device, and would tell a fraudster as much as a saved one.
+const config = site.Config { erase_unsent_at_sign_out: true }
 
 // This takes a screen's place if there's no such address, or if a query that the screen awaits is
 // refused.

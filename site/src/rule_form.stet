@@ -1,4 +1,5 @@
 // Where an engineer enters a rule and its settings.
+import drafts
 import editing { Draft }
 import icons { Icon }
 import router
@@ -35,8 +36,9 @@ view NewRuleScreen() at "/rules/new" in Shell {
       }
     >
       <RuleFields rule={edit @draft}/>
+      <drafts.Autosave name="rule"/>
       <footer>
-        <button type="button" on.click={router.push("/rules")}>"Cancel"</button>
+        <button type="button" on.click={form.reset(); router.push("/rules")}>"Cancel"</button>
         <button class="primary" disabled={@me.manages}>"Add rule"</button>
       </footer>
     </form>
@@ -68,8 +70,9 @@ view EditRuleScreen(id: Text) at "/rules/{id}/edit" in Shell {
       }
     >
       <RuleFields rule={edit @draft}/>
+      <drafts.Autosave name="rule"/>
       <footer>
-        <button type="button" on.click={router.push("/rules/{id}")}>"Cancel"</button>
+        <button type="button" on.click={form.reset(); router.push("/rules/{id}")}>"Cancel"</button>
         <button class="primary" disabled={not @rule.may_edit}>"Save"</button>
       </footer>
     </form>
