@@ -3,7 +3,7 @@ import server/scenarios { becomes_true, kill, start }
 import ../share/figures { setting }
 import ./main { play }
 import ./sheet { planned_names, totals }
-import ./team { change_settings, new_team, retire }
+import ./team { change_settings, new_team, restore, retire }
 
 with scenarios, test_tabs
 
@@ -76,5 +76,17 @@ test "an engineer sees the manager's choices, and can't make or undo any" {
     ] {
       expect team.ann.send(call) fails e and e.kind is :forbidden
     }
+  })
+}
+
+test "a rule that was retired when all were released comes back without its hold" {
+  play(() => {
+    team = new_team()
+    team.maya.send(Server.sheet.choose(team.velocity, 1))
+    team.maya.send(Server.sheet.choose(team.travel, 2))
+    retire(team.bo, team.travel)
+    team.maya.open_tab("/").click("Release all")
+    restore(team.bo, team.travel)
+    expect planned_names(team.maya.open_tab("/")) == ["Mid", "Far", "All"]
   })
 }

@@ -72,6 +72,10 @@ pub fn retire(engineer: TestClient, id: Str) {
   engineer.send(Server.rules.set_retired(Seen.of(engineer.send(Server.rules.one(id))), true))
 }
 
+pub fn restore(engineer: TestClient, id: Str) {
+  engineer.send(Server.rules.set_retired(Seen.of(engineer.send(Server.rules.one(id))), false))
+}
+
 // The call that would adopt the sheet as it is now.
 pub fn adopting(client: TestClient) -> ExportCall<Int> {
   Server.adoption.adopt(Seen.of(client.send(Server.sheet.show()).proposal), "")
