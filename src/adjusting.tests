@@ -90,3 +90,27 @@ test "a rule that was retired when all were released comes back without its hold
     expect planned_names(team.maya.open_tab("/")) == ["Mid", "Far", "All"]
   })
 }
+
+type Fate = never_held | stays_held | loses_setting | is_retired
+
+test "after “Release all”, every rule follows the suggestion, whatever became of it" (
+  velocity: Fate,
+  travel: Fate,
+) {
+  set_time_limit(5m)
+  play(() => {
+    team = new_team()
+    fates = [(team.ann, team.velocity, velocity), (team.bo, team.travel, travel)]
+    team.maya.send(Server.sheet.choose(team.gift_cards, 1))
+    for (engineer, id, fate) in fates {
+      if fate is not :never_held { team.maya.send(Server.sheet.choose(id, 2)) }
+      if fate is :loses_setting { change_settings(engineer, id, [setting(1, "Only", 5, 1)]) }
+      if fate is :is_retired { retire(engineer, id) }
+    }
+
+    team.maya.open_tab("/").click("Release all")
+    for (engineer, id, _) in fates { restore(engineer, id) }
+    expect team.maya.send(Server.sheet.show()).rules.map(rule => rule.reason)
+      == [:suggested, :suggested, :suggested]
+  })
+}
