@@ -39,6 +39,7 @@ Figures:
 - A rule can only be handed to an engineer who has accepted their invitation and isn't disabled. The rules of an engineer who is promoted or disabled stay on the sheet, and nobody can edit them until they're handed over.
 - There is one draft plan, which all managers share. Until a capacity is entered, it has each rule at its lightest.
 - A rule that a manager holds stays at that setting, even over capacity and after a plan is adopted, until it's released. If that setting is removed, the rule follows the suggestion and is marked.
+- A retired rule keeps its hold, which applies again if it's restored. "Release all" releases that too.
 - Holding a rule moves no other, unless "Refit the other rules" is on.
 - The newest plan is the one in force. A plan with no rules can't be adopted, and nor can an exact repeat of the one in force.
 - When the plan in force is added up by today's figures, a retired rule and one that isn't in the plan count as nothing, and a removed setting counts as it was adopted.

@@ -29,6 +29,7 @@ pub data Sheet {
   capacity: Referrals?,
   refits: Bool,
   rules: List<SheetRule>,
+  held_ids: List<Text>,  // This has retired rules too, since one keeps its hold when it's restored.
   proposal: Proposal,
   obstacle: Text?,
   in_force: List<Line>,  // This is empty until a plan has been adopted.
@@ -79,6 +80,7 @@ export query show(user: User, db: State) -> Sheet {
     capacity: db.capacity,
     refits: db.refits,
     rules,
+    held_ids: db.choices.all().keys(),
     obstacle: adoption.obstacle(proposal, in_force),
     proposal,
     in_force: lines_in_force,

@@ -74,10 +74,10 @@ view CapacityForm(capacity: Referrals?) {
 }
 
 view Adjustments(sheet: Sheet) {
-  live held = sheet.rules.filter(rule => rule.reason is :held | :held_setting_removed)
+  live shows_a_hold = sheet.rules.any(rule => rule.reason is :held | :held_setting_removed)
   live refits = Server.sheet.set_refits.pending.last()?.args.refits else sheet.refits
 
-  if not @held.is_empty() {
+  if @shows_a_hold {
     <div class="adjustments">
       <label>
         <input
@@ -88,7 +88,7 @@ view Adjustments(sheet: Sheet) {
         />
         "Refit the other rules"
       </label>
-      <button class="link small" on.click={await Server.sheet.release(@held.map(rule => rule.id))}>
+      <button class="link small" on.click={await Server.sheet.release(sheet.held_ids)}>
         "Release all"
       </button>
     </div>
