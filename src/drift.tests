@@ -78,3 +78,14 @@ test "a plan that has been replaced carries no warning" {
     expect team.ann.open_tab("/plans/2").count(css(".drift")) == 1
   })
 }
+
+test "the sheet still warns when the last rule is retired" {
+  play(() => {
+    team = new_team()
+    adopt_draft(team.maya)
+    retire(team.ann, team.velocity)
+    retire(team.bo, team.travel)
+    retire(team.bo, team.gift_cards)
+    expect team.maya.open_tab("/").is_visible("The rules have changed since plan 1 was adopted.")
+  })
+}
