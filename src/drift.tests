@@ -89,3 +89,29 @@ test "the sheet still warns when the last rule is retired" {
     expect team.maya.open_tab("/").is_visible("The rules have changed since plan 1 was adopted.")
   })
 }
+
+test "each view of the sheet, and the plan in force, warns of just the rules that were retired" (
+  is_retired: (Bool, Bool, Bool),
+) {
+  set_time_limit(5m)
+  play(() => {
+    team = new_team()
+    adopt_draft(team.maya)
+    var names = List<Text>()
+    for (engineer, id, name, goes) in [
+      (team.ann, team.velocity, "Velocity", is_retired.0),
+      (team.bo, team.travel, "Travel", is_retired.1),
+      (team.bo, team.gift_cards, "Gift cards", is_retired.2),
+    ] {
+      if not goes { continue }
+      retire(engineer, id)
+      names.push(name)
+    }
+
+    for person in [team.maya, team.ann] {
+      for address in ["/", "/?show=steps", "/plans/1"] {
+        expect person.open_tab(address).texts(css(".drift li a")) == names
+      }
+    }
+  })
+}
