@@ -25,6 +25,7 @@ view SheetScreen(edit show: Tab = :settings) at "/" in Shell {
   <title>"Tuning sheet"</title>
   <main class="flow">
     if @shown.rules.is_empty() {
+      if @since_adoption is some(found) { <DriftNotice drift={found}/> }
       <NoRules manages={@me.manages}/>
     } else {
       <div class="with-aside">
