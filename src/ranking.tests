@@ -43,3 +43,10 @@ test "the chart has the steps, the capacity and the draft in their places" {
     expect tab.attribute(css("circle.draft"), "cy") == "64"
   })
 }
+
+test "until a capacity is entered, no step is said to be over it" {
+  play(() => {
+    tab = new_team(capacity: none).ann.open_tab("/?show=steps")
+    expect tab.texts(css("tbody .status")) == List.filled(4, Text("No capacity yet"))
+  })
+}
