@@ -1,8 +1,10 @@
 import test_tabs { css }
 import server/scenarios
+import ../share/figures { Referrals }
 import ./main { play }
 import ./sheet
-import ./team { new_team }
+import ./suggestion { Drawn, drawn_rule }
+import ./team { change_settings, new_team }
 
 with scenarios, test_tabs
 
@@ -48,5 +50,18 @@ test "until a capacity is entered, no step is said to be over it" {
   play(() => {
     tab = new_team(capacity: none).ann.open_tab("/?show=steps")
     expect tab.texts(css("tbody .status")) == List.filled(4, Text("No capacity yet"))
+  })
+}
+
+test "the sheet compares its figures with a capacity only if there is one" (drawn: Drawn) {
+  set_time_limit(5m)
+  capacity: Referrals? = each(none, 0, 100)
+  play(() => {
+    team = new_team(capacity: capacity)
+    change_settings(team.ann, team.velocity, drawn_rule(drawn))
+    for address in ["/", "/?show=steps"] {
+      shown = team.maya.open_tab(address).screen()
+      expect (shown.contains(" over") or shown.contains("to spare")) == (capacity is not none)
+    }
   })
 }
