@@ -8,7 +8,7 @@ data Row { ranked: RankedStep }
 
 Row is fields.Fields
 
-pub view RankingTable(ranking: Ranking, capacity: Int) {
+pub view RankingTable(ranking: Ranking, capacity: Int?) {
   live columns = [
     data_table.column("ranked.rule_name", "Step", sortable: false, cell_class: "wrap"),
     data_table.column("rate", "Yield", numeric: true, has_data: false),
@@ -36,7 +36,7 @@ pub view RankingTable(ranking: Ranking, capacity: Int) {
   if @rows.size > 10 { <data_table.Footer table={@table}/> }
 }
 
-view StepCell(ranked: RankedStep, field: Str, capacity: Int) {
+view StepCell(ranked: RankedStep, field: Str, capacity: Int?) {
   (step, totals) = (ranked.step, ranked.totals)
 
   match field {
@@ -51,7 +51,11 @@ view StepCell(ranked: RankedStep, field: Str, capacity: Int) {
     />
     "outcome" if ranked.is_taken => <span class="status success">"Taken"</span>
     "outcome" => <span class="status">
-      "Would be {words.referrals(totals.referrals - capacity)} over"
+      if capacity is some(limit) {
+        "Would be {words.referrals(totals.referrals - limit)} over"
+      } else {
+        "No capacity yet"
+      }
     </span>
     else => <TwoLines
       main="{ranked.number}. {ranked.rule_name}"

@@ -49,7 +49,7 @@ view SheetScreen(edit show: Tab = :settings) at "/" in Shell {
           <tabs.Panel id="sheet" class="stack">
             match @show {
               :settings => <SheetTable rules={@shown.rules} manages={@me.manages}/>
-              :steps => <RankingTable ranking={@ranked} capacity={@shown.capacity else 0}/>
+              :steps => <RankingTable ranking={@ranked} capacity={@shown.capacity}/>
             }
           </tabs.Panel>
         </div>
