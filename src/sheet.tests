@@ -89,3 +89,11 @@ test "a small yield isn't rounded to nothing" {
     expect team.ann.open_tab("/").is_visible("0.04 per 100")
   })
 }
+
+test "a yield too small for two decimals is still shown as a gain" {
+  play(() => {
+    team = new_team()
+    change_settings(team.bo, team.travel, [setting(1, "Off", 0, 0), setting(2, "On", 3_000, 0.14)])
+    expect team.ann.open_tab("/").is_visible("under 0.01 per 100")
+  })
+}
