@@ -1,6 +1,6 @@
 import test_tabs { BrowserTab, css }
 import server/scenarios { becomes_true }
-import ../share/figures { setting }
+import ../share/figures { Frauds, FraudsCaught, setting }
 import ./main { play }
 import ./team { change_settings, manager, new_team, retire }
 
@@ -95,5 +95,27 @@ test "a yield too small for two decimals is still shown as a gain" {
     team = new_team()
     change_settings(team.bo, team.travel, [setting(1, "Off", 0, 0), setting(2, "On", 3_000, 0.14)])
     expect team.ann.open_tab("/").is_visible("under 0.01 per 100")
+  })
+}
+
+test "a yield is shown to within its last digit, and never as zero if there's a gain" (
+  hundredths: u8,
+) {
+  set_time_limit(5m)
+  referrals: Referrals = each(3, 70, 900, 25_000, 1_000_000)
+  play(() => {
+    team = new_team()
+    on = setting(2, "On", referrals, FraudsCaught(Frauds.units(Int(hundredths))))
+    change_settings(team.ann, team.velocity, [setting(1, "Off", 0, 0), on])
+    shown = team.ann.open_tab("/").texts(css("tbody tr:first-child .foot b"))[0]
+    exact = F64(hundredths) / F64(referrals)
+    if hundredths == 0 {
+      expect shown == "no gain"
+    } else if shown == "under 0.01 per 100" {
+      expect exact < 0.01
+    } else {
+      rounded = shown.strip_suffix(" per 100")?.to_float() else panic("that isn't a yield")
+      expect rounded > 0.0 and (rounded - exact).abs() < if exact < 1.0 { 0.0051 } else { 0.051 }
+    }
   })
 }
