@@ -19,11 +19,10 @@ fn sign(change: Int) -> Str {
 }
 
 pub fn rate(step: Step) -> Text {
-  if step.frauds_per_100() is some(per_100) and per_100 > 0.0 {
-    "{locale.number(per_100, decimals: if per_100 < 1.0 { 2 } else { 1 })} per 100"
-  } else {
-    "no gain"
-  }
+  per_100 = step.frauds_per_100() else return "no gain"
+  if per_100 <= 0.0 { return "no gain" }
+  if per_100 < 0.01 { return "under 0.01 per 100" }
+  "{locale.number(per_100, decimals: if per_100 < 1.0 { 2 } else { 1 })} per 100"
 }
 
 pub fn span(low: Str, high: Str) -> Text {
