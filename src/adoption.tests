@@ -236,3 +236,12 @@ test "each figure that's adopted was in the review, or was already in force" (
     }
   })
 }
+
+// A browser scrolls to whatever has the focus, and the note comes after every rule.
+test "the review opens at its totals, however long its list is" with test_tabs {
+  play(() => {
+    tab = new_team().maya.open_tab("/")
+    tab.click("Review and adopt")
+    expect tab.is_focused(css("dialog hgroup"))
+  })
+}
