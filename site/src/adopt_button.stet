@@ -42,7 +42,8 @@ view Heading(proposal: Proposal) {
   live referrals = words.referrals(total_referrals(settings_of(proposal.lines)))
   live frauds = words.frauds(total_frauds(settings_of(proposal.lines)))
 
-  <hgroup>
+  // Otherwise the note gets the focus, and a long review opens scrolled to its end.
+  <hgroup tabindex="-1" autofocus>
     <h2>"Adopt plan {proposal.number}?"</h2>
     <p>
       "It uses {@referrals} of {words.referrals(proposal.capacity else 0)} daily reviews, and should catch {@frauds} frauds. "
