@@ -1,9 +1,16 @@
 # Notes
 
 ## Open questions
+- **Is a setting known by its row in the form, or by its name?** Here it's the row, so a renamed setting keeps its hold. But if an engineer types over the rows to make room for a new one, a hold stays on its row, under another name. And if she removes "Mid" and adds it again, its hold lapses and the plan in force counts its old figures. Going by name first would mend both.
+- **Should a rule that isn't in the plan count toward "no longer fits"?** Here it's listed in the warning but counts as nothing, even if its lightest setting alone is over capacity. It could count at its lightest.
+- **Should a manager be able to invite an engineer unchecked?** Here she can, so she could invite a second address of her own, hand it a rule, change the figures and hand the rule back. No screen shows who changed a figure. An admin could approve invitations, or each rule could keep a history.
+- **Should disabling someone end the invitations that they sent?** Here they work for their week, even one for an admin, unless they're withdrawn in People.
+- **What should a setting's yield be measured from?** Here it's the setting just before it. So after a poor setting, one can show a good yield though it catches less than a lighter one. It could be measured from the best lighter setting. The suggestion isn't affected.
+- **How many rules will there be?** Here there's no limit, and the sheet is slow beyond about 1,000. More would need a faster suggestion.
+- **Should names that only look alike be refused?** Here "Big spend" with one space and with two are different names, though the page shows them alike.
 - **May a step skip a setting?** Here it may. Otherwise a poor middle setting would hide a good strict one behind it.
 - **What if the best step doesn't fit?** Here the suggestion passes over it, and goes on with the best one that does.
-- **Should the app look for the very best plan?** Here it follows the brief's step-by-step method, which can miss a better mix when a large step just fails to fit. The sheet says so.
+- **Should the app look for the very best plan?** Here it follows the brief's step-by-step method, which can miss a better mix when a large step just fails to fit. The sheet says so. The loss can be large: with a capacity of 100, it takes a step that catches 1 fraud for 1 referral, and then has no room for one that catches 99 for 100.
 - **May a plan switch a rule off?** Only if its engineer has given it a setting with no referrals.
 - **What if new figures put the adopted plan over capacity?** Here it stays in force as it was adopted, and everyone is warned.
 - **Should an admin be able to plan?** Here an admin can do all that a manager can, so that the first account can be the operations manager's.

@@ -31,7 +31,7 @@ The suggestion, for any rules and capacity:
 - It starts each rule at its lightest. Each step is the one with the most extra fraud per extra referral of all that then fit, with ties settled as NOTES.md says, and those steps lead to the suggested settings.
 - It comes to an end, has one setting of each rule, and fits if any plan would.
 - It doesn't stop while a stricter setting that catches more would still fit, or leave a rule where another of its settings would catch more with no more referrals.
-- The list of steps has just those steps, and then the ones that more capacity would buy, each of which is over capacity. Every running total is that of the whole plan after its step.
+- The list of steps has just those steps, and then the ones that would follow them if there were no limit, each of which is over capacity. Every running total is that of the whole plan after its step.
 
 The sheet and adopting, for any saved data:
 - The sheet's suggestion is for the active rules and today's capacity, and its draft is the plan that would be adopted.
@@ -46,6 +46,8 @@ The compiler also checks that a query can only look inside a rule or a plan on b
 - The rules about saving cover this build's changes, and not rows that a backup or another release brings.
 - They trust Stet's store, its sign-in and its comparison of names, and say nothing of a call that panics.
 - They don't say that the suggestion is the best possible plan, and it isn't always.
+- The steps beyond capacity don't say what a little more of it would buy. That may be a smaller step, which isn't listed.
+- They know a setting by its row in the rule's form, and a person by their account. So an engineer can rename a held setting or change its figures, and a manager with a second account can act as an engineer. NOTES.md asks about both.
 
 ## What's checked as it arrives
 A setting never catches more frauds than it has referrals, and a rule has 1 to 8 settings with different names. Their types refuse anything else, in a form or a request.
@@ -56,8 +58,8 @@ A setting never catches more frauds than it has referrals, and a rule has 1 to 8
 - Invitations, roles, and whom a rule can be handed to.
 - That an out-of-date screen can't overwrite a rule or the capacity.
 - Lost replies, crashes and restarts. Four races, each in about ten orders.
-- All of the page, including its own totals, the chart and the download.
-- A team with 500 rules of 8 settings, whose sheet takes about a second to work out. That time grows with the square of the number of rules.
+- All of the page, including its own totals, the chart and the download. Generated cases check that the review shows each new figure, that a half-entered rule is kept, that "Release all" leaves no hold, and how yields and warnings are shown.
+- A team with 500 rules of 8 settings, whose sheet takes about a second to work out. That time grows with the square of the number of rules. By hand, 3,000 took 16 seconds, and adopting them held up all other changes for 8.
 
 ## Stet's page parts
 Every table is an extra/data_table, and the dialogs, toasts, tabs, menus and icons are Stet's too. The chart is plain SVG, since there's no part for one. These were left:
