@@ -2,6 +2,7 @@ import test_tabs { BrowserTab, css }
 import server/scenarios { becomes_true }
 import ../share/figures { Frauds, FraudsCaught, setting }
 import ./main { play }
+import ./suggestion { Small }
 import ./team { change_settings, manager, new_team, retire }
 
 with scenarios, test_tabs
@@ -99,13 +100,13 @@ test "a yield too small for two decimals is still shown as a gain" {
 }
 
 test "a yield is shown to within its last digit, and never as zero if there's a gain" (
-  hundredths: u8,
+  hundredths: Small,
 ) {
   set_time_limit(5m)
   referrals: Referrals = each(3, 70, 900, 25_000, 1_000_000)
   play(() => {
     team = new_team()
-    on = setting(2, "On", referrals, FraudsCaught(Frauds.units(Int(hundredths))))
+    on = setting(2, "On", referrals, FraudsCaught(Frauds.units(hundredths)))
     change_settings(team.ann, team.velocity, [setting(1, "Off", 0, 0), on])
     shown = team.ann.open_tab("/").texts(css("tbody tr:first-child .foot b"))[0]
     exact = F64(hundredths) / F64(referrals)
