@@ -38,7 +38,15 @@ view NewRuleScreen() at "/rules/new" in Shell {
       <RuleFields rule={edit @draft}/>
       <drafts.Autosave name="rule"/>
       <footer>
-        <button type="button" on.click={form.reset(); router.push("/rules")}>"Cancel"</button>
+        <button
+          type="button"
+          on.click={
+            form.reset()
+            router.push("/rules")
+          }
+        >
+          "Cancel"
+        </button>
         <button class="primary" disabled={@me.manages}>"Add rule"</button>
       </footer>
     </form>
@@ -72,7 +80,15 @@ view EditRuleScreen(id: Text) at "/rules/{id}/edit" in Shell {
       <RuleFields rule={edit @draft}/>
       <drafts.Autosave name="rule"/>
       <footer>
-        <button type="button" on.click={form.reset(); router.push("/rules/{id}")}>"Cancel"</button>
+        <button
+          type="button"
+          on.click={
+            form.reset()
+            router.push("/rules/{id}")
+          }
+        >
+          "Cancel"
+        </button>
         <button class="primary" disabled={not @rule.may_edit}>"Save"</button>
       </footer>
     </form>
