@@ -12,7 +12,7 @@ import ./plans
 import ./ranking
 import ./rules
 import ./sheet { Reason }
-import ./suggestion { Drawn, drawn_rule, slow_suggestion }
+import ./suggestion { Drawn, Small, drawn_rule, slow_suggestion }
 import ./team { adopt_draft, change_settings, manager, set_capacity }
 
 type Which = first | second | third
@@ -20,8 +20,14 @@ type Engineer = ann | bo
 type SettingId = Int where 0 <= it <= 2
 type Capacity = Int where 0 <= it <= 40
 
+// With so few ids and names, a name often changes rows, or goes and comes back.
+type Few = Int where 0 <= it <= 3
+data TypedRow { id: Few, level: Few, is_in_capitals: Bool, referrals: Small, halves: Small }
+type TypedRows = (TypedRow, TypedRow?, TypedRow?, TypedRow?)
+
 type Action =
   | new_figures(Engineer, Which, Drawn)
+  | retype(Which, TypedRows)
   | retire_or_restore(Engineer, Which)
   | hand_over(Which, Engineer)
   | new_capacity(Capacity)
@@ -33,6 +39,20 @@ type Action =
 
 type Actions = List<Action> where it.size <= 16
 
+// Leaves out a row that repeats an id or a name, which a form can't send.
+fn as_settings(form: TypedRows) -> Settings {
+  typed = [some(form.0), form.1, form.2, form.3].filter_map(row => row)
+  figures = drawn_rule(typed.map(row => (row.referrals, row.halves)))
+  var rows = List<Setting>()
+  for i, row in typed {
+    if typed[..i].any(other => other.id == row.id or other.level == row.level) { continue }
+    name = if row.is_in_capitals { "LEVEL {row.level}" } else { "Level {row.level}" }
+    rows.push(Setting { ..figures[i], id: row.id, name })
+  }
+
+  rows
+}
+
 // ## The model
 
 data ModelRule {
@@ -40,6 +60,7 @@ data ModelRule {
   name: Text,
   owner: Engineer,
   settings: Settings,
+  last_names: Map<Int, Text>,  // By id, for every setting that the rule has ever had.
   is_retired: Bool = false,
   held: Int? = none,
 }
@@ -51,11 +72,39 @@ data Model {
   plans: List<(Int, List<Line>)> = [],  // Each has its capacity.
 }
 
-fn in_order(drawn: Drawn) -> Settings {
-  drawn_rule(drawn).sorted_by(it => -it.frauds.units).sorted_by(it => it.referrals)
+fn in_order(settings: [Setting]) -> Settings {
+  settings.sorted_by(it => -it.frauds.units).sorted_by(it => it.referrals)
 }
 
 fn ModelRule.setting(self, id: Int?) -> Setting? { @settings.first_where(it => it.id == id) }
+
+// Returns the id of the setting that a row is, or none if it's a new one.
+fn ModelRule.recognize(self, row: Setting, rows: [Setting]) -> Int? {
+  for kept in @settings {
+    if kept.name.equals_no_case_ascii(row.name) { return kept.id }
+  }
+
+  for id, name in @last_names {
+    if @setting(id) is none and name.equals_no_case_ascii(row.name) { return id }
+  }
+
+  renamed = try @setting(row.id)
+  if rows.any(other => other.name.equals_no_case_ascii(renamed.name)) { none } else { renamed.id }
+}
+
+// A new setting has whichever id the server gave it in `saved`, so long as no other ever had that.
+fn ModelRule.save(edit self, rows: Settings, saved: [Setting]) {
+  var settings = List<Setting>()
+  for row in rows {
+    known = @recognize(row, rows)
+    id = known else saved.first_where(it => it.name == row.name)?.id else panic("it wasn't saved")
+    expect known is not none or not @last_names.has(id)
+    settings.push(Setting { ..row, id })
+  }
+
+  @settings = in_order(settings)
+  for setting in settings { @last_names[setting.id] = setting.name }
+}
 
 fn Model.active(self) -> List<ModelRule> { @rules.filter(rule => not rule.is_retired) }
 
@@ -97,6 +146,10 @@ fn is_accepted(call: fn() fails calls.CallError) -> Bool {
   true
 }
 
+fn saved_settings(client: TestClient, id: Str) -> Settings {
+  client.send(Server.rules.one(id)).details.settings
+}
+
 fn act(action: Action, people: People, edit model: Model) {
   maya = people.maya
   match action {
@@ -105,7 +158,15 @@ fn act(action: Action, people: People, edit model: Model) {
       client = people.engineers[Int(who)].0
       expect is_accepted(() => change_settings(client, rule.id, drawn_rule(drawn)))
         == (who == rule.owner)
-      if who == rule.owner { rule.settings = in_order(drawn) }
+      if who == rule.owner {
+        rule.save(drawn_rule(drawn), saved_settings(client, rule.id))
+      }
+    }
+    :retype(which, typed) => {
+      edit rule = model.rules[Int(which)]
+      client = people.engineers[Int(rule.owner)].0
+      change_settings(client, rule.id, as_settings(typed))
+      rule.save(as_settings(typed), saved_settings(client, rule.id))
     }
     :retire_or_restore(who, which) => {
       edit rule = model.rules[Int(which)]
@@ -221,12 +282,7 @@ fn expect_same_drift(client: TestClient, model: Model) {
   expect (drift.referrals, drift.capacity) == (referrals, model.capacity)
 }
 
-test "the server agrees with a plain model" (
-  drawn: (Drawn, Drawn, Drawn),
-  capacity: Capacity,
-  actions: Actions,
-) with scenarios {
-  set_time_limit(5m)
+fn expect_agreement(drawn: (Drawn, Drawn, Drawn), capacity: Capacity, actions: [Action]) {
   play(() => {
     people = People { maya: manager(), engineers: [invited("ann"), invited("bo")] }
     set_capacity(people.maya, capacity)
@@ -238,7 +294,14 @@ test "the server agrees with a plain model" (
     ] {
       details = RuleDetails { name, settings: drawn_rule(figures) }
       id = people.engineers[Int(owner)].0.send(Server.rules.add(details))
-      model.rules.push(ModelRule { id, name, owner, settings: in_order(figures) })
+      last_names = Map.of(details.settings, it => (it.id, Text(it.name)))
+      model.rules.push(ModelRule {
+        id,
+        name,
+        owner,
+        settings: in_order(details.settings),
+        last_names,
+      })
     }
 
     // Adopting first gives the later actions a plan to drift from.
@@ -251,4 +314,26 @@ test "the server agrees with a plain model" (
       expect_same_drift(reader, model)
     }
   })
+}
+
+test "the server agrees with a plain model" (
+  drawn: (Drawn, Drawn, Drawn),
+  capacity: Capacity,
+  actions: Actions,
+) with scenarios {
+  set_time_limit(5m)
+  expect_agreement(drawn, capacity, actions)
+}
+
+type Saves = List<TypedRows> where it.size <= 6
+
+// The test above seldom edits one rule often enough for a setting to go and come back.
+test "a held and adopted setting is followed through any run of edits to its rule" (
+  held: SettingId,
+  saves: Saves,
+) with scenarios {
+  set_time_limit(5m)
+  three: Drawn = [(1, 1), (4, 3), (9, 4)]
+  edits = saves.map(typed => Action.retype(:first, typed))
+  expect_agreement((three, three, three), 40, [Action.hold(:first, held), :adopt] + edits)
 }

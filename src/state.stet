@@ -5,7 +5,7 @@ import server/members
 import server/private_rows { Private }
 import server/saved_state
 import server/store
-import ../share/figures { Note, Referrals, RuleDetails }
+import ../share/figures { Note, Referrals, RuleDetails, Setting }
 import ../share/plan { Line }
 import ./account
 import ./roles { Role }
@@ -115,6 +115,17 @@ pub State is saved_state.Stored {
     kept_order = tx.keeps_rule("a rule's settings are in order of referrals", is_ordered)
     proved require kept_order
 
+    // Holds and plans refer to a setting by its id, so an id that left its name would take them
+    // along.
+    ids_follow_names = rules.all_changes(before.rules, (_, old_row, new_row) => {
+      (some(was), some(now)) = (old_row, new_row) else return true
+      keeps_ids(inside(was).details.settings, inside(now).details.settings)
+    })
+
+    kept_ids =
+      tx.keeps_rule("a setting keeps its id while its rule keeps its name", ids_follow_names)
+    proved require kept_ids
+
     is_same_sheet = capacity == before.capacity
       and refits == before.refits
       and choices.all_changes(before.choices, (_, _, _) => false)
@@ -192,6 +203,15 @@ pub spec fn no_other_is_named(name: Str, id: Str, rules: Rules) -> Bool {
       unicode.name_key(inside(row).details.name) != unicode.name_key(name)
     }
   }
+}
+
+// Whether each name that's in both lists has the same id in both.
+pub fn keeps_ids(earlier: [Setting], later: [Setting]) -> Bool {
+  later.all(now => {
+    name = unicode.name_key(now.name)
+    earlier.all(was => unicode.name_key(was.name) != name)
+      or earlier.any(was => unicode.name_key(was.name) == name and was.id == now.id)
+  })
 }
 
 // Whether each plan that a change saves passes this test, which is also given its number.

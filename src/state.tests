@@ -1,6 +1,6 @@
 // These tests break each rule in `State.rules` on purpose. The mutations never do, so nothing else
 // would notice if a rule were weakened or removed.
-import ../share/figures { RuleName, Setting, setting }
+import ../share/figures { RuleName, Settings, setting }
 
 fn rule_of(
   owner: Str,
@@ -85,6 +85,17 @@ test "no rule is given a name that another has, in any case, even if that one is
 test "a rule's settings are in order of referrals" {
   expect broken_by("ann", 0, current => current.rules.put("old", rule_of("ann", referrals: 12)))
     == "a rule's settings are in order of referrals"
+}
+
+fn broken_by_saving(settings: Settings) -> Text? {
+  rule = Rule { details: RuleDetails { name: "Velocity", settings }, updated_at: Moment.epoch() }
+  broken_by("ann", 0, current => current.rules.put("old", Private("ann", rule)))
+}
+
+test "a setting keeps its id while its rule keeps its name, in any case" {
+  expect broken_by_saving([setting(each(2, 9), each("Low", " LOW"), 10, 1)])
+    == "a setting keeps its id while its rule keeps its name"
+  expect broken_by_saving([setting(1, each("Low", "LOW", "Lenient"), 20, 2)]) is none
 }
 
 test "only a manager changes the sheet" {
