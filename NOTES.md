@@ -1,7 +1,6 @@
 # Notes
 
 ## Open questions
-- **Is a setting known by its row in the form, or by its name?** Here it's the row, so a renamed setting keeps its hold. But if an engineer types over the rows to make room for a new one, a hold stays on its row, under another name. And if she removes "Mid" and adds it again, its hold lapses and the plan in force counts its old figures. Going by name first would mend both.
 - **Should a rule that isn't in the plan count toward "no longer fits"?** Here it's listed in the warning but counts as nothing, even if its lightest setting alone is over capacity. It could count at its lightest.
 - **Should a manager be able to invite an engineer unchecked?** Here she can, so she could invite a second address of her own, hand it a rule, change the figures and hand the rule back. No screen shows who changed a figure. An admin could approve invitations, or each rule could keep a history.
 - **Should disabling someone end the invitations that they sent?** Here they work for their week, even one for an admin, unless they're withdrawn in People.
@@ -31,6 +30,7 @@ Plans:
 - Nobody adopts figures that they haven't been shown. The review lists each setting and figure that differs from the plan in force.
 - The suggestion never goes over capacity if any plan could fit.
 - A setting that a manager holds is never overruled. With "Refit the other rules" on, the draft fits if any plan with the held settings would.
+- While a rule keeps a setting's name, no edit moves a hold, or the plan in force's count, from it to another setting.
 
 Figures:
 - A setting never catches more frauds than it refers payments.
@@ -40,12 +40,18 @@ Figures:
 - A step that catches no extra fraud is never suggested, even if there's room for it.
 - Of two steps that are equally good, the smaller is taken first, and then the one for the older rule.
 - A rule has 1 to 8 settings with different names, kept in order of referrals. Referrals are whole numbers up to 1,000,000, and frauds have up to two decimals.
+- Settings' names are compared without their case or the spaces at their ends. When a rule is saved, the first of these that applies says which setting a row is. Holds, the warning, the "In force" marks, the review and the comparison of plans all go by it.
+  1. A name that one of the rule's settings had just before is that setting, whichever row it's on.
+  2. A name that a removed setting of the rule last had is that setting again, however long ago it went. Those that were removed before the app kept track aren't remembered.
+  3. A row whose name was changed is the same setting, renamed, unless its old name is now on another row.
+  4. Any other is new.
+- A setting whose name is only spelled in another case is shown as renamed.
 - No two rules have the same name, whatever its case, even if one is retired.
 - What's entered in a rule's form is kept on the device until it's saved or canceled, or its engineer signs out.
 - A rule is retired and never deleted.
 - A rule can only be handed to an engineer who has accepted their invitation and isn't disabled. The rules of an engineer who is promoted or disabled stay on the sheet, and nobody can edit them until they're handed over.
 - There is one draft plan, which all managers share. Until a capacity is entered, it has each rule at its lightest.
-- A rule that a manager holds stays at that setting, even over capacity and after a plan is adopted, until it's released. If that setting is removed, the rule follows the suggestion and is marked.
+- A rule that a manager holds stays at that setting, even over capacity and after a plan is adopted, until it's released. If that setting is removed, the rule follows the suggestion and is marked, until the setting comes back.
 - A retired rule keeps its hold, which applies again if it's restored. "Release all" releases that too.
 - Holding a rule moves no other, unless "Refit the other rules" is on.
 - The newest plan is the one in force. A plan with no rules can't be adopted, and nor can an exact repeat of the one in force.

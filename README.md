@@ -22,6 +22,7 @@ To read it, start at src/state.stet (the data and its rules), src/access.stet (w
 For every mutation, and checked again at each save:
 - Only its own engineer changes a rule. A manager can hand it over, but can't change what's in it.
 - No rule is given a name that another has, and a rule's settings are saved in order of referrals.
+- A name that's in a rule both before and after an edit is the same setting, so its hold and its count in the plan in force stay with it. Knowing a setting that's renamed, or that comes back after it was removed, is only tested.
 - Only a manager or an admin changes the capacity, adjusts the sheet, adopts a plan or sets someone else's name.
 - A new plan has exactly one setting for each rule that isn't retired, with that rule's current figures. It keeps every held setting that still exists, and its referrals are within the capacity.
 - A new plan records the capacity, the time, and the names of its rules, their engineers and its manager, as they then were. It has the next number, and isn't empty or a repeat of the last.
@@ -47,13 +48,14 @@ The compiler also checks that a query can only look inside a rule or a plan on b
 - They trust Stet's store, its sign-in and its comparison of names, and say nothing of a call that panics.
 - They don't say that the suggestion is the best possible plan, and it isn't always.
 - The steps beyond capacity don't say what a little more of it would buy. That may be a smaller step, which isn't listed.
-- They know a setting by its row in the rule's form, and a person by their account. So an engineer can rename a held setting or change its figures, and a manager with a second account can act as an engineer. NOTES.md asks about both.
+- A hold is on a setting, and not on its figures. So an engineer can rename a held setting or change them.
+- They know a person by their account, so a manager with a second account can act as an engineer.
 
 ## What's checked as it arrives
 A setting never catches more frauds than it has referrals, and a rule has 1 to 8 settings with different names. Their types refuse anything else, in a form or a request.
 
 ## What's only tested
-- The whole server against a plain model, on generated edits, holds, handovers, adoptions and restarts (src/model.tests). That covers what the proofs leave out: that each edit saves what was asked for, which settings a refit picks, the sheet's "Held" and "Refitted" marks, that the list of steps is given today's rules and capacity, how each drifted rule is described, that no other is listed, and reading plans back.
+- The whole server against a plain model, on generated edits, holds, handovers, adoptions and restarts (src/model.tests). That covers what the proofs leave out: that each edit saves what was asked for, which setting each row of an edit is, which settings a refit picks, the sheet's "Held" and "Refitted" marks, that the list of steps is given today's rules and capacity, how each drifted rule is described, that no other is listed, and reading plans back.
 - That no reply shows an email address to an engineer, or anything in a rule or a plan to a visitor or a disabled account.
 - Invitations, roles, and whom a rule can be handed to.
 - That an out-of-date screen can't overwrite a rule or the capacity.

@@ -12,7 +12,7 @@ pub type FraudsCaught = Frauds where 0 <= it <= 1_000_000, "Enter a number from 
 pub type SettingName = Text
   where not it.is_blank() and it.char_count() <= 40, "Name the setting, in up to 40 characters."
 
-// The id stays the same when a setting is renamed or given new figures.
+// In a form, the id is the row's. Once saved, it's the setting's (src/setting_ids.stet).
 pub data Setting { key id: Int, name: SettingName, referrals: Referrals, frauds: FraudsCaught }
   where frauds.units <= referrals * 100, "A setting can't catch more frauds than it has referrals."
 
@@ -54,5 +54,7 @@ pub data RuleDetails { name: RuleName, description: Note = "", settings: Setting
 
 // Puts the settings in order, from the lightest to the strictest.
 pub fn RuleDetails.ordered(self) -> RuleDetails {
+  claim every setting in result.settings { @settings.has(setting) }
+
   RuleDetails { ..self, settings: @settings.sorted_by(it => (it.referrals, -it.frauds.units)) }
 }

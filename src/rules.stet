@@ -7,6 +7,7 @@ import ../share/figures { RuleDetails, Setting }
 import ../share/plan { Line, setting_for }
 import ./access
 import ./account
+import ./setting_ids
 import ./state { Rule, State }
 
 pub data ShownRule {
@@ -62,15 +63,25 @@ export mutation update(
   change: Edit<RuleDetails>,
 ) -> RuleDetails {
   rule = access.rule_to_edit(db, user, id)
-  details = change.over(rule.details).ordered()
+  typed = change.over(rule.details)
+  settings = setting_ids.identify(typed.settings, rule, ids_in_use(db, user, id))
+  details = RuleDetails { ..typed, settings }.ordered()
   check_name_is_free(db, user, id, details.name)
 
   // Saving the form as it was mustn't make old figures look fresh.
   if details != rule.details {
-    db.rules.put(id, Private(user.id, Rule { ..rule, details, updated_at: tx.now }))
+    removed = setting_ids.removed_after(rule, settings)
+    db.rules.put(id, Private(user.id, Rule { ..rule, details, removed, updated_at: tx.now }))
   }
 
   details
+}
+
+// The settings that a rule's hold and the plan in force refer to. In older data, either may have
+// gone without being listed in `Rule.removed`.
+fn ids_in_use(db: State, user: User, rule_id: Str) -> List<Int> {
+  in_force = setting_for(access.lines_in_force(db, user), rule_id)
+  [db.choices.get(rule_id), in_force?.id].filter_map(id => id)
 }
 
 // A rule is never deleted, since adopted plans link to it.

@@ -1,9 +1,12 @@
 import tasks
 import test_tabs { BrowserTab, css }
+import server/backend { fake_user }
+import server/saved_state
 import server/scenarios { anonymous, wait }
-import ../share/figures { setting }
+import ../share/figures { Settings, setting }
 import ./account { joined, signed_in }
 import ./main { play }
+import ./state { Plan }
 import ./team { change_settings, manager, retire, velocity }
 
 with scenarios
@@ -182,6 +185,27 @@ test "of two engineers who take one name at once, one succeeds" {
       expect engineers[0].send(Server.rules.list()).size == 1
     })
   })
+}
+
+// Older data can have a hold or a plan whose setting has gone, and isn't in `Rule.removed`.
+test "a new setting doesn't take over the hold or the count of one that went unrecorded" {
+  var db = State {}, tx = saved_state.fake_tx("ann", Moment.epoch())
+  db.rules.put("v", Private("ann", Rule { details: velocity(), updated_at: tx.now }))
+  db.choices.put("v", 4)
+  gone = Line {
+    rule_id: "v",
+    rule_name: "Velocity",
+    engineer: "Ann",
+    setting: setting(5, "Max", 9, 1),
+  }
+
+  plan = Plan { capacity: 9, lines: [gone], note: "", adopted_by: "Maya", adopted_at: tx.now }
+  db.plans.put(1, Private("maya", plan))
+
+  settings: Settings = [setting(each(1, 4, 5), "Minimal", 10, 2), setting(2, "Low", 40, 6)]
+  change = Edit.of(velocity(), RuleDetails { ..velocity(), settings })
+  saved = update(fake_user("ann"), edit db, edit tx, "v", change)
+  expect saved.settings.map(it => it.id) == [6, 1]
 }
 
 // ## Unsaved work

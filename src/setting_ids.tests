@@ -3,7 +3,7 @@ import test_tabs { BrowserTab, css }
 import server/scenarios { kill, start }
 import ./main { play }
 import ./sheet { planned_names, totals }
-import ./team { Team, adopt_draft, new_team, set_capacity }
+import ./team { Team, adopt_draft, new_team }
 
 with scenarios, test_tabs
 

@@ -5,7 +5,7 @@ import server/members
 import server/private_rows { Private }
 import server/saved_state
 import server/store
-import ../share/figures { Note, Referrals, RuleDetails, Setting }
+import ../share/figures { Note, Referrals, RuleDetails, Setting, SettingName }
 import ../share/plan { Line }
 import ./account
 import ./roles { Role }
@@ -15,7 +15,15 @@ pub type UserName = Text
   where not it.is_blank() and it.char_count() <= 100, "Enter a name of up to 100 characters."
 
 // A detection rule. Its row's owner is the engineer who looks after it.
-pub data Rule { details: RuleDetails, updated_at: Moment, is_retired: Bool = false }
+pub data Rule {
+  details: RuleDetails,
+  updated_at: Moment,
+  is_retired: Bool = false,
+  removed: List<RemovedSetting> = [],
+}
+
+// This is kept so that a setting gets its id back if its name returns.
+pub data RemovedSetting { id: Int, name: SettingName }
 
 pub type Rules = store.Table<Text, Private<Rule>>
 
@@ -206,7 +214,7 @@ pub spec fn no_other_is_named(name: Str, id: Str, rules: Rules) -> Bool {
 }
 
 // Whether each name that's in both lists has the same id in both.
-pub fn keeps_ids(earlier: [Setting], later: [Setting]) -> Bool {
+fn keeps_ids(earlier: [Setting], later: [Setting]) -> Bool {
   later.all(now => {
     name = unicode.name_key(now.name)
     earlier.all(was => unicode.name_key(was.name) != name)
