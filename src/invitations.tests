@@ -93,3 +93,130 @@ test "demoting an admin ends just the invitations that a manager couldn't send" 
     expect lets_in(mayas)
   })
 }
+
+// ## Against a plain model
+
+type Sender = ada | bea
+type Guest = cy | di | ed
+
+type Action =
+  | invite(Sender, Guest, Role)
+  | give_role(Sender, Guest, Role)
+  | accept(Guest)
+  | withdraw(Guest)
+  | new_role(Sender, Role)
+  | disable_or_enable(Sender)
+  | restart
+
+type Actions = List<Action> where it.size <= 10
+
+data Account { role: Role, is_disabled: Bool = false }
+data Pending { sender: Sender, role: Role, code: Text }
+
+data Model {
+  senders: List<Account>,
+  pending: Map<Guest, Pending> = Map(),
+  joined: Map<Guest, Role> = Map(),
+  codes: List<Text> = [],  // Every one that was mailed.
+}
+
+table could_send(sender: Role, invited: Role) -> Bool {
+  :admin   | _         => true
+  :manager | :engineer => true
+  _        | _         => false
+}
+
+fn Model.may_send(self, sender: Sender, role: Role) -> Bool {
+  account = @senders[Int(sender)]
+  not account.is_disabled and could_send(account.role, role)
+}
+
+// Returns how many ended.
+fn Model.end_invitations(edit self) -> Int {
+  ended = @pending.keys().filter(guest => {
+    @pending.get(guest) is some(it) and not @may_send(it.sender, it.role)
+  })
+
+  for guest in ended { _ = @pending.swap_remove(guest) }
+  ended.size
+}
+
+// An action that isn't possible just then is left out.
+fn act(action: Action, admin: TestClient, edit model: Model) {
+  match action {
+    :invite(sender, guest, role) => {
+      was = model.pending.get(guest)?.role else :engineer
+      if model.joined.has(guest) or not [was, role].all(it => model.may_send(sender, it)) { return }
+      code = invite(signed_in(sender.name), guest.name, role)
+      model.codes.push(code)
+      model.pending[guest] = Pending { sender, role, code }
+    }
+    :give_role(sender, guest, role) => {
+      if not model.may_send(sender, :admin) { return }
+      if model.pending.get(guest) is some(was) {
+        model.pending[guest] = Pending { ..was, sender, role }
+      } else if model.joined.has(guest) {
+        model.joined[guest] = role
+      } else {
+        return
+      }
+
+      _ = signed_in(sender.name).send(Server.people.set_role(id_of(admin, guest.name), role))
+    }
+    :accept(guest) => {
+      accepted = model.pending.swap_remove(guest) else return
+      expect lets_in(accepted.code)
+      model.joined[guest] = accepted.role
+    }
+    :withdraw(guest) => {
+      _ = model.pending.swap_remove(guest) else return
+      admin.send(Server.people.withdraw(id_of(admin, guest.name)))
+    }
+    :new_role(sender, role) => {
+      model.senders[Int(sender)].role = role
+      _ = admin.send(Server.people.set_role(id_of(admin, sender.name), role))
+      _ = model.end_invitations()
+    }
+    :disable_or_enable(sender) => {
+      is_disabled = not model.senders[Int(sender)].is_disabled
+      model.senders[Int(sender)].is_disabled = is_disabled
+      _ = admin.send(Server.people.set_disabled(id_of(admin, sender.name), is_disabled))
+      _ = model.end_invitations()
+    }
+    :restart => {
+      kill()
+      start([])
+    }
+  }
+}
+
+fn expect_same_guests(admin: TestClient, model: Model) {
+  for code in model.codes {
+    if not model.pending.any((_, it) => it.code == code) { expect not lets_in(code) }
+  }
+
+  everyone = admin.send(Server.people.list())
+  for guest in Guest.all {
+    listed = everyone.first_where(it => it.name == guest.name)
+    expect listed?.role == (model.pending.get(guest)?.role else model.joined.get(guest))
+    expect (listed?.is_invited else false) == model.pending.has(guest)
+  }
+}
+
+test "an invitation lets someone in just while its sender has always been able to send it" (
+  roles: (Role, Role),
+  actions: Actions,
+) {
+  set_time_limit(5m)
+  play(() => {
+    (admin, _, _) = (signed_in("admin"), invited("ada", :admin), invited("bea", :admin))
+    var model = Model { senders: List.filled(2, Account { role: :admin }) }
+
+    // These give the drawn actions something to end, and then try whatever is left.
+    opening: List<Action> = [:invite(:ada, :cy, roles.0), :invite(:bea, :di, roles.1)]
+    for action in opening + actions + Guest.all.map(guest => Action.accept(guest)) {
+      act(action, admin, edit model)
+      expect_same_guests(admin, model)
+    }
+  })
+}
