@@ -3,7 +3,6 @@
 ## Open questions
 - **Should a rule that isn't in the plan count toward "no longer fits"?** Here it's listed in the warning but counts as nothing, even if its lightest setting alone is over capacity. It could count at its lightest.
 - **Should a manager be able to invite an engineer unchecked?** Here she can, so she could invite a second address of her own, hand it a rule, change the figures and hand the rule back. No screen shows who changed a figure. An admin could approve invitations, or each rule could keep a history.
-- **Should disabling someone end the invitations that they sent?** Here they work for their week, even one for an admin, unless they're withdrawn in People.
 - **What should a setting's yield be measured from?** Here it's the setting just before it. So after a poor setting, one can show a good yield though it catches less than a lighter one. It could be measured from the best lighter setting. The suggestion isn't affected.
 - **How many rules will there be?** Here there's no limit, and the sheet is slow beyond about 1,000. More would need a faster suggestion.
 - **Should names that only look alike be refused?** Here "Big spend" with one space and with two are different names, though the page shows them alike.
@@ -21,6 +20,7 @@ Who may see and do what:
 - An engineer adds rules, and edits, retires and restores their own. Nobody else can change a rule's figures, not even a manager or an admin.
 - Only a manager or an admin sets the capacity, adjusts the sheet, adopts a plan or hands a rule to another engineer.
 - A manager invites and disables engineers. Only an admin gives roles.
+- Nobody joins by an invitation that has ended.
 
 Plans:
 - A plan has exactly one setting for each rule that isn't retired, with the figures that the rule had when the plan was adopted.
@@ -36,6 +36,9 @@ Figures:
 - A setting never catches more frauds than it refers payments.
 
 ## Other rules
+- An invitation's sender is whoever last sent it or set its role. One from before the app kept track has no sender until someone does either.
+- A pending invitation ends when its sender is disabled, or is given a role that couldn't send it. That includes one that has expired, or whose invitee is disabled. Whoever made the change is told how many ended, if any.
+- It ends as a withdrawn one does: no link to that address works, it leaves People, and the address can be invited afresh. Enabling or promoting the sender doesn't bring it back, and people who have accepted aren't affected.
 - The suggestion starts each rule at its lightest setting, which is the one with the fewest referrals. Of two such, it's the one that catches more.
 - A step that catches no extra fraud is never suggested, even if there's room for it.
 - Of two steps that are equally good, the smaller is taken first, and then the one for the older rule.

@@ -12,7 +12,7 @@ The suggestion is a good guide, but another mix can sometimes catch more. NOTES.
 
     ADMIN_EMAIL=you@example.com ADMIN_PASSWORD=a-long-password stet run --watch
 
-Sign in at http://127.0.0.1:8081, and invite the team from People. Nobody can join without an invitation, and only an engineer can add a rule. With no mail settings, each invitation's link is printed in the terminal. Admins give roles, and can demote or disable each other.
+Sign in at http://127.0.0.1:8081, and invite the team from People. Nobody can join without an invitation, and only an engineer can add a rule. With no mail settings, each invitation's link is printed in the terminal. Admins give roles, and can demote or disable each other. Either ends the pending invitations that the person could no longer send.
 
 To check it, run `stet prove --thorough` and `stet test --thorough --scripts`. You need Node 22.15 or later, and Python 3 for one script.
 
@@ -54,12 +54,15 @@ The compiler also checks that a query can only look inside a rule or a plan on b
 ## What's checked as it arrives
 A setting never catches more frauds than it has referrals, and a rule has 1 to 8 settings with different names. Their types refuse anything else, in a form or a request.
 
+No change is saved if it would leave an invitation pending that its sender could no longer send. That's checked at each save, and isn't proved.
+
 ## What's only tested
 - The whole server against a plain model, on generated edits, holds, handovers, adoptions and restarts (src/model.tests). That covers what the proofs leave out: that each edit saves what was asked for, which setting each row of an edit is, which settings a refit picks, the sheet's "Held" and "Refitted" marks, that the list of steps is given today's rules and capacity, how each drifted rule is described, that no other is listed, and reading plans back.
 - That no reply shows an email address to an engineer, or anything in a rule or a plan to a visitor or a disabled account.
-- Invitations, roles, and whom a rule can be handed to.
+- Invitations, against a plain model of who sent each, which links work and how many a change ends (src/invitations.tests).
+- Roles, and whom a rule can be handed to.
 - That an out-of-date screen can't overwrite a rule or the capacity.
-- Lost replies, crashes and restarts. Four races, each in about ten orders.
+- Lost replies, crashes and restarts. Six races, each in about ten orders.
 - All of the page, including its own totals, the chart and the download. Generated cases check that the review shows each new figure, that a half-entered rule is kept, that "Release all" leaves no hold, and how yields and warnings are shown.
 - A team with 500 rules of 8 settings, whose sheet takes about a second to work out. That time grows with the square of the number of rules. By hand, 3,000 took 16 seconds, and adopting them held up all other changes for 8.
 

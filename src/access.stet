@@ -2,10 +2,11 @@
 // test the user themselves.
 import calls
 import server/backend { User }
+import server/members { Member }
 import server/private_rows { Private }
 import ../share/figures { RuleDetails }
 import ../share/plan { Line }
-import ./roles
+import ./roles { Role }
 import ./state { Plan, Rule, State }
 
 // The whole team may read every row. Taking a User is what keeps visitors out, since only a
@@ -14,6 +15,17 @@ pub fn open<T>(_user: User, row: Private<T>) -> read T {
   from row
 
   row.read(private_rows.read_as(row.owner)) else panic("a row's owner can read it")
+}
+
+// ## Invitations
+
+pub fn may_invite(rank: Int, role: Role) -> Bool {
+  rank >= if role is :engineer { Role.manager.rank() } else { Role.admin.rank() }
+}
+
+// Whether the sender could send that invitation today.
+pub fn could_invite(sender: Member, invitee: Member) -> Bool {
+  not sender.disabled and may_invite(sender.role, roles.with_rank(invitee.role))
 }
 
 // ## Rules

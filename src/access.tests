@@ -111,7 +111,7 @@ fn set_up_users(name: Str) -> Customer {
 // Returns someone who signed in, and whose account was then disabled.
 fn disabled(name: Str, role: Role) -> TestClient {
   (client, id) = invited(name, role)
-  signed_in("admin").send(Server.people.set_disabled(id, true))
+  _ = signed_in("admin").send(Server.people.set_disabled(id, true))
   client
 }
 

@@ -35,12 +35,12 @@ test "only a manager hands a rule over, to an active engineer, from the owner th
     seen = Seen.of(Ownership { rule_id: ann.send(Server.rules.add(velocity())), owner_id: ann_id })
     expect bo.send(Server.handover.give(seen, bo_id)) fails e and e.kind is :forbidden
 
-    maya.send(Server.people.set_disabled(bo_id, true))
+    _ = maya.send(Server.people.set_disabled(bo_id, true))
     for id in [maya_id, copy bo_id, "nobody"] {
       expect maya.send(Server.handover.give(seen, id)) fails e and e.kind is :invalid
     }
 
-    maya.send(Server.people.set_disabled(bo_id, false))
+    _ = maya.send(Server.people.set_disabled(bo_id, false))
     signed_in("admin").send(Server.handover.give(seen, bo_id))
     expect maya.send(Server.handover.give(seen, ann_id)) fails e and e.code == "changed_elsewhere"
   })
@@ -50,7 +50,7 @@ test "an engineer who is promoted can no longer change their rule's figures" {
   play(() => {
     (ann, ann_id) = invited("ann")
     id = ann.send(Server.rules.add(velocity()))
-    signed_in("admin").send(Server.people.set_role(ann_id, :manager))
+    _ = signed_in("admin").send(Server.people.set_role(ann_id, :manager))
     expect change_settings(ann, id, [setting(1, "Low", 1, 1)]) fails e and e.kind is :forbidden
   })
 }

@@ -1,6 +1,7 @@
 // What becomes of an invitation when its sender leaves, or is given another role.
+import tasks
 import test_tabs { BrowserTab, css }
-import server/scenarios { TestClient, anonymous, checkpoint, kill, start, wait }
+import server/scenarios { TestClient, anonymous, becomes_true, checkpoint, kill, start, wait }
 import ./account { mailed_code, signed_in }
 import ./main { play }
 import ./people { id_of, invited }
@@ -33,12 +34,12 @@ fn still_invited(staff: TestClient) -> List<Text> {
   staff.send(Server.people.list()).filter(it => it.is_invited).map(it => it.name).sorted()
 }
 
-// Returns what the page then says, and waits for that to go.
+// Returns the toasts that follow, without their buttons, and waits for them to go.
 fn change(office: BrowserTab, name: Str, choice: Str) -> List<Text> {
   office.click("Change {name}@example.com")
   office.click(choice)
   wait(3s)
-  told = office.texts(css("[data-kind]"))
+  told = office.texts(css("[data-kind]")).map(toast => toast.replace(" ×", ""))
   wait(1m)
   told
 }
@@ -91,6 +92,70 @@ test "demoting an admin ends just the invitations that a manager couldn't send" 
     mayas = invite(maya, "ed", :engineer)
     expect change(office, "ada", "Disable").is_empty()
     expect lets_in(mayas)
+  })
+}
+
+test "whoever ends an invitation is told so, even if the first reply is lost" {
+  play(() => {
+    _ = invite(invited("maya", :manager).0, "ed", :engineer)
+    office = signed_in("admin").open_tab("/people")
+    office.click("Change maya@example.com")
+    office.set_network(:lost_reply(1))
+    office.click(each("Disable", "Make engineer"))
+    expect becomes_true(45s, () => office.is_visible("That ended 1 invitation."))
+  })
+}
+
+test "an invitation ends even if it has expired, or its invitee is disabled" {
+  play(() => {
+    ((ada, ada_id), admin) = (invited("ada", :admin), signed_in("admin"))
+    _ = invite(ada, "cy", :admin)
+    wait(200h)
+    _ = invite(ada, "di", :admin)
+    _ = admin.send(Server.people.set_disabled(id_of(admin, "di"), true))
+    expect admin.send(Server.people.set_disabled(ada_id, true)) == 2
+    expect still_invited(admin).is_empty()
+  })
+}
+
+test "an invitation that's sent as its sender is removed is refused, or else ended" {
+  play(() => {
+    ((ada, ada_id), admin) = (invited("ada", :admin), signed_in("admin"))
+    removal =
+      each(Server.people.set_disabled(ada_id, true), Server.people.set_role(ada_id, :manager))
+    simulate(only: [], () => {
+      replies = tasks.map_index(2, i => {
+        if i == 0 {
+          admin.post_call(removal)
+        } else {
+          ada.post_call(Server.people.invite("cy", "cy@example.com", :admin))
+        }
+      })
+
+      expect replies[1].status() is 200 | 401 | 403
+      expect replies[0].body == if replies[1].status() == 200 { "1" } else { "0" }
+      expect still_invited(admin).is_empty()
+    })
+  })
+}
+
+test "someone who accepts as their sender is disabled is either let in or counted as ended" {
+  play(() => {
+    ((ada, ada_id), admin) = (invited("ada", :admin), signed_in("admin"))
+    code = invite(ada, "cy", :admin)
+    simulate(only: [], () => {
+      replies = tasks.map_index(2, i => {
+        if i == 0 {
+          admin.post_call(Server.people.set_disabled(ada_id, true))
+        } else {
+          anonymous().post_call(Server.reset.set_password(code, "a-password"))
+        }
+      })
+
+      has_joined = replies[1].status() == 200
+      expect replies[0].body == if has_joined { "0" } else { "1" }
+      expect admin.send(Server.people.list()).any(it => it.name == "cy") == has_joined
+    })
   })
 }
 
@@ -174,14 +239,14 @@ fn act(action: Action, admin: TestClient, edit model: Model) {
     }
     :new_role(sender, role) => {
       model.senders[Int(sender)].role = role
-      _ = admin.send(Server.people.set_role(id_of(admin, sender.name), role))
-      _ = model.end_invitations()
+      told = admin.send(Server.people.set_role(id_of(admin, sender.name), role))
+      expect told == model.end_invitations()
     }
     :disable_or_enable(sender) => {
       is_disabled = not model.senders[Int(sender)].is_disabled
       model.senders[Int(sender)].is_disabled = is_disabled
-      _ = admin.send(Server.people.set_disabled(id_of(admin, sender.name), is_disabled))
-      _ = model.end_invitations()
+      told = admin.send(Server.people.set_disabled(id_of(admin, sender.name), is_disabled))
+      expect told == model.end_invitations()
     }
     :restart => {
       kill()

@@ -7,6 +7,7 @@ import server/saved_state
 import server/store
 import ../share/figures { Note, Referrals, RuleDetails, Setting, SettingName }
 import ../share/plan { Line }
+import ./access
 import ./account
 import ./roles { Role }
 
@@ -42,6 +43,10 @@ pub type State {
   // By user id. Show these to others, and not email addresses.
   pub names: store.Table<Text, UserName> = store.Table(),
   pub rules: Rules = store.Table(),  // by id, so the oldest is first
+
+  // The id of whoever last sent a pending invitation or set its role, by the invitee's id. One from
+  // before this table was added has no row.
+  pub senders: store.Table<Text, Text> = store.Table(),
 
   // How many referrals the staff can review in a day.
   pub capacity: Referrals? = none,
@@ -80,13 +85,22 @@ pub State is saved_state.Stored {
   // nothing is saved. state.tests breaks each one on purpose.
   fn rules(before: State, after: State, edit tx: saved_state.Tx) {
     // A new table won't compile until it's listed here. Give it a rule, or write `name: _`.
-    State { names, rules, capacity, choices, refits, plans } = after
+    State { names, rules, senders, capacity, choices, refits, plans } = after
     manages = roles.manages(tx.role)
 
     only_own_name = names.all_changes(before.names, (member_id, _, _) => member_id == tx.user_id)
     kept_own_name =
       tx.keeps_rule("only a manager can set someone else's name", only_own_name or manages)
     proved require kept_own_name
+
+    // This reads every row, since a change to an account can break it without touching one.
+    could_be_sent = senders.all().to_list().all(((invitee_id, sender_id)) => {
+      (some(invitee), some(sender)) =
+        (tx.members.get(invitee_id), tx.members.get(sender_id)) else return false
+      invitee.invited and access.could_invite(sender, invitee)
+    })
+
+    tx.guard_rule("an invitation is pending only while its sender could send it", could_be_sent)
 
     only_own_rules = rules.all_changes(before.rules, (_, old_row, new_row) => {
       now = new_row else return false

@@ -56,6 +56,31 @@ test "only a manager can set someone else's name" {
   expect is_allowed("bo", Role.manager.rank(), current => current.names.put("ann", "Annie"))
 }
 
+test "an invitation is pending only while its sender could send it" {
+  (rank, is_disabled, role, could) = each(
+    (Role.admin, false, Role.admin, true),
+    (Role.admin, true, Role.engineer, false),
+    (Role.manager, false, Role.engineer, true),
+    (Role.manager, false, Role.manager, false),
+    (Role.engineer, false, Role.engineer, false),
+  )
+
+  var tx = saved_state.fake_tx("maya", Moment.epoch(), Role.admin.rank())
+  sender = members.add_account(edit tx, "ada@example.com", members.no_password(), database)
+  invitee = members.add_account(edit tx, "cy@example.com", members.no_password(), database)
+  members.set_role(edit tx, sender.id, rank.rank(), members.allowed_by_app(), database)
+  members.set_role(edit tx, invitee.id, role.rank(), members.allowed_by_app(), database)
+  if is_disabled {
+    members.disable(edit tx, sender.id, members.allowed_by_app(), database)
+  }
+
+  // Only the accounts have changed.
+  var saved = State {}
+  saved.senders.insert(invitee.id, sender.id)
+  saved_state.run_rules(saved, saved, edit tx)
+  expect (tx.broken_rule is none) == could
+}
+
 test "only its own engineer can add or change a rule" {
   edited = rule_of("ann", name: "Speed", referrals: 5)
   id = each("old", "new")

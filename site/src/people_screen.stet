@@ -69,11 +69,13 @@ view PersonMenu(person: Person, is_admin: Bool) {
   <menus.Menu aria-label="Change {person.email}" class="ghost icon small">
     view label() { <Icon name={icons.ellipsis}/> }
     for role in Role.all.filter(it => is_admin and it != person.role) key role {
-      <menus.MenuItem on.click={await Server.people.set_role(person.id, role)}>
+      <menus.MenuItem on.click={report_ended(await Server.people.set_role(person.id, role))}>
         "Make {role.name}"
       </menus.MenuItem>
     }
-    <menus.MenuItem on.click={await Server.people.set_disabled(person.id, not person.is_disabled)}>
+    <menus.MenuItem
+      on.click={report_ended(await Server.people.set_disabled(person.id, not person.is_disabled))}
+    >
       if person.is_disabled { "Enable" } else { "Disable" }
     </menus.MenuItem>
     if person.is_invited {
@@ -82,6 +84,12 @@ view PersonMenu(person: Person, is_admin: Bool) {
       </menus.MenuItem>
     }
   </menus.Menu>
+}
+
+fn report_ended(invitations: Int) {
+  if invitations > 0 {
+    toasts.show("That ended {invitations.with_noun("invitation", "invitations")}.")
+  }
 }
 
 view InviteForm(is_admin: Bool) {
