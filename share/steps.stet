@@ -15,5 +15,19 @@ pub fn Step.frauds_per_100(self) -> F64? {
 
 // The step up to a setting from the one before it. The lightest setting has none.
 pub fn step_up_to(settings: [Setting], position: Int) -> Step? {
+  claim (result is none) == not (0 < position < settings.size)
+  claim if result is some(step) {
+    step.to == settings[position] and any best in 0..position {
+      step.from == settings[best]
+        and (every other in settings[..position] { other.frauds <= step.from.frauds })
+        and every other in settings[..best] { other.frauds < step.from.frauds }
+    }
+  }
+
+  // It's a gain just if no setting before it catches as much.
+  claim if result is some(step) {
+    (step.extra_frauds().units > 0) == every other in settings[..position] { other.frauds < step.to.frauds }
+  }
+
   Step { from: try settings.get(position - 1), to: try settings.get(position) }
 }

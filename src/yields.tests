@@ -3,6 +3,8 @@ import test_tabs { css }
 import server/scenarios
 import ../share/figures { setting }
 import ./main { play }
+import ./rules
+import ./suggestion { Drawn, drawn_rule }
 import ./team { change_settings, new_team }
 
 with scenarios, test_tabs
@@ -53,5 +55,22 @@ test "of two settings that catch as much, the next is measured from the earlier"
       == ["Q 20 5.0 +10 +0.0 no gain", "R 30 8.0 +20 +3.0 15.0 per 100 from P"]
     tab.visit("/rules/{team.gift_cards}")
     expect tab.texts(css("tbody tr"))[2] == "All 60 7.5 +35 +7.0 20.0 per 100"
+  })
+}
+
+test "a setting shows a gain just if none before it catches as much" (drawn: Drawn) {
+  set_time_limit(5m)
+  play(() => {
+    team = new_team()
+    change_settings(team.ann, team.velocity, drawn_rule(drawn))
+    settings = team.ann.send(Server.rules.one(team.velocity)).details.settings
+    tiles = team.ann.open_tab("/").texts(css("tbody tr:first-child .tile"))
+    rows = team.ann.open_tab("/rules/{team.velocity}").texts(css("tbody tr"))
+    for i in 1..settings.size {
+      gains = settings[..i].all(earlier => earlier.frauds < settings[i].frauds)
+      for shown in [tiles[i], rows[i]] {
+        expect shown.contains("per 100") == gains and shown.contains("no gain") != gains
+      }
+    }
   })
 }
