@@ -3,7 +3,6 @@
 ## Open questions
 - **Should a rule that isn't in the plan count toward "no longer fits"?** Here it's listed in the warning but counts as nothing, even if its lightest setting alone is over capacity. It could count at its lightest.
 - **Should a manager be able to invite an engineer unchecked?** Here she can, so she could invite a second address of her own, hand it a rule, change the figures and hand the rule back. No screen shows who changed a figure. An admin could approve invitations, or each rule could keep a history.
-- **What should a setting's yield be measured from?** Here it's the setting just before it. So after a poor setting, one can show a good yield though it catches less than a lighter one. It could be measured from the best lighter setting. The suggestion isn't affected.
 - **How many rules will there be?** Here there's no limit, and the sheet is slow beyond about 1,000. More would need a faster suggestion.
 - **Should names that only look alike be refused?** Here "Big spend" with one space and with two are different names, though the page shows them alike.
 - **May a step skip a setting?** Here it may. Otherwise a poor middle setting would hide a good strict one behind it.
@@ -34,6 +33,7 @@ Plans:
 
 Figures:
 - A setting never catches more frauds than it refers payments.
+- No setting shows a gain when a setting before it catches as much.
 
 ## Other rules
 - An invitation's sender is whoever last sent it or set its role. One from before the app kept track has no sender until someone does either.
@@ -42,6 +42,7 @@ Figures:
 - The suggestion starts each rule at its lightest setting, which is the one with the fewest referrals. Of two such, it's the one that catches more.
 - A step that catches no extra fraud is never suggested, even if there's room for it.
 - Of two steps that are equally good, the smaller is taken first, and then the one for the older rule.
+- On the sheet and a rule's page, a setting's extra referrals, extra frauds and yield are measured from whichever setting before it catches most, or the earlier of two such. That one is named unless it's the one just before.
 - A rule has 1 to 8 settings with different names, kept in order of referrals. Referrals are whole numbers up to 1,000,000, and frauds have up to two decimals.
 - Settings' names are compared without their case or the spaces at their ends. When a rule is saved, the first of these that applies says which setting a row is. Holds, the warning, the "In force" marks, the review and the comparison of plans all go by it.
   1. A name that one of the rule's settings had just before is that setting, whichever row it's on.

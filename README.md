@@ -40,6 +40,9 @@ The sheet and adopting, for any saved data:
 - What's adopted is exactly the proposal that the page sent as seen. Adopting is refused only if that has changed, there's no capacity, there are no rules, it's over capacity or it's already in force.
 - The total behind "no longer fits" is that of the plan in force, by today's figures as NOTES.md counts them. Every rule that has been added or retired since, or whose adopted setting has changed or gone, is listed.
 
+What a setting adds, for any settings:
+- It's measured from whichever setting before it catches most, or the earlier of two such. So it has extra frauds just if none before it catches as much. Working out the yield from that, showing it and naming that setting are only tested.
+
 The compiler also checks that a query can only look inside a rule or a plan on behalf of someone who is signed in.
 
 ### Where the proofs stop

@@ -13,7 +13,8 @@ pub fn Step.frauds_per_100(self) -> F64? {
   F64(@extra_frauds().units) / F64(@extra_referrals())
 }
 
-// The step up to a setting from the one before it. The lightest setting has none.
+// The step up to a setting from whichever before it catches most, or the earlier of two such. The
+// lightest setting has none.
 pub fn step_up_to(settings: [Setting], position: Int) -> Step? {
   claim (result is none) == not (0 < position < settings.size)
   claim if result is some(step) {
@@ -29,5 +30,6 @@ pub fn step_up_to(settings: [Setting], position: Int) -> Step? {
     (step.extra_frauds().units > 0) == every other in settings[..position] { other.frauds < step.to.frauds }
   }
 
-  Step { from: try settings.get(position - 1), to: try settings.get(position) }
+  to = try settings.get(position)
+  Step { from: try settings[..position].max_by(setting => setting.frauds.units), to }
 }

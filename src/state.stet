@@ -127,7 +127,7 @@ pub State is saved_state.Stored {
     kept_names = tx.keeps_rule("no rule is given a name that another has", has_own_name)
     proved require kept_names
 
-    // The sheet takes each setting to be a step up from the one before it.
+    // The sheet takes each setting to be a step up from those before it.
     is_ordered = rules.all_new_values(
       before.rules,
       row => inside(row).details.settings,

@@ -1,6 +1,6 @@
 // What the sheet and a rule's page say that each setting adds.
 import test_tabs { css }
-import server/scenarios
+import server/scenarios { wait }
 import ../share/figures { setting }
 import ./main { play }
 import ./rules
@@ -41,8 +41,9 @@ test "of two settings that catch as much, the next is measured from the earlier"
   play(() => {
     team = new_team()
     tied = [setting(1, "P", 10, 5), setting(2, "Q", 20, 5), setting(3, "R", 30, 8)]
-    change_settings(team.ann, team.velocity, tied)
     tab = team.maya.open_tab("/")
+    change_settings(team.ann, team.velocity, tied)
+    wait(5s)
     expect tab.texts(css("tbody tr:first-child .tile"))[1..] == [
       "Q 20 referrals +10 5.0 frauds +0.0 no gain",
       "R 30 referrals +20 8.0 frauds +3.0 15.0 per 100 from P",

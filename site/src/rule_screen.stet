@@ -66,7 +66,12 @@ view SettingsTable(settings: [Setting], in_force: Setting?) {
         ("frauds", _) => "{words.frauds(setting.frauds)}"
         ("extra_referrals", some(step)) => "{words.referrals_change(step.extra_referrals())}"
         ("extra_frauds", some(step)) => "{words.frauds_change(step.extra_frauds())}"
-        ("rate", some(step)) => "{words.rate(step)}"
+        ("rate", some(step)) => <div>
+          <div>{words.rate(step)}</div>
+          if words.baseline(settings, row.position) is some(baseline) {
+            <small class="muted">{baseline}</small>
+          }
+        </div>
         else => <span class="muted">"–"</span>
       }
     }

@@ -23,6 +23,10 @@ button.tile:hover { border-color: var(--primary) }
 .line b { color: var(--foreground); font-weight: 500 }
 .foot { margin-top: 0.2rem; padding-top: 0.25rem; border-top: 1px dashed var(--border) }
 
+/* The baseline heads the column of extras, so that the figures stay level with the next tile's. */
+.figures { display: grid }
+.baseline { order: -1; justify-content: end; text-align: end; overflow-wrap: anywhere }
+
 .legend, .marks { display: flex; align-items: center; gap: 0.3rem }
 .legend { color: var(--muted-foreground) }
 .mark { display: inline-flex }

@@ -3,7 +3,7 @@ import fields
 import icons { Icon }
 import extra/data_table
 import ../../share/figures { Setting }
-import ../../share/steps { Step, step_up_to }
+import ../../share/steps { step_up_to }
 import ../../src/sheet { SheetRule }
 import ./words
 
@@ -71,7 +71,6 @@ view Tiles(rule: SheetRule, manages: Bool) {
   <div class="tiles">
     for position, setting in rule.settings {
       is_planned = setting == rule.planned
-      step = step_up_to(rule.settings, position)
       if manages {
         <button
           class="plain tile"
@@ -81,20 +80,22 @@ view Tiles(rule: SheetRule, manages: Bool) {
           aria-pressed={is_planned}
           on.click={await Server.sheet.choose(rule.id, setting.id)}
         >
-          <TileFace rule={rule} setting={setting} step={step}/>
+          <TileFace rule={rule} setting={setting} position={position}/>
         </button>
       } else {
         <div class="tile" class.planned={is_planned} aria-current={if is_planned { "true" }}>
-          <TileFace rule={rule} setting={setting} step={step}/>
+          <TileFace rule={rule} setting={setting} position={position}/>
         </div>
       }
     }
   </div>
 }
 
-view TileFace(rule: SheetRule, setting: Setting, step: Step?) {
+view TileFace(rule: SheetRule, setting: Setting, position: Int) {
+  step = step_up_to(rule.settings, position)
+
   <div class="name">{setting.name}</div>
-  <div id="figures-{rule.id}-{setting.id}">
+  <div class="figures" id="figures-{rule.id}-{setting.id}">
     <div class="line">
       <div><b>{words.referrals(setting.referrals)}</b>" referrals"</div>
       if step is some(up) { <div>{words.referrals_change(up.extra_referrals())}</div> }
@@ -110,6 +111,9 @@ view TileFace(rule: SheetRule, setting: Setting, step: Step?) {
         if setting.id == rule.in_force?.id { <InForceMark/> }
       </div>
     </div>
+    if words.baseline(rule.settings, position) is some(baseline) {
+      <div class="line baseline">{baseline}</div>
+    }
   </div>
 }
 

@@ -1,8 +1,8 @@
 // How figures are written, so that every screen agrees.
 import locale
-import ../../share/figures { Frauds }
+import ../../share/figures { Frauds, Setting }
 import ../../share/plan { Change }
-import ../../share/steps { Step }
+import ../../share/steps { Step, step_up_to }
 
 pub fn referrals(count: Int) -> Text { locale.number(count) }
 
@@ -23,6 +23,12 @@ pub fn rate(step: Step) -> Text {
   if per_100 <= 0.0 { return "no gain" }
   if per_100 < 0.01 { return "under 0.01 per 100" }
   "{locale.number(per_100, decimals: if per_100 < 1.0 { 2 } else { 1 })} per 100"
+}
+
+// Names the setting that this one is measured from, unless that's the one just before it.
+pub fn baseline(settings: [Setting], position: Int) -> Text? {
+  step = try step_up_to(settings, position)
+  if step.from == settings[position - 1] { none } else { "from {step.from.name}" }
 }
 
 pub fn span(low: Str, high: Str) -> Text {
