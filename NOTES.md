@@ -1,23 +1,14 @@
 # Notes
 
 ## Open questions
-- **Should a rule that isn't in the plan count toward "no longer fits"?** Here it's listed in the warning but counts as nothing, even if its lightest setting alone is over capacity. It could count at its lightest.
-- **Should a manager be able to invite an engineer unchecked?** Here she can, so she could invite a second address of her own, hand it a rule, change the figures and hand the rule back. No screen shows who changed a figure. An admin could approve invitations, or each rule could keep a history.
-- **How many rules will there be?** Here there's no limit, and the sheet is slow beyond about 1,000. More would need a faster suggestion.
-- **Should names that only look alike be refused?** Here "Big spend" with one space and with two are different names, though the page shows them alike.
-- **May a step skip a setting?** Here it may. Otherwise a poor middle setting would hide a good strict one behind it.
-- **What if the best step doesn't fit?** Here the suggestion passes over it, and goes on with the best one that does.
-- **Should the app look for the very best plan?** Here it follows the brief's step-by-step method, which can miss a better mix when a large step just fails to fit. The sheet says so. The loss can be large: with a capacity of 100, it takes a step that catches 1 fraud for 1 referral, and then has no room for one that catches 99 for 100.
-- **May a plan switch a rule off?** Only if its engineer has given it a setting with no referrals.
-- **What if new figures put the adopted plan over capacity?** Here it stays in force as it was adopted, and everyone is warned.
-- **Should an admin be able to plan?** Here an admin can do all that a manager can, so that the first account can be the operations manager's.
+None.
 
 ## Rules that always hold
 Who may see and do what:
 - Only people who were invited can sign in. Nobody else sees a rule, a figure or a plan.
 - Everyone on the team sees every rule, the tuning sheet and every adopted plan. Only managers and admins see email addresses.
 - An engineer adds rules, and edits, retires and restores their own. Nobody else can change a rule's figures, not even a manager or an admin.
-- Only a manager or an admin sets the capacity, adjusts the sheet, adopts a plan or hands a rule to another engineer.
+- Only a manager or an admin sets the capacity, adjusts the sheet, adopts a plan or hands a rule to another engineer. An admin can do all that a manager can.
 - A manager invites and disables engineers. Only an admin gives roles.
 - Nobody joins by an invitation that has ended.
 
@@ -36,10 +27,12 @@ Figures:
 - No setting shows a gain when a setting before it catches as much.
 
 ## Other rules
+- Managers are trusted to invite engineers, so nobody approves an invitation.
 - An invitation's sender is whoever last sent it or set its role. One from before the app kept track has no sender until someone does either.
 - A pending invitation ends when its sender is disabled, or is given a role that couldn't send it. That includes one that has expired, or whose invitee is disabled. Whoever made the change is told how many ended, if any.
 - It ends as a withdrawn one does: no link to that address works, it leaves People, and the address can be invited afresh. Enabling or promoting the sender doesn't bring it back, and people who have accepted aren't affected.
 - The suggestion starts each rule at its lightest setting, which is the one with the fewest referrals. Of two such, it's the one that catches more.
+- It goes step by step, as the brief says. A step may skip a setting, and one that doesn't fit is passed over for the best that does.
 - A step that catches no extra fraud is never suggested, even if there's room for it.
 - Of two steps that are equally good, the smaller is taken first, and then the one for the older rule.
 - On the sheet and a rule's page, a setting's extra referrals, extra frauds and yield are measured from whichever setting before it catches most, or the earlier of two such. That one is named unless it's the one just before.
@@ -51,12 +44,15 @@ Figures:
   4. Any other is new.
 - A setting whose name is only spelled in another case is shown as renamed.
 - No two rules have the same name, whatever its case, even if one is retired.
+- Names that only look alike are different, such as "Big spend" with one space and with two.
 - What's entered in a rule's form is kept on the device until it's saved or canceled, or its engineer signs out.
-- A rule is retired and never deleted.
+- A rule is retired and never deleted. A plan can only switch one off by a setting that has no referrals.
 - A rule can only be handed to an engineer who has accepted their invitation and isn't disabled. The rules of an engineer who is promoted or disabled stay on the sheet, and nobody can edit them until they're handed over.
 - There is one draft plan, which all managers share. Until a capacity is entered, it has each rule at its lightest.
 - A rule that a manager holds stays at that setting, even over capacity and after a plan is adopted, until it's released. If that setting is removed, the rule follows the suggestion and is marked, until the setting comes back.
 - A retired rule keeps its hold, which applies again if it's restored. "Release all" releases that too.
 - Holding a rule moves no other, unless "Refit the other rules" is on.
 - The newest plan is the one in force. A plan with no rules can't be adopted, and nor can an exact repeat of the one in force.
-- When the plan in force is added up by today's figures, a retired rule and one that isn't in the plan count as nothing, and a removed setting counts as it was adopted.
+- A plan that no longer fits stays in force as it was adopted, and everyone is warned.
+- When the plan in force is added up by today's figures, a retired rule counts as nothing, and a removed setting counts as it was adopted.
+- A rule that isn't in the plan in force is listed in the warning and counts as nothing, since it sends nothing until a plan has it.

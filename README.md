@@ -6,7 +6,12 @@ A tuning sheet that shares a fraud team's daily reviews among its detection rule
 - **The operations manager** enters the capacity. The sheet shows what each stricter setting adds, and suggests a plan by repeatedly taking the step with the most extra fraud per extra referral. She can hold any rule at another setting, have the rest refitted around it, and adopt the result.
 - **Adopted plans** are kept as they were, and can be downloaded. Everyone is warned when the rules drift from the plan in force, or it no longer fits.
 
-The suggestion is a good guide, but another mix can sometimes catch more. NOTES.md has the rules in full, and the open questions.
+NOTES.md has the rules in full.
+
+## Limits
+- The suggestion is a good guide, but another mix can sometimes catch far more. With a capacity of 100, it takes a step that catches 1 fraud for 1 referral, and then has no room for one that catches 99 for 100.
+- There's no limit on rules, but a team is expected to have 500 at most. The sheet is slow beyond about 1,000.
+- Managers are trusted to invite engineers. One could invite a second address of her own, hand it a rule and change the figures, and no screen would show it.
 
 ## Starting it
 
@@ -66,7 +71,7 @@ No change is saved if it would leave an invitation pending that its sender could
 - Roles, and whom a rule can be handed to.
 - That an out-of-date screen can't overwrite a rule or the capacity.
 - Lost replies, crashes and restarts. Six races, each in about ten orders.
-- All of the page, including its own totals, the chart and the download. Generated cases check that the review shows each new figure, that a half-entered rule is kept, that "Release all" leaves no hold, and how yields and warnings are shown.
+- All of the page, including its own totals, the chart and the download. Generated cases check that the review shows each new figure, that a half-entered rule is kept, that "Release all" leaves no hold, which settings show a gain, and how yields and warnings are shown.
 - A team with 500 rules of 8 settings, whose sheet takes about a second to work out. That time grows with the square of the number of rules. By hand, 3,000 took 16 seconds, and adopting them held up all other changes for 8.
 
 ## Stet's page parts
