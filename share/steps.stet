@@ -27,7 +27,8 @@ pub fn step_up_to(settings: [Setting], position: Int) -> Step? {
 
   // It's a gain just if no setting before it catches as much.
   claim if result is some(step) {
-    (step.extra_frauds().units > 0) == every other in settings[..position] { other.frauds < step.to.frauds }
+    (step.extra_frauds().units > 0)
+      == every other in settings[..position] { other.frauds < step.to.frauds }
   }
 
   to = try settings.get(position)
