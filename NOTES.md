@@ -5,10 +5,10 @@ None.
 
 ## Rules that always hold
 Who may see and do what:
-- Only people who were invited can sign in. Nobody else sees a rule, a figure or a plan.
-- Everyone on the team sees every rule, the tuning sheet and every adopted plan. Only managers and admins see email addresses.
+- Only people who were invited can sign in. Nobody else sees a rule, a figure, a plan or a result.
+- Everyone on the team sees every rule, the tuning sheet, every adopted plan and every result. Only managers and admins see email addresses.
 - An engineer adds rules, and edits, retires and restores their own. Nobody else can change a rule's figures, not even a manager or an admin.
-- Only a manager or an admin sets the capacity, adjusts the sheet, adopts a plan or hands a rule to another engineer. An admin can do all that a manager can.
+- Only a manager or an admin sets the capacity, adjusts the sheet, adopts a plan, changes a result or hands a rule to another engineer. An admin can do all that a manager can.
 - A manager invites and disables engineers. Only an admin gives roles.
 - Nobody joins by an invitation that has ended.
 
@@ -26,6 +26,13 @@ Figures:
 - A setting never catches more frauds than it refers payments.
 - No setting shows a gain when a setting before it catches as much.
 
+Results:
+- A result counts only toward the setting that was in force all through its day, and a missing result is never averaged as zero.
+- A file is recorded whole or not at all.
+- Recording results never changes a rule's figures or an adopted plan.
+- A result is for a day that has ended, and that began with a plan in force. It never has more frauds than referrals.
+- The suggestion, the refit and adoption go by the engineers' figures alone.
+
 ## Other rules
 - Managers are trusted to invite engineers, so nobody approves an invitation.
 - An invitation's sender is whoever last sent it or set its role. One from before the app kept track has no sender until someone does either.
@@ -37,7 +44,7 @@ Figures:
 - Of two steps that are equally good, the smaller is taken first, and then the one for the older rule.
 - On the sheet and a rule's page, a setting's extra referrals, extra frauds and yield are measured from whichever setting before it catches most, or the earlier of two such. That one is named unless it's the one just before.
 - A rule has 1 to 8 settings with different names, kept in order of referrals. Referrals are whole numbers up to 1,000,000, and frauds have up to two decimals.
-- Settings' names are compared without their case or the spaces at their ends. When a rule is saved, the first of these that applies says which setting a row is. Holds, the warning, the "In force" marks, the review and the comparison of plans all go by it.
+- Settings' names are compared without their case or the spaces at their ends. When a rule is saved, the first of these that applies says which setting a row is. Holds, measured figures, the warning, the "In force" marks, the review and the comparison of plans all go by it.
   1. A name that one of the rule's settings had just before is that setting, whichever row it's on.
   2. A name that a removed setting of the rule last had is that setting again, however long ago it went. Those that were removed before the app kept track aren't remembered.
   3. A row whose name was changed is the same setting, renamed, unless its old name is now on another row.
@@ -56,3 +63,29 @@ Figures:
 - A plan that no longer fits stays in force as it was adopted, and everyone is warned.
 - When the plan in force is added up by today's figures, a retired rule counts as nothing, and a removed setting counts as it was adopted.
 - A rule that isn't in the plan in force is listed in the warning and counts as nothing, since it sends nothing until a plan has it.
+
+Recording results:
+- Days run from midnight to midnight UTC. A day's plan is the one in force as it began, which includes one adopted on the stroke of midnight.
+- A rule has one result a day at most. Both of its figures are whole numbers from 0 to 1,000,000.
+- A file is CSV in UTF-8, of up to 20,000 rows and 50 MB. Commas or semicolons separate its cells, since Excel writes either.
+- Its header names Date, Rule, Referrals and Frauds once each, in any order and any case. Other columns are ignored, and so is a line with nothing in those four.
+- A date is written 2027-03-02. A rule is found by its present name, compared as for duplicates, even if it's retired. Spaces around a cell don't count.
+- A figure is written in digits. In a file that commas separate, it may have its thousands marked, as "1,200" in quotes. A row with more cells than the header is bad, since that's how 1,200 looks without them.
+- A row replaces any result for its day and rule, and other results stay. The manager is told how many were added, changed and unchanged.
+- A bad row, or a second row for one day and rule, refuses the file. She's told how many there are, and the line and one reason for each of the first ten.
+- She can enter, correct or remove one result by hand, or remove a day. Entering one that's already there is refused, and so is correcting or removing what has changed since she saw it.
+- A day is recorded for as long as it has a result. Saving figures that it already has doesn't change who last changed it, or when.
+
+Days:
+- Results lists the recorded days, newest first. Each is compared with its own plan's figures and capacity, as they were adopted.
+- A rule that the plan expects referrals from, but has no result, is "Missing", and makes the day "Incomplete". An incomplete day is added up from the results that it has.
+- A result for a rule outside the day's plan is marked "Not in plan", and counts in the day's totals. All of its referrals are its overrun.
+- A day's page has the largest overrun first, and then the rules with no result. Of two that tie, the older rule is first. A rule has its present name there, and a setting has the name that was adopted.
+- Of the latest 7 recorded days of the plan in force, the sheet warns everyone how many were over that plan's capacity, if any.
+
+Measured figures:
+- They're a setting's averages over its latest 28 results from days when it was in force from start to end. With fewer than 7, it has none. Referrals round up to a whole number, and frauds to the nearest two decimals, halves up.
+- A setting was in force all day if the day's plan has it, and so does each plan adopted during the day. Editing or retiring its rule doesn't affect that.
+- The sheet and the rule's page show them with the number of days. A setting is "Off estimate" when its measured referrals differ from the engineer's by more than 20% of the engineer's.
+- If any of the draft's settings has them, the draft and its review also give totals by measured figures, taking the engineer's for the rest. They warn of any excess over today's capacity, which doesn't stop adoption.
+- A rule's own engineer can "Use measured figures" for a setting, which saves them as an ordinary edit. It's refused if either figure, or the rule, has changed since she saw them.
