@@ -58,3 +58,7 @@ pub fn RuleDetails.ordered(self) -> RuleDetails {
 
   RuleDetails { ..self, settings: @settings.sorted_by(it => (it.referrals, -it.frauds.units)) }
 }
+
+// What a rule really sent and caught on one day. Frauds are counted in whole payments here.
+pub data Outcome { referrals: Referrals, frauds: Referrals }
+  where frauds <= referrals, "There can't be more frauds than referrals."

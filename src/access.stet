@@ -1,11 +1,13 @@
 // Who may see and do what. Queries and mutations get their rows from these functions, and don't
 // test the user themselves.
 import calls
+import time { Date }
 import server/backend { User }
 import server/members { Member }
 import server/private_rows { Private }
-import ../share/figures { RuleDetails }
+import ../share/figures { Outcome, RuleDetails }
 import ../share/plan { Line }
+import ./in_force { History }
 import ./roles { Role }
 import ./state { Plan, Rule, State }
 
@@ -91,4 +93,18 @@ pub fn plan_in_force(db: State, user: User) -> Plan? { adopted_plan(db, user, db
 
 pub fn lines_in_force(db: State, user: User) -> List<Line> {
   plan_in_force(db, user)?.lines else []
+}
+
+pub fn history(db: State, user: User) -> History {
+  claim result == state.history_of(db)
+
+  db.plans.all().to_list().map(it => (it.0, copy open(user, it.1)))
+}
+
+// ## Results
+// Whatever changes them takes `Staff` too.
+
+pub fn outcome_of(db: State, user: User, date: Date, rule_id: Str) -> Outcome? {
+  row = try db.results.get((date, rule_id))
+  open(user, row).outcome
 }

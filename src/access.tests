@@ -6,8 +6,12 @@ import ../share/figures { RuleDetails, RuleName, setting }
 import ./account { joined, signed_in }
 import ./main { play }
 import ./people { invited }
-import ./team { adopt_draft, change_settings, set_capacity, velocity }
+import ./team {
+  adopt_draft, change_settings, enter, outcome, set_capacity, team_with_a_plan, velocity,
+}
 import ./handover { Ownership }
+import ./in_force { march }
+import ./results
 import ./roles { Role }
 import ./rules
 import ./sheet
@@ -26,6 +30,7 @@ test "each route keeps users apart" with scenarios {
     :shared("/_calls/plans/*"),
     :shared("/_calls/drift/show"),
     :shared("/_calls/ranking/show"),
+    :shared("/_calls/days/*"),
   ])
 }
 
@@ -44,6 +49,7 @@ test "only a manager can tell what an engineer's email address is" with scenario
     )
 
     expect adopt_draft(bo) fails e and e.kind is :forbidden
+    expect enter(bo, 2, "any", 1, 1) fails e and e.kind is :forbidden
   })
 }
 
@@ -61,6 +67,19 @@ test "nobody outside the team can tell what's in a rule or a plan" with scenario
 
     set_capacity(admin, 200)
     adopt_draft(admin)
+  })
+}
+
+test "nobody outside the team can tell what's in a result" with scenarios {
+  set_time_limit(5m)
+  two_worlds.run(play, worlds => {
+    (team, leaver) = (team_with_a_plan(), disabled("omar", :manager))
+    _ = worlds.secretly_either(
+      owner: team.maya,
+      outsiders: [leaver, anonymous()],
+      () => team.maya.post_call(Server.results.enter(march(2), team.travel, outcome(36, 3))),
+      () => team.maya.post_call(Server.results.enter(march(3), team.velocity, outcome(99, 9))),
+    )
   })
 }
 
@@ -96,6 +115,7 @@ fn set_up_users(name: Str) -> Customer {
       "/_calls/people/*",
       "/_calls/adoption/*",
       "/_calls/handover/*",
+      "/_calls/results/*",
       "/_calls/sheet/* except /_calls/sheet/show",
     ],
     refused: [

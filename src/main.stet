@@ -17,8 +17,8 @@ import ./people
 import ./routes
 import ./state { database }
 
-// Nothing else can look inside a saved rule or plan, and `access.open` needs someone who is signed
-// in.
+// Nothing else can look inside a saved rule, plan or result, and `access.open` needs someone who is
+// signed in.
 claim never uses private_rows.read_as except [access.open, state.State.rules]
 
 fn main() {

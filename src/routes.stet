@@ -4,12 +4,14 @@ import server/http
 import ./account
 import ./account_mail
 import ./adoption
+import ./days
 import ./drift
 import ./handover
 import ./people
 import ./plans
 import ./ranking
 import ./reset
+import ./results
 import ./rules
 import ./sheet
 import ./state { database }
@@ -25,12 +27,14 @@ pub fn config() -> http.Config {
 pub fn add(edit router: backend.Router) {
   account.add_routes(edit router)
   adoption.add_routes(edit router)
+  days.add_routes(edit router)
   drift.add_routes(edit router)
   handover.add_routes(edit router)
   people.add_routes(edit router)
   plans.add_routes(edit router)
   ranking.add_routes(edit router)
   reset.add_routes(edit router)
+  results.add_routes(edit router)
   rules.add_routes(edit router)
   sheet.add_routes(edit router)
   backend.add_sign_out(edit router, database)

@@ -1,14 +1,16 @@
 // What the server saves, and the rules that it follows. Rows are held in memory, and each change is
 // synced to a log on disk before the reply is sent.
+import time { Date }
 import unicode
 import server/members
 import server/private_rows { Private }
 import server/saved_state
 import server/store
-import ../share/figures { Note, Referrals, RuleDetails, Setting, SettingName }
+import ../share/figures { Note, Outcome, Referrals, RuleDetails, Setting, SettingName }
 import ../share/plan { Line }
 import ./access
 import ./account
+import ./in_force { History }
 import ./roles { Role }
 
 // A form shows the message that follows each `where`.
@@ -37,8 +39,15 @@ pub data Plan {
   adopted_at: Moment,
 }
 
-// Rules and plans would tell a fraudster what gets through, so only access.stet can look inside
-// them.
+// A day that has results. Its row's owner is whoever last changed them.
+pub data Day { plan_number: Int, changed_at: Moment }
+
+// One rule's result for one day. It counts toward the setting that was in force all through the
+// day, and toward none if there's no such setting.
+pub data Result { outcome: Outcome, setting_id: Int? }
+
+// Rules, plans and results would tell a fraudster what gets through, so only access.stet can look
+// inside them.
 pub type State {
   // By user id. Show these to others, and not email addresses.
   pub names: store.Table<Text, UserName> = store.Table(),
@@ -59,6 +68,11 @@ pub type State {
 
   // By number, from 1. The last is in force, and each one's owner is whoever adopted it.
   pub plans: store.Table<Int, Private<Plan>> = store.Table(),
+
+  pub days: store.Table<Date, Private<Day>> = store.Table(),
+
+  // By the day and the rule's id.
+  pub results: store.Table<(Date, Text), Private<Result>> = store.Table(),
 }
 
 pub State is store.Tables
@@ -85,7 +99,7 @@ pub State is saved_state.Stored {
   // nothing is saved. state.tests breaks each one on purpose.
   fn rules(before: State, after: State, edit tx: saved_state.Tx) {
     // A new table won't compile until it's listed here. Give it a rule, or write `name: _`.
-    State { names, rules, senders, capacity, choices, refits, plans } = after
+    State { names, rules, senders, capacity, choices, refits, plans, days, results } = after
     manages = roles.manages(tx.role)
 
     only_own_name = names.all_changes(before.names, (member_id, _, _) => member_id == tx.user_id)
@@ -202,6 +216,43 @@ pub State is saved_state.Stored {
 
     kept_news = tx.keeps_rule("a new plan isn't empty, or a repeat of the last", is_news)
     proved require kept_news
+
+    is_same_record = days.all_changes(before.days, (_, _, _) => false)
+      and results.all_changes(before.results, (_, _, _) => false)
+    kept_results = tx.keeps_rule("only a manager changes results", manages or is_same_record)
+    proved require kept_results
+
+    only_records = is_same_record
+      or (rules.all_changes(before.rules, (_, _, _) => false)
+        and plans.all_changes(before.plans, (_, _, _) => false))
+    kept_apart = tx.keeps_rule("recording results changes no rule or plan", only_records)
+    proved require kept_apart
+
+    // This copies every plan, which a change that records nothing can do without.
+    history: History = if is_same_record { [] } else { history_of(after) }
+    is_true_day = days.all_changes(before.days, (date, _, new_row) => {
+      row = new_row else return true
+      in_force.end_of(date) <= tx.now
+        and in_force.plan_on(history, date) == inside(row).plan_number
+        and row.owner == tx.user_id
+        and inside(row).changed_at == tx.now
+    })
+
+    kept_days = tx.keeps_rule("a day has ended, and records its plan and its change", is_true_day)
+    proved require kept_days
+
+    counts_truly = results.all_changes(before.results, (key, _, new_row) => {
+      row = new_row else return true
+      inside(row).setting_id == in_force.setting_all_day(history, key.0, key.1)
+    })
+
+    kept_counts =
+      tx.keeps_rule("a result counts toward the setting that was in force all day", counts_truly)
+    proved require kept_counts
+
+    has_its_results = days.all_changes(before.days, (date, _, _) => is_listed_truly(after, date))
+      and results.all_changes(before.results, (key, _, _) => is_listed_truly(after, key.0))
+    tx.guard_rule("a day is recorded just while it has results", has_its_results)
   }
 }
 
@@ -269,6 +320,14 @@ pub fn has_current_names(lines: [Line], db: State) -> Bool {
       and line.rule_name == inside(row).details.name
       and line.engineer == account.name_of(db, row.owner)
   )
+}
+
+fn is_listed_truly(db: State, date: Date) -> Bool {
+  db.days.has(date) == (db.results.count_under(date) > 0)
+}
+
+pub fn history_of(db: State) -> History {
+  db.plans.all().to_list().map(it => (it.0, copy inside(it.1)))
 }
 
 pub fn active_ids(rules: Rules) -> List<Text> {

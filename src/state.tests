@@ -1,6 +1,7 @@
 // These tests break each rule in `State.rules` on purpose. The mutations never do, so nothing else
 // would notice if a rule were weakened or removed.
 import ../share/figures { RuleName, Settings, setting }
+import ./in_force { march }
 
 fn rule_of(
   owner: Str,
@@ -208,4 +209,66 @@ test "a new plan isn't empty, or a repeat of the last" {
   after.plans.put(1, Private("maya", plan_of([])))
   saved_state.run_rules(before, after, edit tx)
   expect tx.broken_rule is some(error) and error.text() == rule
+}
+
+// ## Results
+
+// Saves a result of the rule "old", as Maya would at the start of 3 March.
+fn record(edit db: State, date: Date, setting_id: Int? = 1, plan_number: Int = 1) {
+  db.days.put(date, Private("maya", Day { plan_number, changed_at: march(3).start_of_day() }))
+  outcome = Outcome { referrals: 9, frauds: 1 }
+  db.results.put((date, "old"), Private("maya", Result { outcome, setting_id }))
+}
+
+// It's the start of 3 March. A plan was adopted on 28 February, and 1 March has a result.
+fn broken_in_march(
+  make_edit: fn(edit State),
+  user_id: Str = "maya",
+  role: Role = :manager,
+) -> Text? {
+  var before = State { capacity: 10 }
+  before.rules.insert("old", rule_of("ann"))
+  plan = Plan { ..plan_of([line_for("old")]), adopted_at: march(1).start_of_day() - 1h }
+  before.plans.insert(1, Private("maya", plan))
+  record(edit before, march(1))
+  var after = copy before, tx = saved_state.fake_tx(user_id, march(3).start_of_day(), role.rank())
+  make_edit(edit after)
+  saved_state.run_rules(before, after, edit tx)
+  tx.broken_rule.map(error => "{error.text()}")
+}
+
+test "only a manager changes results" {
+  rule = "only a manager changes results"
+  expect broken_in_march(db => record(edit db, march(2))) is none
+  expect broken_in_march(db => record(edit db, march(2)), role: :engineer) == rule
+  expect broken_in_march(db => db.results.clear(), role: :engineer) == rule
+}
+
+test "recording results changes no rule or plan" {
+  expect "recording results changes no rule or plan" == broken_in_march(db => {
+    record(edit db, march(2))
+    db.rules.put("old", rule_of("bo"))
+  })
+}
+
+test "a day has ended, and records its plan and its change" {
+  rule = "a day has ended, and records its plan and its change"
+  too_early = Date.of(2027, 2, 28) else panic("that's a date")
+  expect broken_in_march(db => record(edit db, each(march(3), too_early))) == rule
+  expect broken_in_march(db => record(edit db, march(2), plan_number: 2)) == rule
+  expect broken_in_march(db => record(edit db, march(2)), user_id: "omar") == rule
+  backdated = Private("maya", Day { plan_number: 1, changed_at: march(2).start_of_day() })
+  expect broken_in_march(db => db.days.put(march(1), backdated)) == rule
+}
+
+test "a result counts toward the setting that was in force all day" {
+  setting_id: Int? = each(2, none)
+  expect broken_in_march(db => record(edit db, march(2), setting_id: setting_id))
+    == "a result counts toward the setting that was in force all day"
+}
+
+test "a day is recorded just while it has results" {
+  rule = "a day is recorded just while it has results"
+  expect broken_in_march(db => db.days.remove(march(1))) == rule
+  expect broken_in_march(db => db.results.remove((march(1), "old"))) == rule
 }

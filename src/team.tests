@@ -1,9 +1,13 @@
 // The people and rules that the scenes share.
 import calls { Edit, ExportCall, Seen }
-import server/scenarios { TestClient }
-import ../share/figures { Referrals, RuleDetails, Settings, setting }
+import time { Date }
+import server/scenarios { TestClient, checkpoint, move_clock }
+import ../share/figures { Outcome, Referrals, RuleDetails, Settings, setting }
 import ./adoption
+import ./days
+import ./in_force { march }
 import ./people { invited }
+import ./results { Entry }
 import ./rules
 import ./sheet
 
@@ -82,3 +86,35 @@ pub fn adopting(client: TestClient) -> ExportCall<Int> {
 }
 
 pub fn adopt_draft(client: TestClient) { _ = client.send(adopting(client)) }
+
+// ## Results
+
+// Sets the server's clock to this hour of a day, in UTC.
+pub fn skip_to(date: Date, hour: Int = 9) {
+  move_clock(Duration.from_ms((date.start_of_day() + 1h * hour).ms() - checkpoint().at))
+}
+
+// Plan 1 was adopted on the morning of 1 March, with Mid, Far and All. It's now 10 March.
+pub fn team_with_a_plan() -> Team {
+  team = new_team()
+  adopt_draft(team.maya)
+  skip_to(march(10))
+  team
+}
+
+pub fn outcome(referrals: Referrals, frauds: Referrals) -> Outcome { Outcome { referrals, frauds } }
+
+pub fn enter(client: TestClient, day: Int, rule_id: Str, referrals: Referrals, frauds: Referrals) {
+  client.send(Server.results.enter(march(day), rule_id, outcome(referrals, frauds)))
+}
+
+pub fn remove_result(client: TestClient, day: Int, rule_id: Str) {
+  rule = client.send(Server.days.one(march(day))).rules.first_where(it => it.id == rule_id)
+  seen = Entry { date: march(day), rule_id, outcome: rule?.outcome else panic("it has no result") }
+  client.send(Server.results.remove(Seen.of(seen)))
+}
+
+// Each recorded day and its real totals, as in "2 190/20.00", with the newest first.
+pub fn recorded(client: TestClient) -> List<Text> {
+  client.send(Server.days.list()).map(it => "{it.date.day} {it.real.referrals}/{it.real.frauds}")
+}

@@ -1,0 +1,100 @@
+// Recording what the rules really sent.
+import calls { Edit, Seen }
+import time { Date }
+import server/backend { Staff, Tx, User }
+import server/private_rows { Private }
+import ../share/figures { Outcome }
+import ./access
+import ./days { ShownDay }
+import ./in_force { History }
+import ./state { Day, Result, State }
+
+// Returns why a day can't have results, or none if it can.
+pub fn date_fault(history: History, date: Date, now: Moment) -> Text? {
+  claim (result is none)
+    == (in_force.end_of(date) <= now and in_force.plan_on(history, date) is not none)
+
+  if now < in_force.end_of(date) { return "{date} hasn't ended yet, in UTC." }
+  if in_force.plan_on(history, date) is none { return "No plan was in force when {date} began." }
+  none
+}
+
+export mutation enter(
+  staff: Staff,
+  edit db: State,
+  edit tx: Tx,
+  date: Date,
+  rule_id: Text,
+  outcome: Outcome,
+) {
+  _ = access.rule(db, rule_id)
+  if db.results.has((date, rule_id)) {
+    fail calls.invalid("That rule already has a result for {date}. Correct it on the day's page.")
+  }
+
+  history = access.history(db, User.of_staff(staff))
+  save(edit db, history, date, rule_id, outcome, tx.user_id, tx.now)
+}
+
+export mutation correct(
+  staff: Staff,
+  edit db: State,
+  edit tx: Tx,
+  date: Date,
+  rule_id: Text,
+  change: Edit<Outcome>,
+) -> Outcome {
+  user = User.of_staff(staff)
+  was = existing(db, user, date, rule_id)
+  outcome = change.over(was)
+  if outcome != was {
+    save(edit db, access.history(db, user), date, rule_id, outcome, tx.user_id, tx.now)
+  }
+
+  outcome
+}
+
+pub data Entry { date: Date, rule_id: Text, outcome: Outcome }
+
+export mutation remove(staff: Staff, edit db: State, edit tx: Tx, seen: Seen<Entry>) {
+  (user, date, rule_id) = (User.of_staff(staff), seen.value.date, seen.value.rule_id)
+  seen.check_unchanged(Entry { date, rule_id, outcome: existing(db, user, date, rule_id) })
+  db.results.remove((date, rule_id))
+  if db.results.count_under(date) == 0 {
+    db.days.remove(date)
+  } else {
+    mark_changed(edit db, access.history(db, user), date, tx.user_id, tx.now)
+  }
+}
+
+export mutation remove_day(staff: Staff, edit db: State, seen: Seen<ShownDay>) {
+  date = seen.value.summary.date
+  seen.check_unchanged(days.look_up(db, User.of_staff(staff), date))
+  for key in db.results.all().under(date).keys() { db.results.remove(key) }
+  db.days.remove(date)
+}
+
+fn existing(db: State, user: User, date: Date, rule_id: Str) -> Outcome {
+  access.outcome_of(db, user, date, rule_id) else fail calls.not_found("There's no such result.")
+}
+
+fn save(
+  edit db: State,
+  history: History,
+  date: Date,
+  rule_id: Str,
+  outcome: Outcome,
+  user_id: Str,
+  now: Moment,
+) {
+  mark_changed(edit db, history, date, user_id, now)
+  setting_id = in_force.setting_all_day(history, date, rule_id)
+  db.results.put((date, rule_id), Private(user_id, Result { outcome, setting_id }))
+}
+
+// This refuses a day that can't have results.
+fn mark_changed(edit db: State, history: History, date: Date, user_id: Str, now: Moment) {
+  if date_fault(history, date, now) is some(reason) { fail calls.invalid(reason, field: "date") }
+  plan_number = in_force.plan_on(history, date) else panic("having no plan is a fault")
+  db.days.put(date, Private(user_id, Day { plan_number, changed_at: now }))
+}

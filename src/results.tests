@@ -1,0 +1,82 @@
+import server/scenarios { kill, start }
+import ./in_force { march }
+import ./main { play }
+import ./team {
+  enter, manager, outcome, recorded, remove_result, retire, skip_to, team_with_a_plan,
+}
+
+with scenarios
+
+test "a manager enters, corrects and removes results by hand, and they outlast a restart" {
+  play(() => {
+    team = team_with_a_plan()
+    retire(team.bo, team.travel)
+    enter(team.maya, 2, team.velocity, 100, 10)
+    enter(team.maya, 2, team.travel, 36, 3)
+    enter(team.maya, 9, team.travel, 1, 0)
+    enter(team.maya, 5, team.travel, 0, 0)
+    expect recorded(team.ann) == ["9 1/0.00", "5 0/0.00", "2 136/13.00"]
+
+    change = Edit.of(outcome(36, 3), outcome(40, 5))
+    expect team.maya.send(Server.results.correct(march(2), team.travel, change)) == outcome(40, 5)
+    remove_result(team.maya, 9, team.travel)
+    kill()
+    start([])
+    expect recorded(team.ann) == ["5 0/0.00", "2 140/15.00"]
+
+    team.maya.send(Server.results.remove_day(Seen.of(team.maya.send(Server.days.one(march(2))))))
+    expect recorded(team.ann) == ["5 0/0.00"]
+    enter(team.maya, 2, team.travel, 7, 1)
+    expect recorded(team.ann) == ["5 0/0.00", "2 7/1.00"]
+  })
+}
+
+test "a result is for a rule, on a day that has ended and began with a plan" {
+  play(() => {
+    team = team_with_a_plan()
+    expect enter(team.maya, 1, team.travel, 1, 0) fails e
+      and e.message == "No plan was in force when 2027-03-01 began."
+    skip_to(march(10), hour: 23)
+    expect enter(team.maya, 10, team.travel, 1, 0) fails e
+      and e.message == "2027-03-10 hasn't ended yet, in UTC."
+    expect enter(team.maya, 2, "unknown", 1, 0) fails e and e.kind is :not_found
+    skip_to(march(11), hour: 0)
+    enter(team.maya, 10, team.travel, 1, 0)
+    expect recorded(team.ann) == ["10 1/0.00"]
+  })
+}
+
+test "an out-of-date screen can't overwrite or remove a result" {
+  play(() => {
+    team = team_with_a_plan()
+    enter(team.maya, 2, team.travel, 36, 3)
+    day = Seen.of(team.maya.send(Server.days.one(march(2))))
+    entry = Seen.of(Entry { date: march(2), rule_id: team.travel, outcome: outcome(36, 3) })
+    correction =
+      Server.results.correct(march(2), team.travel, Edit.of(outcome(36, 3), outcome(9, 4)))
+    _ = manager("omar").send(correction)
+
+    stale = Edit.of(outcome(36, 3), outcome(1, 1))
+    expect team.maya.send(Server.results.correct(march(2), team.travel, stale)) fails e
+      and e.code == "changed_elsewhere"
+    expect team.maya.send(Server.results.remove(entry)) fails e and e.code == "changed_elsewhere"
+    expect team.maya.send(Server.results.remove_day(day)) fails e and e.code == "changed_elsewhere"
+    expect enter(team.maya, 2, team.travel, 1, 1) fails e and e.message.contains("already has")
+    expect recorded(team.ann) == ["2 9/4.00"]
+  })
+}
+
+test "a day says who last changed it and when, and saving the same figures isn't a change" {
+  play(() => {
+    (team, omar) = (team_with_a_plan(), manager("omar"))
+    enter(team.maya, 2, team.velocity, 100, 10)
+    enter(team.maya, 2, team.travel, 36, 3)
+    skip_to(march(11))
+    remove_result(omar, 2, team.velocity)
+    skip_to(march(12))
+    same = Edit.of(outcome(36, 3), outcome(36, 3))
+    _ = team.maya.send(Server.results.correct(march(2), team.travel, same))
+    day = team.ann.send(Server.days.one(march(2)))
+    expect day.changed_by == "omar" and time.date(day.changed_at) == march(11)
+  })
+}
