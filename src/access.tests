@@ -7,7 +7,8 @@ import ./account { joined, signed_in }
 import ./main { play }
 import ./people { invited }
 import ./team {
-  adopt_draft, change_settings, enter, outcome, set_capacity, team_with_a_plan, velocity,
+  header, upload, the_week, adopt_draft, change_settings, enter, outcome, set_capacity,
+  team_with_a_plan, velocity,
 }
 import ./handover { Ownership }
 import ./in_force { march }
@@ -49,6 +50,7 @@ test "only a manager can tell what an engineer's email address is" with scenario
     )
 
     expect adopt_draft(bo) fails e and e.kind is :forbidden
+    expect upload(bo, header) fails e and e.kind is :forbidden
     expect enter(bo, 2, "any", 1, 1) fails e and e.kind is :forbidden
   })
 }
@@ -80,6 +82,10 @@ test "nobody outside the team can tell what's in a result" with scenarios {
       () => team.maya.post_call(Server.results.enter(march(2), team.travel, outcome(36, 3))),
       () => team.maya.post_call(Server.results.enter(march(3), team.velocity, outcome(99, 9))),
     )
+
+    for outsider in [leaver, anonymous()] {
+      expect upload(outsider, the_week()) fails e and e.kind is :signed_out
+    }
   })
 }
 

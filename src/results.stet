@@ -1,13 +1,17 @@
 // Recording what the rules really sent.
 import calls { Edit, Seen }
 import time { Date }
+import unicode
 import server/backend { Staff, Tx, User }
 import server/private_rows { Private }
 import ../share/figures { Outcome }
 import ./access
 import ./days { ShownDay }
 import ./in_force { History }
+import ./results_file { Context }
 import ./state { Day, Result, State }
+
+pub data Entry { date: Date, rule_id: Text, outcome: Outcome }
 
 // Returns why a day can't have results, or none if it can.
 pub fn date_fault(history: History, date: Date, now: Moment) -> Text? {
@@ -17,6 +21,36 @@ pub fn date_fault(history: History, date: Date, now: Moment) -> Text? {
   if now < in_force.end_of(date) { return "{date} hasn't ended yet, in UTC." }
   if in_force.plan_on(history, date) is none { return "No plan was in force when {date} began." }
   none
+}
+
+pub data Counts { added: Int = 0, changed: Int = 0, unchanged: Int = 0 }
+
+// An upload needs a limit in bytes. This one leaves 2,500 for each row, with all its other columns.
+export mutation upload(
+  staff: Staff,
+  edit db: State,
+  edit tx: Tx,
+  file: calls.Upload<50_000_000>,
+) -> Counts {
+  user = User.of_staff(staff)
+  rule_ids = Map.of(
+    db.rules.all().to_list(),
+    ((id, row)) => (unicode.name_key(access.open(user, row).details.name), id),
+  )
+  context = Context { rule_ids, history: access.history(db, user), now: tx.now }
+  var counts = Counts {}
+  for entry in results_file.read(file.bytes, context) {
+    was = access.outcome_of(db, user, entry.date, entry.rule_id)
+    if was == entry.outcome {
+      counts.unchanged += 1
+      continue
+    }
+
+    if was is none { counts.added += 1 } else { counts.changed += 1 }
+    save(edit db, context.history, entry.date, entry.rule_id, entry.outcome, tx.user_id, tx.now)
+  }
+
+  counts
 }
 
 export mutation enter(
@@ -53,8 +87,6 @@ export mutation correct(
 
   outcome
 }
-
-pub data Entry { date: Date, rule_id: Text, outcome: Outcome }
 
 export mutation remove(staff: Staff, edit db: State, edit tx: Tx, seen: Seen<Entry>) {
   (user, date, rule_id) = (User.of_staff(staff), seen.value.date, seen.value.rule_id)

@@ -1,8 +1,12 @@
-import server/scenarios { kill, start }
+import tasks
+import server/scenarios { anonymous, kill, start }
 import ./in_force { march }
 import ./main { play }
+import ./people { id_of }
+import ./account { signed_in }
 import ./team {
-  enter, manager, outcome, recorded, remove_result, retire, skip_to, team_with_a_plan,
+  header, rows, team_after_the_week, the_week, uploading, enter, manager, outcome, recorded,
+  remove_result, retire, skip_to, team_with_a_plan,
 }
 
 with scenarios
@@ -78,5 +82,74 @@ test "a day says who last changed it and when, and saving the same figures isn't
     _ = team.maya.send(Server.results.correct(march(2), team.travel, same))
     day = team.ann.send(Server.days.one(march(2)))
     expect day.changed_by == "omar" and time.date(day.changed_at) == march(11)
+  })
+}
+
+// ## Files
+
+test "a file's rows replace the results that they're for, and the others stay" {
+  play(() => {
+    after = team_after_the_week()
+    expect team.upload(after.maya, the_week()) == (0, 0, 21)
+    remove_result(after.maya, 6, after.travel)
+    file = header + rows("Travel", 6, 6, 0, 0) + rows("Velocity", 6, 6, 140, 16)
+    expect team.upload(after.maya, file) == (1, 1, 0)
+    expect recorded(after.ann) == [
+      "8 201/21.00",
+      "7 200/21.00",
+      "6 194/23.00",
+      "5 220/23.00",
+      "4 210/22.00",
+      "3 200/21.00",
+      "2 190/20.00",
+    ]
+  })
+}
+
+test "only a manager uploads, and only the team reads what she did" {
+  play(() => {
+    team = team_with_a_plan()
+    expect team.ann.send(uploading(the_week())) fails e and e.kind is :forbidden
+    expect recorded(team.ann).is_empty()
+    _ = team.maya.send(uploading(the_week()))
+    expect recorded(team.ann).size == 7
+
+    admin = signed_in("admin")
+    _ = admin.send(Server.people.set_disabled(id_of(admin, "bo"), true))
+    for outsider in [anonymous(), team.bo] {
+      expect recorded(outsider) fails e and e.kind is :signed_out
+      expect outsider.send(Server.days.one(march(2))) fails e and e.kind is :signed_out
+    }
+  })
+}
+
+test "a file can name a retired rule" {
+  play(() => {
+    team = team_with_a_plan()
+    retire(team.bo, team.travel)
+    expect team.maya.send(uploading(the_week())).added == 21
+  })
+}
+
+test "a file is recorded whole or not at all, even if the server crashes or its disk fails" {
+  set_time_limit(2m)
+  play(() => {
+    maya = team_with_a_plan().maya
+    _ = simulate(() => maya.post_call(uploading(the_week())))
+    again = maya.send(uploading(the_week()))
+    expect again == Counts { added: 21 } or again == Counts { unchanged: 21 }
+  })
+}
+
+test "of two files that are sent at once, one replaces the whole of the other" {
+  play(() => {
+    managers = [team_with_a_plan().maya, manager("omar")]
+    simulate(only: [], () => {
+      counts =
+        tasks.map_index(2, i => managers[i].send(uploading(header + rows("Travel", 2, 3, i, 0))))
+      last = counts.find(Counts { changed: 2 }) else panic("neither replaced the other")
+      expect counts[1 - last] == Counts { added: 2 }
+      expect recorded(managers[0]) == ["3 {last}/0.00", "2 {last}/0.00"]
+    })
   })
 }

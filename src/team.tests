@@ -7,7 +7,7 @@ import ./adoption
 import ./days
 import ./in_force { march }
 import ./people { invited }
-import ./results { Entry }
+import ./results { Counts, Entry }
 import ./rules
 import ./sheet
 
@@ -99,6 +99,43 @@ pub fn team_with_a_plan() -> Team {
   team = new_team()
   adopt_draft(team.maya)
   skip_to(march(10))
+  team
+}
+
+pub const header = "Date,Rule,Referrals,Frauds\n"
+
+// A row for each day from `first` to `last` of March.
+pub fn rows(name: Str, first: Int, last: Int, referrals: Int, frauds: Int) -> Text {
+  march(first).through(march(last)).map(date => "{date},{name},{referrals},{frauds}\n").join("")
+}
+
+// The file for 2 to 8 March. Its days come to 190, 200, 210, 220, 230, 200 and 201 referrals.
+pub fn the_week() -> Text {
+  var file = header + rows("Travel", 2, 8, 36, 3) + rows("Gift cards", 2, 8, 54, 7)
+  for i, referrals in [100, 110, 120, 130, 140, 110, 111] {
+    file += rows("Velocity", i + 2, i + 2, referrals, referrals / 10)
+  }
+
+  file
+}
+
+pub fn uploading(bytes: [u8]) -> ExportCall<Counts> {
+  Server.results.upload(calls.Upload {
+    client_file_name: "results.csv",
+    client_content_type: "text/csv",
+    bytes,
+  })
+}
+
+// Returns how many results were added, changed and unchanged.
+pub fn upload(client: TestClient, file: Str) -> (Int, Int, Int) {
+  counts = client.send(uploading(file))
+  (counts.added, counts.changed, counts.unchanged)
+}
+
+pub fn team_after_the_week() -> Team {
+  team = team_with_a_plan()
+  expect upload(team.maya, the_week()) == (21, 0, 0)
   team
 }
 
