@@ -2,7 +2,7 @@
 import calls { Edit, ExportCall, Seen }
 import time { Date }
 import server/scenarios { TestClient, checkpoint, move_clock }
-import ../share/figures { Outcome, Referrals, RuleDetails, Settings, setting }
+import ../share/figures { Outcome, Referrals, RuleDetails, RuleName, Settings, setting }
 import ./adoption
 import ./days
 import ./in_force { march }
@@ -136,6 +136,32 @@ pub fn upload(client: TestClient, file: Str) -> (Int, Int, Int) {
 pub fn team_after_the_week() -> Team {
   team = team_with_a_plan()
   expect upload(team.maya, the_week()) == (21, 0, 0)
+  team
+}
+
+// Returns the id of a new rule that has one setting.
+pub fn add_pilot(engineer: TestClient) -> Text {
+  engineer.send(Server.rules.add(RuleDetails { name: "Pilot", settings: [setting(1, "On", 5, 1)] }))
+}
+
+pub fn rename(engineer: TestClient, id: Str, name: RuleName) {
+  details = engineer.send(Server.rules.one(id)).details
+  _ = engineer.send(Server.rules.update(id, Edit.of(details, RuleDetails { ..details, name })))
+}
+
+// At noon on 5 March, plan 2 moved Velocity to Low. At noon on 7 March, plan 3 moved it back. It's
+// now 12 March, and the week has been uploaded.
+pub fn team_with_three_plans() -> Team {
+  team = new_team()
+  adopt_draft(team.maya)
+  for (day, setting_id) in [(5, 1), (7, 2)] {
+    skip_to(march(day), hour: 12)
+    team.maya.send(Server.sheet.choose(team.velocity, setting_id))
+    adopt_draft(team.maya)
+  }
+
+  skip_to(march(12))
+  _ = upload(team.maya, the_week())
   team
 }
 

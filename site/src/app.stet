@@ -4,10 +4,12 @@ import calls { CallError }
 import site
 import ./layout { Layout }
 import ./account_screen
+import ./day_screen
 import ./people_screen
 import ./plan_screen
 import ./plans_screen
 import ./reset_screens
+import ./results_screen
 import ./rule_form
 import ./rule_screen
 import ./rules_screen

@@ -10,6 +10,9 @@ pub fn frauds(count: Frauds) -> Text {
   locale.number(count, decimals: if count.units % 10 == 0 { 1 } else { 2 })
 }
 
+// Frauds that were counted, and so have no fraction.
+pub fn real_frauds(count: Frauds) -> Text { locale.number(count, decimals: 0) }
+
 pub fn referrals_change(change: Int) -> Text { "{sign(change)}{referrals(change.abs())}" }
 
 pub fn frauds_change(change: Frauds) -> Text { "{sign(change.units)}{frauds(change.abs())}" }

@@ -1,0 +1,109 @@
+// One day's results, beside what its plan expected of each rule.
+import fields
+import locale
+import time { Date }
+import extra/data_table
+import ../../src/days { DayRule, DaySummary }
+import ./layout { Shell }
+import ./load_meter { Spare }
+import ./words
+
+view DayScreen(date: Date) at "/results/{date}" in Shell {
+  live day = await Server.days.one(date)
+  live missing = @day.rules.filter(rule => rule.is_missing).map(rule => rule.name)
+
+  <title>"Results for {locale.date(date)}"</title>
+  <main class="flow">
+    <header>
+      <hgroup>
+        <div class="row">
+          <h1>{locale.date(date, style: :full)}</h1>
+          <a class="badge" href="/plans/{@day.summary.plan_number}">
+            "Plan {@day.summary.plan_number}"
+          </a>
+          if not @missing.is_empty() { <span class="badge warning">"Incomplete"</span> }
+        </div>
+        <p>"Last changed by {@day.changed_by} on {locale.date_time(@day.changed_at)}"</p>
+      </hgroup>
+    </header>
+    <DayTotals summary={@day.summary}/>
+    if not @missing.is_empty() { <MissingNotice names={@missing}/> }
+    <RulesTable rules={@day.rules}/>
+  </main>
+}
+
+view DayTotals(summary: DaySummary) {
+  <dl class="stats">
+    <div>
+      <dt>"Referrals"</dt>
+      <dd>{words.referrals(summary.real.referrals)}</dd>
+      <dd>"{words.referrals(summary.expected.referrals)} planned"</dd>
+    </div>
+    <div>
+      <dt>"Frauds caught"</dt>
+      <dd>{words.real_frauds(summary.real.frauds)}</dd>
+      <dd>"{words.frauds(summary.expected.frauds)} planned"</dd>
+    </div>
+    <div>
+      <dt>"The plan's capacity"</dt>
+      <dd>{words.referrals(summary.capacity)}</dd>
+      <dd><Spare referrals={summary.real.referrals} capacity={summary.capacity}/></dd>
+    </div>
+  </dl>
+}
+
+// Missing rules come last in the table, which may be many pages on.
+view MissingNotice(names: [Text]) {
+  live who = if names.size <= 5 { locale.list(names) } else { names.size.with_noun("rule", "rules") }
+
+  <p class="alert warning">"The totals leave out {@who}, for which there's no result."</p>
+}
+
+data RuleRow { name: Text, mark: Text, rule: DayRule }
+
+RuleRow is fields.Fields
+
+fn RuleRow.new(rule: DayRule) -> RuleRow {
+  mark = if rule.is_missing { "Missing" } else if rule.planned is none { "Not in plan" } else { "" }
+  RuleRow { name: rule.name, mark, rule }
+}
+
+view RulesTable(rules: [DayRule]) {
+  live columns = [
+    data_table.column("name", "Rule", cell_class: "wrap", also_shows: ["mark"]),
+    data_table.column("setting", "Setting", has_data: false),
+    figure_column("planned_referrals", "Planned referrals"),
+    figure_column("planned_frauds", "Planned frauds"),
+    figure_column("real_referrals", "Real referrals"),
+    figure_column("real_frauds", "Real frauds"),
+    figure_column("overrun", "Overrun"),
+  ]
+  live table = data_table.table(rules.map(rule => RuleRow(rule)), row => row.rule.id, @columns)
+
+  if rules.size > 10 { <data_table.Search table={@table} label="Find a rule"/> }
+  <data_table.Table table={@table} label="Results by rule">
+    view cell(row, field) {
+      rule = row.rule
+      match (field, rule.planned, rule.outcome) {
+        ("name", _, _) => {
+          <a href="/rules/{rule.id}">{rule.name}</a>
+          if row.mark != "" { " " <span class="badge" class.warning={rule.is_missing}>{row.mark}</span> }
+        }
+        ("setting", some(setting), _) => <strong>{setting.name}</strong>
+        ("planned_referrals", some(setting), _) => "{words.referrals(setting.referrals)}"
+        ("planned_frauds", some(setting), _) => "{words.frauds(setting.frauds)}"
+        ("real_referrals", _, some(outcome)) => "{words.referrals(outcome.referrals)}"
+        ("real_frauds", _, some(outcome)) => "{locale.number(outcome.frauds)}"
+        ("overrun", _, _) if rule.overrun is some(overrun) => <span class.danger={overrun > 0}>
+          {words.referrals_change(overrun)}
+        </span>
+        else => <span class="muted">"–"</span>
+      }
+    }
+  </data_table.Table>
+  if rules.size > 10 { <data_table.Footer table={@table}/> }
+}
+
+fn figure_column(field: Str, label: Str) -> data_table.Column {
+  data_table.column(field, label, numeric: true, has_data: false)
+}

@@ -1,0 +1,103 @@
+import test_tabs { BrowserTab, css }
+import server/scenarios
+import ../share/figures { setting }
+import ./in_force { march }
+import ./main { play }
+import ./team {
+  add_pilot, adopt_draft, change_settings, enter, header, manager, new_team, remove_result, rename,
+  rows, set_capacity, skip_to, team_after_the_week, team_with_three_plans, upload,
+}
+
+with scenarios, test_tabs
+
+fn table_rows(tab: BrowserTab) -> List<Text> { tab.texts(css("tbody tr")) }
+
+fn stats(tab: BrowserTab) -> List<Text> { tab.texts(css(".stats dd")) }
+
+test "Results says when there are none" {
+  play(() => {
+    maya = manager()
+    expect maya.open_tab("/results").is_visible("No results have been recorded yet")
+    expect maya.open_tab("/results/2027-03-02").is_visible("That day has no results.")
+  })
+}
+
+test "each day is compared with its plan as it was adopted, and a day's largest overrun is first" {
+  play(() => {
+    team = team_after_the_week()
+    set_capacity(team.maya, 190)
+    change_settings(team.ann, team.velocity, [setting(2, "Mid", 118, 11.71)])
+    tab = team.ann.open_tab("/")
+    tab.click("Results")
+    expect table_rows(tab) == [
+      "Mar 8, 2027 Plan 1 180 21.5 201 21 1 over",
+      "Mar 7, 2027 Plan 1 180 21.5 200 21 –",
+      "Mar 6, 2027 Plan 1 180 21.5 230 24 30 over",
+      "Mar 5, 2027 Plan 1 180 21.5 220 23 20 over",
+      "Mar 4, 2027 Plan 1 180 21.5 210 22 10 over",
+      "Mar 3, 2027 Plan 1 180 21.5 200 21 –",
+      "Mar 2, 2027 Plan 1 180 21.5 190 20 –",
+    ]
+
+    tab.click("Mar 6, 2027")
+    expect stats(tab) == ["230", "180 planned", "24", "21.5 planned", "200", "30 over capacity"]
+    expect table_rows(tab) == [
+      "Velocity Mid 90 11.0 140 14 +50",
+      "Travel Far 30 3.0 36 3 +6",
+      "Gift cards All 60 7.5 54 7 −6",
+    ]
+    expect tab.has_text(css("main hgroup"), "Last changed by maya on Mar 10, 2027")
+  })
+}
+
+test "a rule with no result is missing, and its day is incomplete" {
+  play(() => {
+    team = team_after_the_week()
+    remove_result(team.maya, 6, team.travel)
+    tab = team.ann.open_tab("/results")
+    expect tab.texts(css("tbody tr:has(.badge)"))
+      == ["Mar 6, 2027 Incomplete Plan 1 180 21.5 194 21 –"]
+    tab.click("Mar 6, 2027")
+    expect tab.is_visible("Incomplete") and table_rows(tab)[2] == "Travel Missing Far 30 3.0 – – –"
+    expect tab.is_visible("The totals leave out Travel, for which there's no result.")
+
+    _ = upload(team.maya, header + rows("Travel", 6, 6, 0, 0))
+    tab.reload()
+    expect not tab.is_visible("Incomplete") and table_rows(tab)[2] == "Travel Far 30 3.0 0 0 −30"
+  })
+}
+
+test "a rule that the plan expects nothing from isn't missing" {
+  play(() => {
+    team = new_team(capacity: 70)
+    adopt_draft(team.maya)
+    skip_to(march(3))
+    _ = upload(team.maya, header + rows("Travel", 2, 2, 30, 3) + rows("Velocity", 2, 2, 39, 6))
+    tab = team.ann.open_tab("/results/2027-03-02")
+    expect not tab.is_visible("Incomplete") and table_rows(tab)[2] == "Gift cards Off 0 0.0 – – –"
+  })
+}
+
+test "a day belongs to the plan that was in force as it began" {
+  play(() => {
+    listed = team_with_three_plans().ann.send(Server.days.list())
+    expect listed.map(day => day.plan_number) == [3, 2, 2, 1, 1, 1, 1]
+    expect listed.map(day => day.expected.referrals) == [180, 130, 130, 180, 180, 180, 180]
+  })
+}
+
+test "a rule goes by its present name, and one that's not in the plan counts in the totals" {
+  play(() => {
+    team = team_after_the_week()
+    rename(team.ann, team.velocity, "Speed")
+    expect upload(team.maya, header + rows("Velocity", 9, 9, 1, 1)) fails e and e.kind is :invalid
+    expect upload(team.maya, header + rows("Speed", 2, 2, 100, 10)) == (0, 0, 1)
+    enter(team.maya, 2, add_pilot(team.bo), 15, 1)
+    tab = team.ann.open_tab("/results/2027-03-02")
+    expect stats(tab) == ["205", "180 planned", "21", "21.5 planned", "200", "5 over capacity"]
+    expect table_rows(tab)[..2]
+      == ["Pilot Not in plan – – – 15 1 +15", "Speed Mid 90 11.0 100 10 +10"]
+    tab.visit("/results/2027-03-03")
+    expect table_rows(tab).size == 3 and not tab.is_visible("Incomplete")
+  })
+}
