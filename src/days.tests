@@ -1,11 +1,12 @@
 import test_tabs { BrowserTab, css }
-import server/scenarios
+import server/scenarios { wait }
 import ../share/figures { setting }
 import ./in_force { march }
 import ./main { play }
 import ./team {
-  add_pilot, adopt_draft, change_settings, enter, header, manager, new_team, remove_result, rename,
-  rows, set_capacity, skip_to, team_after_the_week, team_with_three_plans, upload,
+  recorded, team_with_a_plan, the_week, add_pilot, adopt_draft, change_settings, enter, header,
+  manager, new_team, remove_result, rename, rows, set_capacity, skip_to, team_after_the_week,
+  team_with_three_plans, upload,
 }
 
 with scenarios, test_tabs
@@ -99,5 +100,85 @@ test "a rule goes by its present name, and one that's not in the plan counts in 
       == ["Pilot Not in plan – – – 15 1 +15", "Speed Mid 90 11.0 100 10 +10"]
     tab.visit("/results/2027-03-03")
     expect table_rows(tab).size == 3 and not tab.is_visible("Incomplete")
+  })
+}
+
+// ## Changing results through the page
+
+fn choose_file(tab: BrowserTab, name: Str, text: Str) {
+  tab.add_file(name, "text/csv", text)
+  tab.type(css("input[type=file]"), name)
+}
+
+test "a manager is told what became of each file, even if the reply is lost" {
+  play(() => {
+    tab = team_with_a_plan().maya.open_tab("/results")
+    choose_file(tab, "bad.csv", the_week() + "2027-03-09,Velocty,1,1\n2027-03-09,Travel,5,6\n")
+    expect tab.texts(css(".report strong, .report p, .report li")) == [
+      "bad.csv was refused.",
+      "Nothing was recorded, since the file has 2 bad rows.",
+      "Line 23: No rule is named “Velocty”.",
+      "Line 24: It has more frauds (6) than referrals (5).",
+    ]
+
+    tab.set_network(:lost_reply(1))
+    choose_file(tab, "week.csv", the_week())
+    wait(20s)
+    expect tab.texts(css(".report")) == ["week.csv: 21 added, 0 changed and 0 unchanged."]
+    expect table_rows(tab).size == 7
+
+    choose_file(tab, "late.csv", header + rows("Travel", 2, 3, 36, 3) + rows("Travel", 4, 4, 36, 4))
+    expect tab.texts(css(".report")) == ["late.csv: 0 added, 1 changed and 2 unchanged."]
+  })
+}
+
+test "a manager enters, corrects and removes a result by hand" {
+  play(() => {
+    team = team_with_a_plan()
+    tab = team.maya.open_tab("/results")
+    tab.click("Enter a result")
+    tab.type("Day (UTC)", "2027-03-10")
+    tab.type("Rule", "Travel")
+    tab.type("Referrals", "5")
+    tab.type("Frauds", "6")
+    tab.click("Record")
+    expect tab.is_visible("There can't be more frauds than referrals.")
+    tab.type("Frauds", "2")
+    tab.click("Record")
+    expect tab.is_visible("2027-03-10 hasn't ended yet, in UTC.")
+    tab.type("Day (UTC)", "2027-03-09")
+    tab.click("Record")
+    expect recorded(team.ann) == ["9 5/2.00"]
+
+    tab.click("Mar 9, 2027")
+    tab.click("Enter Velocity")
+    tab.type("Referrals", "100")
+    tab.type("Frauds", "10")
+    tab.click("Record")
+    tab.click("Correct Travel")
+    tab.type("Frauds", "4")
+    tab.click("Save")
+    expect recorded(team.ann) == ["9 105/14.00"] and tab.count(css("dialog")) == 0
+
+    for name in ["Velocity", "Travel"] {
+      expect tab.address() == "/results/2027-03-09"
+      tab.click("Remove {name}")
+      tab.click("Remove it")
+    }
+
+    expect tab.is_visible("No results have been recorded yet")
+  })
+}
+
+test "a manager removes a day, and an engineer is offered no way to change one" {
+  play(() => {
+    team = team_after_the_week()
+    tab = team.maya.open_tab("/results/2027-03-06")
+    tab.click("Remove day")
+    tab.click("Remove them")
+    expect tab.address() == "/results" and table_rows(tab).size == 6
+    for address in ["/results", "/results/2027-03-02"] {
+      expect team.ann.open_tab(address).count(css("main header button, .drop-zone, td button")) == 0
+    }
   })
 }

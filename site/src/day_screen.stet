@@ -3,13 +3,17 @@ import fields
 import locale
 import time { Date }
 import extra/data_table
+import ../../src/account
 import ../../src/days { DayRule, DaySummary }
+import ../../src/results { Entry }
 import ./layout { Shell }
 import ./load_meter { Spare }
+import ./result_actions { CorrectDialog, EnterButton, EnterDialog, RemoveButton, RemoveDayButton }
 import ./words
 
 view DayScreen(date: Date) at "/results/{date}" in Shell {
   live day = await Server.days.one(date)
+  live me = await Server.account.me()
   live missing = @day.rules.filter(rule => rule.is_missing).map(rule => rule.name)
 
   <title>"Results for {locale.date(date)}"</title>
@@ -25,10 +29,14 @@ view DayScreen(date: Date) at "/results/{date}" in Shell {
         </div>
         <p>"Last changed by {@day.changed_by} on {locale.date_time(@day.changed_at)}"</p>
       </hgroup>
+      if @me.manages {
+        <EnterButton date={date}/>
+        <RemoveDayButton day={@day}/>
+      }
     </header>
     <DayTotals summary={@day.summary}/>
     if not @missing.is_empty() { <MissingNotice names={@missing}/> }
-    <RulesTable rules={@day.rules}/>
+    <RulesTable date={date} rules={@day.rules} manages={@me.manages}/>
   </main>
 }
 
@@ -54,7 +62,11 @@ view DayTotals(summary: DaySummary) {
 
 // Missing rules come last in the table, which may be many pages on.
 view MissingNotice(names: [Text]) {
-  live who = if names.size <= 5 { locale.list(names) } else { names.size.with_noun("rule", "rules") }
+  live who = if names.size <= 5 {
+    locale.list(names)
+  } else {
+    names.size.with_noun("rule", "rules")
+  }
 
   <p class="alert warning">"The totals leave out {@who}, for which there's no result."</p>
 }
@@ -68,7 +80,10 @@ fn RuleRow.new(rule: DayRule) -> RuleRow {
   RuleRow { name: rule.name, mark, rule }
 }
 
-view RulesTable(rules: [DayRule]) {
+view RulesTable(date: Date, rules: [DayRule], manages: Bool) {
+  // The dialog is outside the table, since a row can move to another page while it's open.
+  var open_id: Text? = none
+  live is_only_one = rules.count(rule => rule.outcome is not none) == 1
   live columns = [
     data_table.column("name", "Rule", cell_class: "wrap", also_shows: ["mark"]),
     data_table.column("setting", "Setting", has_data: false),
@@ -77,6 +92,7 @@ view RulesTable(rules: [DayRule]) {
     figure_column("real_referrals", "Real referrals"),
     figure_column("real_frauds", "Real frauds"),
     figure_column("overrun", "Overrun"),
+    data_table.Column { ..data_table.actions_column("Actions", width: 170), hidden: not manages },
   ]
   live table = data_table.table(rules.map(rule => RuleRow(rule)), row => row.rule.id, @columns)
 
@@ -87,7 +103,9 @@ view RulesTable(rules: [DayRule]) {
       match (field, rule.planned, rule.outcome) {
         ("name", _, _) => {
           <a href="/rules/{rule.id}">{rule.name}</a>
-          if row.mark != "" { " " <span class="badge" class.warning={rule.is_missing}>{row.mark}</span> }
+          if row.mark != "" {
+            " " <span class="badge" class.warning={rule.is_missing}>{row.mark}</span>
+          }
         }
         ("setting", some(setting), _) => <strong>{setting.name}</strong>
         ("planned_referrals", some(setting), _) => "{words.referrals(setting.referrals)}"
@@ -97,11 +115,28 @@ view RulesTable(rules: [DayRule]) {
         ("overrun", _, _) if rule.overrun is some(overrun) => <span class.danger={overrun > 0}>
           {words.referrals_change(overrun)}
         </span>
+        ("actions", _, _) => <div class="row">
+          verb = if rule.outcome is none { "Enter" } else { "Correct" }
+          <button class="small ghost" aria-label="{verb} {rule.name}" on.click={@open_id = rule.id}>
+            {verb}
+          </button>
+          if rule.outcome is some(outcome) {
+            entry = Entry { date, rule_id: rule.id, outcome }
+            <RemoveButton entry={entry} name={rule.name} is_only_one={@is_only_one}/>
+          }
+        </div>
         else => <span class="muted">"–"</span>
       }
     }
   </data_table.Table>
   if rules.size > 10 { <data_table.Footer table={@table}/> }
+  if rules.first_where(rule => rule.id == @open_id) is some(rule) {
+    if rule.outcome is some(outcome) {
+      <CorrectDialog date={date} rule={rule} outcome={outcome} on.close={@open_id = none}/>
+    } else {
+      <EnterDialog date={date} rule_id={rule.id} on.close={@open_id = none}/>
+    }
+  }
 }
 
 fn figure_column(field: Str, label: Str) -> data_table.Column {

@@ -42,7 +42,9 @@ pub view Shell(children: view()) in Layout {
         <NavLink section="" href="/"><Icon name={icons.sliders_horizontal}/>"Sheet"</NavLink>
         <NavLink section="rules" href="/rules"><Icon name={icons.list_checks}/>"Rules"</NavLink>
         <NavLink section="plans" href="/plans"><Icon name={icons.flag}/>"Plans"</NavLink>
-        <NavLink section="results" href="/results"><Icon name={icons.calendar_check}/>"Results"</NavLink>
+        <NavLink section="results" href="/results">
+          <Icon name={icons.calendar_check}/>"Results"
+        </NavLink>
         if @me.manages {
           <NavLink section="people" href="/people"><Icon name={icons.users}/>"People"</NavLink>
         }

@@ -2,8 +2,11 @@
 import fields
 import locale
 import extra/data_table
+import ../../src/account
 import ../../src/days { DaySummary }
 import ./layout { Shell }
+import ./result_actions { EnterButton }
+import ./results_upload { ResultsUpload }
 import ./words
 
 data DayRow { day: DaySummary, excess: Int }
@@ -12,6 +15,7 @@ DayRow is fields.Fields
 
 view ResultsScreen() at "/results" in Shell {
   live recorded = await Server.days.list()
+  live me = await Server.account.me()
 
   <title>"Results"</title>
   <main class="flow">
@@ -20,7 +24,9 @@ view ResultsScreen() at "/results" in Shell {
         <h1>"Results"</h1>
         <p>"What the rules really sent each day, from midnight to midnight UTC."</p>
       </hgroup>
+      if @me.manages { <EnterButton/> }
     </header>
+    if @me.manages { <ResultsUpload/> }
     <DaysTable recorded={@recorded}/>
   </main>
 }
