@@ -51,6 +51,24 @@ fn real_totals(db: State, user: User, date: Date) -> Totals {
   }
 }
 
+// The latest recorded days of the plan in force, and how many were over its capacity.
+pub data RecentDays { plan_number: Int, capacity: Int, count: Int, over_count: Int }
+
+// Gives none until a plan has been adopted.
+export query recent(user: User, db: State) -> RecentDays? {
+  (plan_number, capacity) = (db.plans.size(), (try access.plan_in_force(db, user)).capacity)
+
+  // The plan in force is the newest, so its days are too.
+  latest = db.days.all().reversed().limit(7).to_list()
+  own = latest.filter(it => access.open(user, it.1).plan_number == plan_number)
+  RecentDays {
+    plan_number,
+    capacity,
+    count: own.size,
+    over_count: own.count(it => real_totals(db, user, it.0).referrals > capacity),
+  }
+}
+
 // A rule that's in the day's plan or has a result. `name` is the one that it has now, which is what
 // a file has to call it.
 pub data DayRule {

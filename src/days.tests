@@ -1,12 +1,12 @@
 import test_tabs { BrowserTab, css }
-import server/scenarios { wait }
+import server/scenarios { TestClient, wait }
 import ../share/figures { setting }
 import ./in_force { march }
 import ./main { play }
 import ./team {
-  recorded, team_with_a_plan, the_week, add_pilot, adopt_draft, change_settings, enter, header,
-  manager, new_team, remove_result, rename, rows, set_capacity, skip_to, team_after_the_week,
-  team_with_three_plans, upload,
+  retire, recorded, team_with_a_plan, the_week, add_pilot, adopt_draft, change_settings, enter,
+  header, manager, new_team, remove_result, rename, rows, set_capacity, skip_to,
+  team_after_the_week, team_with_three_plans, upload,
 }
 
 with scenarios, test_tabs
@@ -100,6 +100,52 @@ test "a rule goes by its present name, and one that's not in the plan counts in 
       == ["Pilot Not in plan – – – 15 1 +15", "Speed Mid 90 11.0 100 10 +10"]
     tab.visit("/results/2027-03-03")
     expect table_rows(tab).size == 3 and not tab.is_visible("Incomplete")
+  })
+}
+
+// ## The sheet's warning
+
+pub fn warnings(client: TestClient) -> List<Text> {
+  client.open_tab("/").texts(css(".overload strong"))
+}
+
+test "the sheet warns how many of the latest 7 recorded days were over capacity" {
+  play(() => {
+    team = team_after_the_week()
+    expect warnings(team.ann) == ["4 of 7 days were over capacity."]
+    enter(team.maya, 2, add_pilot(team.bo), 15, 1)
+    expect warnings(team.ann) == ["5 of 7 days were over capacity."]
+    enter(team.maya, 9, team.travel, 200, 0)
+    expect warnings(team.maya) == ["4 of 7 days were over capacity."]
+  })
+}
+
+test "an incomplete day is judged by the results that it has" {
+  play(() => {
+    team = team_after_the_week()
+    remove_result(team.maya, 6, team.travel)
+    expect warnings(team.ann) == ["3 of 7 days were over capacity."]
+  })
+}
+
+test "the warning counts only the days of the plan in force" {
+  play(() => {
+    team = team_with_three_plans()
+    expect warnings(team.ann) == ["1 of 1 day was over capacity."]
+    for day in 9..=11 { enter(team.maya, day, team.velocity, 100, 10) }
+    expect warnings(team.ann) == ["1 of 4 days was over capacity."]
+    remove_result(team.maya, 8, team.travel)
+    expect warnings(team.ann).is_empty()
+  })
+}
+
+test "the warning stays when the last rule is retired" {
+  play(() => {
+    team = team_after_the_week()
+    retire(team.ann, team.velocity)
+    retire(team.bo, team.travel)
+    retire(team.bo, team.gift_cards)
+    expect warnings(team.ann) == ["4 of 7 days were over capacity."]
   })
 }
 

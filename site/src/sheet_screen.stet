@@ -2,11 +2,13 @@
 import icons { Icon }
 import widgets/tabs
 import ../../src/account
+import ../../src/days
 import ../../src/drift
 import ../../src/ranking
 import ../../src/sheet
 import ./drift_notice { DriftNotice }
 import ./layout { Shell }
+import ./overload_notice { OverloadNotice }
 import ./ranking_table { RankingTable }
 import ./sheet_summary { Summary }
 import ./sheet_table { SheetTable }
@@ -20,12 +22,14 @@ view SheetScreen(edit show: Tab = :settings) at "/" in Shell {
   live shown = await Server.sheet.show()
   live ranked = await Server.ranking.show()
   live since_adoption = await Server.drift.show()
+  live lately = await Server.days.recent()
   live me = await Server.account.me()
 
   <title>"Tuning sheet"</title>
   <main class="flow">
     if @shown.rules.is_empty() {
       if @since_adoption is some(found) { <DriftNotice drift={found}/> }
+      if @lately is some(recent) { <OverloadNotice recent={recent}/> }
       <NoRules manages={@me.manages}/>
     } else {
       <div class="with-aside">
@@ -37,6 +41,7 @@ view SheetScreen(edit show: Tab = :settings) at "/" in Shell {
             </p>
           </hgroup>
           if @since_adoption is some(found) { <DriftNotice drift={found}/> }
+          if @lately is some(recent) { <OverloadNotice recent={recent}/> }
           <tabs.Tabs
             id="sheet"
             aria-label="Views"
