@@ -32,6 +32,7 @@ test "each route keeps users apart" with scenarios {
     :shared("/_calls/drift/show"),
     :shared("/_calls/ranking/show"),
     :shared("/_calls/days/*"),
+    :shared("/_calls/measuring/of_rule"),
   ])
 }
 

@@ -7,6 +7,7 @@ import ./adoption
 import ./days
 import ./drift
 import ./handover
+import ./measuring
 import ./people
 import ./plans
 import ./ranking
@@ -30,6 +31,7 @@ pub fn add(edit router: backend.Router) {
   days.add_routes(edit router)
   drift.add_routes(edit router)
   handover.add_routes(edit router)
+  measuring.add_routes(edit router)
   people.add_routes(edit router)
   plans.add_routes(edit router)
   ranking.add_routes(edit router)

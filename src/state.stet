@@ -46,6 +46,15 @@ pub data Day { plan_number: Int, changed_at: Moment }
 // day, and toward none if there's no such setting.
 pub data Result { outcome: Outcome, setting_id: Int? }
 
+// By the rule's id and the setting's, so that the sheet reads only the results that it averages.
+pub data ResultIndexes { by_setting: store.Index<(Text, Int)> }
+
+pub ResultIndexes is store.Indexes<(Date, Text), Private<Result>> {
+  fn add_keys(edit self, key: (Date, Text), row: Private<Result>) {
+    if row.read_for_index(@by_setting).setting_id is some(id) { @by_setting.add((key.1, id)) }
+  }
+}
+
 // Rules, plans and results would tell a fraudster what gets through, so only access.stet can look
 // inside them.
 pub type State {
@@ -72,7 +81,8 @@ pub type State {
   pub days: store.Table<Date, Private<Day>> = store.Table(),
 
   // By the day and the rule's id.
-  pub results: store.Table<(Date, Text), Private<Result>> = store.Table(),
+  pub results: store.Table<(Date, Text), Private<Result>, store.InMemory, ResultIndexes> =
+    store.Table(),
 }
 
 pub State is store.Tables
