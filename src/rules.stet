@@ -77,11 +77,12 @@ export mutation update(
   details
 }
 
-// The settings that a rule's hold and the plan in force refer to. In older data, either may have
-// gone without being listed in `Rule.removed`.
+// The settings that a rule's hold and the adopted plans refer to, and so any that a result can
+// count toward. In older data, one may have gone without being listed in `Rule.removed`.
 fn ids_in_use(db: State, user: User, rule_id: Str) -> List<Int> {
-  in_force = setting_for(access.lines_in_force(db, user), rule_id)
-  [db.choices.get(rule_id), in_force?.id].filter_map(id => id)
+  adopted = db.plans.all()
+    .map(row => row.read(saved => setting_for(access.open(user, saved).lines, rule_id)?.id))
+  (adopted + [db.choices.get(rule_id)]).filter_map(id => id)
 }
 
 // A rule is never deleted, since adopted plans link to it.

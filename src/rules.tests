@@ -208,6 +208,21 @@ test "a new setting doesn't take over the hold or the count of one that went unr
   expect saved.settings.map(it => it.id) == [6, 1]
 }
 
+test "a new setting doesn't take over the days of one that only an earlier plan remembers" {
+  var db = State {}, tx = saved_state.fake_tx("ann", Moment.epoch())
+  db.rules.put("v", Private("ann", Rule { details: velocity(), updated_at: tx.now }))
+  for i, adopted in [setting(4, "Max", 9, 1), setting(1, "Low", 40, 6)] {
+    line = Line { rule_id: "v", rule_name: "Velocity", engineer: "Ann", setting: adopted }
+    plan = Plan { capacity: 40, lines: [line], note: "", adopted_by: "Maya", adopted_at: tx.now }
+    db.plans.put(i + 1, Private("maya", plan))
+  }
+
+  settings: Settings = [setting(each(1, 4), "Minimal", 10, 2), setting(2, "Low", 40, 6)]
+  change = Edit.of(velocity(), RuleDetails { ..velocity(), settings })
+  saved = update(fake_user("ann"), edit db, edit tx, "v", change)
+  expect saved.settings.map(it => it.id) == [5, 1]
+}
+
 // ## Unsaved work
 
 test "a new rule is still in its form after a look at the sheet" with test_tabs {
