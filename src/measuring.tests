@@ -1,16 +1,19 @@
 import calls { Edit }
+import test_tabs { css }
 import time { Date }
-import server/scenarios { TestClient }
+import server/scenarios { TestClient, kill, start }
 import ../share/figures { setting }
 import ./account
+import ./days { warnings }
 import ./main { play }
+import ./sheet { planned_names, totals }
 import ./team {
-  change_settings, enter, header, remove_result, rename, rows, skip_to, team_after_the_week,
-  team_with_a_plan, team_with_three_plans, upload,
+  set_capacity, change_settings, enter, header, remove_result, rename, rows, skip_to,
+  team_after_the_week, team_with_a_plan, team_with_three_plans, upload,
 }
 import ./rules
 
-with scenarios
+with scenarios, test_tabs
 
 // Each of a rule's settings that has measured figures, as in "Mid 118/11.71 over 7".
 pub fn measured(client: TestClient, id: Str) -> List<Text> {
@@ -74,4 +77,72 @@ test "only the latest 28 results count, in whatever order they were recorded" {
     expect measured(maya, team.travel) == ["Far 1/0.25 over 28"]
     expect measured(maya, team.gift_cards) == ["All 1/0.13 over 8"]
   })
+}
+
+// ## On the sheet
+
+fn draft_by_measure(client: TestClient) -> List<Text> {
+  client.open_tab("/").texts(css("aside .measured-totals"))
+}
+
+test "the sheet shows measured figures, and its draft still goes by the engineers'" {
+  play(() => {
+    team = team_after_the_week()
+    for person in [team.maya, team.ann] {
+      tab = person.open_tab("/")
+      expect tab.texts(css(".tile:has(.measured) .name, .tile .measured")) == [
+        "Mid",
+        "Measured, 7 days 118 referrals 11.71 frauds Off estimate",
+        "Far",
+        "Measured, 7 days 36 referrals 3.0 frauds",
+        "All",
+        "Measured, 7 days 54 referrals 7.0 frauds",
+      ]
+      expect planned_names(tab) == ["Mid", "Far", "All"]
+      expect totals(tab) == ["180", "20 to spare", "21.5"]
+      expect draft_by_measure(person) == [
+        "By measured figures, it sends 208 referrals a day and catches 21.71 frauds. That's 8 over capacity.",
+      ]
+    }
+  })
+}
+
+test "the draft's measured totals take the engineer's figures for a setting that has none" {
+  play(() => {
+    team = team_after_the_week()
+    remove_result(team.maya, 6, team.travel)
+    expect draft_by_measure(team.ann) == [
+      "By measured figures, it sends 202 referrals a day and catches 21.71 frauds. That's 2 over capacity.",
+    ]
+    set_capacity(team.maya, 202)
+    expect draft_by_measure(team.ann)
+      == ["By measured figures, it sends 202 referrals a day and catches 21.71 frauds."]
+    set_capacity(team.maya, 70)
+    expect draft_by_measure(team.ann).is_empty()
+  })
+}
+
+test "the review warns of an excess by measured figures, which doesn't stop adoption" {
+  play(() => {
+    team = team_after_the_week()
+    set_capacity(team.maya, 190)
+    restarts = each(false, true)
+    if restarts { restart() }
+    expect warnings(team.maya) == ["4 of 7 days were over capacity."]
+    tab = team.maya.open_tab("/")
+    tab.click("Review and adopt")
+    expect tab.texts(css("dialog .measured-totals strong")) == ["That's 18 over capacity."]
+    tab.click("Adopt")
+    expect tab.address() == "/plans/2"
+
+    if restarts { restart() }
+    expect warnings(team.maya).is_empty()
+    expect measured(team.bo, team.velocity) == ["Mid 118/11.71 over 7"]
+    expect team.bo.send(Server.days.list()).all(day => day.capacity == 200)
+  })
+}
+
+fn restart() {
+  kill()
+  start([])
 }

@@ -2,12 +2,14 @@
 // worked out from the rules as they are now, so it can't fall behind them.
 import calls { Edit }
 import server/backend { Staff, User }
-import ../share/figures { Referrals, Setting, Settings }
+import ../share/figures { Referrals, Setting, Settings, Totals }
+import ../share/measure { Measured, measured_for }
 import ../share/plan { Line, setting_for, settings_of }
 import ./access
 import ./account
 import ./adjusting
 import ./adoption { Proposal }
+import ./measuring
 import ./state { State }
 import ./suggestion { suggest }
 
@@ -23,6 +25,7 @@ pub data SheetRule {
   planned: Setting,
   reason: Reason,
   in_force: Setting?,
+  measured: List<Measured>,
 }
 
 pub data Sheet {
@@ -32,7 +35,8 @@ pub data Sheet {
   held_ids: List<Text>,  // This has retired rules too, since one keeps its hold when it's restored.
   proposal: Proposal,
   obstacle: Text?,
-  in_force: List<Line>,  // This is empty until a plan has been adopted.
+  in_force: List<Line>,      // This is empty until a plan has been adopted.
+  measured_totals: Totals?,  // The draft's, if any of its settings has measured figures.
 }
 
 export query show(user: User, db: State) -> Sheet {
@@ -74,17 +78,29 @@ export query show(user: User, db: State) -> Sheet {
     planned: planned[i],
     reason: reason_for(planned[i], suggestion.settings[i], db.choices.get(active[i].id)),
     in_force: setting_for(lines_in_force, active[i].id),
+    measured: measuring.of_settings(db, user, active[i].id, active[i].details.settings),
   })
 
   Sheet {
     capacity: db.capacity,
     refits: db.refits,
+    measured_totals: measured_totals(rules),
     rules,
     held_ids: db.choices.all().keys(),
     obstacle: adoption.obstacle(proposal, in_force),
     proposal,
     in_force: lines_in_force,
   }
+}
+
+// A setting that has no measured figures counts by its engineer's.
+fn measured_totals(rules: [SheetRule]) -> Totals? {
+  if rules.all(rule => measured_for(rule.planned, rule.measured) is none) { return none }
+  Totals(
+    rules.map(
+      rule => measured_for(rule.planned, rule.measured)?.applied_to(rule.planned) else rule.planned
+    )
+  )
 }
 
 fn reason_for(planned: Setting, suggested: Setting, choice: Int?) -> Reason {

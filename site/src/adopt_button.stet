@@ -7,6 +7,7 @@ import ../../share/figures { total_frauds, total_referrals }
 import ../../share/plan { Line, change_in, dropped, settings_of }
 import ../../src/adoption { Proposal }
 import ../../src/sheet { Sheet }
+import ./measured_figures { MeasuredTotals }
 import ./words
 
 pub view AdoptButton(sheet: Sheet) {
@@ -27,6 +28,9 @@ pub view AdoptButton(sheet: Sheet) {
         }
       >
         <Heading proposal={sheet.proposal}/>
+        if sheet.measured_totals is some(totals) {
+          <MeasuredTotals totals={totals} capacity={sheet.capacity}/>
+        }
         <Changes lines={sheet.proposal.lines} in_force={sheet.in_force}/>
         <div><label>"Note for the team (optional)" <textarea name="note"></textarea></label></div>
         <footer>

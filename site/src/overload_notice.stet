@@ -4,16 +4,16 @@ import ./words
 
 pub view OverloadNotice(recent: RecentDays) {
   if recent.over_count > 0 {
-    <p class="alert danger overload">
-      <span>
+    <div class="alert danger overload">
+      <div>
         <strong>
           "{recent.over_count} of {recent.count.with_noun("day", "days")} "
           if recent.over_count == 1 { "was" } else { "were" }
           " over capacity."
         </strong>
-        " That's by plan {recent.plan_number}'s latest " <a href="/results">"results"</a>
-        ", and the capacity of {words.referrals(recent.capacity)} that it was adopted with."
-      </span>
-    </p>
+        " Plan {recent.plan_number} was adopted for {words.referrals(recent.capacity)} referrals a day at most. "
+        <a href="/results">"See its latest results"</a>
+      </div>
+    </div>
   }
 }

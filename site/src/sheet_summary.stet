@@ -6,6 +6,7 @@ import ../../src/sheet { Sheet }
 import ./adopt_button { AdoptButton }
 import ./curve { Curve }
 import ./load_meter { LoadMeter, Spare }
+import ./measured_figures { MeasuredTotals }
 import ./words
 
 pub view Summary(sheet: Sheet, ranking: Ranking, manages: Bool) {
@@ -23,6 +24,9 @@ pub view Summary(sheet: Sheet, ranking: Ranking, manages: Bool) {
     if sheet.capacity is some(capacity) {
       <LoadMeter referrals={@planned.referrals} capacity={capacity}/>
       if ranking.start.referrals > capacity { <NothingFits fewest={ranking.start.referrals}/> }
+    }
+    if sheet.measured_totals is some(totals) {
+      <MeasuredTotals totals={totals} capacity={sheet.capacity}/>
     }
     <Curve ranking={ranking} draft={@planned} capacity={sheet.capacity}/>
     if manages {

@@ -3,8 +3,10 @@ import fields
 import icons { Icon }
 import extra/data_table
 import ../../share/figures { Setting }
+import ../../share/measure { measured_for }
 import ../../share/steps { step_up_to }
 import ../../src/sheet { SheetRule }
+import ./measured_figures { OffEstimate }
 import ./words
 
 data Row { rule: SheetRule }
@@ -76,7 +78,7 @@ view Tiles(rule: SheetRule, manages: Bool) {
           class="plain tile"
           class.planned={is_planned}
           aria-label="{rule.name}: {setting.name}"
-          aria-describedby="figures-{rule.id}-{setting.id}"
+          aria-describedby="figures-{rule.id}-{setting.id} measured-{rule.id}-{setting.id}"
           aria-pressed={is_planned}
           on.click={await Server.sheet.choose(rule.id, setting.id)}
         >
@@ -113,6 +115,16 @@ view TileFace(rule: SheetRule, setting: Setting, position: Int) {
     </div>
     if words.baseline(rule.settings, position) is some(baseline) {
       <div class="line baseline">{baseline}</div>
+    }
+  </div>
+  <div id="measured-{rule.id}-{setting.id}">
+    if measured_for(setting, rule.measured) is some(mean) {
+      <div class="measured">
+        <div class="line">"Measured, {mean.day_count} days"</div>
+        <div class="line"><div><b>{words.referrals(mean.referrals)}</b>" referrals"</div></div>
+        <div class="line"><div><b>{words.frauds(mean.frauds)}</b>" frauds"</div></div>
+        if mean.is_off_estimate(setting) { <OffEstimate/> }
+      </div>
     }
   </div>
 }
