@@ -4,18 +4,18 @@ import server/scenarios { TestClient, anonymous }
 import server/two_worlds
 import ../share/figures { RuleDetails, RuleName, setting }
 import ./account { joined, signed_in }
-import ./main { play }
-import ./people { invited }
-import ./team {
-  header, upload, the_week, adopt_draft, change_settings, enter, outcome, set_capacity,
-  team_with_a_plan, velocity,
-}
 import ./handover { Ownership }
 import ./in_force { march }
+import ./main { play }
+import ./people { id_of, invited }
 import ./results
 import ./roles { Role }
 import ./rules
 import ./sheet
+import ./team {
+  adopt_draft, change_settings, enter, header, outcome, rows, set_capacity, skip_to,
+  team_with_a_plan, the_week, upload, using_measured, velocity,
+}
 
 // This fails if a user can see or change what's another's, or use what's only for staff. It finds
 // each export by itself, so keep it when you replace the example. If the app is meant to share
@@ -109,6 +109,7 @@ fn set_up_users(name: Str) -> Customer {
   ((clerk, _), (leaver, leaver_id)) = (invited("clerk-{name}", :manager), invited("left-{name}"))
   disabled_manager = disabled("gone-{name}", :manager)
   admin.send(Server.sheet.choose(add_rule("Rule of {name}", user), 2))
+  use_measured_figures(user, id_of(admin, name), admin)
 
   // This gives the leaver something to lose.
   handed = user.send(Server.rules.one(add_rule("Old rule of {name}", user)))
@@ -145,10 +146,13 @@ fn disabled(name: Str, role: Role) -> TestClient {
 // The team has one capacity and one run of plans, so these come before either user does.
 fn play_with_a_plan(scene: fn()) {
   play(() => {
-    admin = signed_in("admin")
-    _ = joined("founder").send(Server.rules.add(velocity()))
+    (admin, founder) = (signed_in("admin"), joined("founder"))
+    _ = founder.send(Server.rules.add(velocity()))
+    _ = founder.send(Server.rules.add(RuleDetails { ..velocity(), name: "Speed" }))
     set_capacity(admin, 1_000_000)  // This leaves room for the rules that the test makes up.
     adopt_draft(admin)
+    skip_to(march(10))
+    _ = upload(admin, header + rows("Velocity", 2, 8, 190, 13) + rows("Speed", 2, 8, 190, 13))
     scene()
   })
 }
@@ -161,4 +165,14 @@ fn add_rule(name: Str, engineer: TestClient) -> Text {
   change_settings(engineer, id, details.settings)
   engineer.send(Server.rules.set_retired(Seen.of(engineer.send(Server.rules.one(id))), false))
   id
+}
+
+// Nor can it make up measured figures, so the engineer is handed a rule that has some. They're the
+// setting's own, so using them changes nothing.
+fn use_measured_figures(engineer: TestClient, engineer_id: Str, admin: TestClient) {
+  rule = admin.send(Server.rules.list()).first_where(it => it.owner == "founder")
+    else panic("the founder has a rule for each user")
+  ownership = Ownership { rule_id: rule.id, owner_id: rule.owner_id }
+  admin.send(Server.handover.give(Seen.of(ownership), engineer_id))
+  engineer.send(using_measured(engineer, rule.id, 3))
 }

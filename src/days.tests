@@ -4,9 +4,9 @@ import ../share/figures { setting }
 import ./in_force { march }
 import ./main { play }
 import ./team {
-  retire, recorded, team_with_a_plan, the_week, add_pilot, adopt_draft, change_settings, enter,
-  header, manager, new_team, remove_result, rename, rows, set_capacity, skip_to,
-  team_after_the_week, team_with_three_plans, upload,
+  add_pilot, adopt_draft, change_settings, enter, header, manager, new_team, recorded,
+  remove_result, rename, retire, rows, set_capacity, skip_to, team_after_the_week, team_with_a_plan,
+  team_with_three_plans, the_week, upload,
 }
 
 with scenarios, test_tabs

@@ -1,17 +1,19 @@
-import calls { Edit }
+import tasks
 import test_tabs { css }
 import time { Date }
 import server/scenarios { TestClient, kill, start }
 import ../share/figures { setting }
 import ./account
 import ./days { warnings }
+import ./in_force { march }
 import ./main { play }
+import ./plans
+import ./rules
 import ./sheet { planned_names, totals }
 import ./team {
-  set_capacity, change_settings, enter, header, remove_result, rename, rows, skip_to,
-  team_after_the_week, team_with_a_plan, team_with_three_plans, upload,
+  change_settings, enter, header, remove_result, rename, retire, rows, set_capacity, skip_to,
+  team_after_the_week, team_with_a_plan, team_with_three_plans, upload, uploading, using_measured,
 }
-import ./rules
 
 with scenarios, test_tabs
 
@@ -145,4 +147,88 @@ test "the review warns of an excess by measured figures, which doesn't stop adop
 fn restart() {
   kill()
   start([])
+}
+
+// ## Using them
+
+test "a setting's own engineer uses its measured figures, and no plan or day changes" {
+  play(() => {
+    team = team_after_the_week()
+    (plan, days) = (team.bo.send(Server.plans.one(1)), team.bo.send(Server.days.list()))
+    for other in [team.bo, team.maya] {
+      expect other.send(using_measured(other, team.velocity, 2)) fails e and e.kind is :forbidden
+      expect other.open_tab("/rules/{team.velocity}").texts(css("td .measured"))
+        == ["118 referrals, 11.71 frauds over 7 days Off estimate"]
+    }
+
+    tab = team.ann.open_tab("/rules/{team.velocity}")
+    tab.click("Use measured figures for Mid")
+    expect tab.texts(css("td .measured")) == ["118 referrals, 11.71 frauds over 7 days"]
+    rule = team.bo.send(Server.rules.one(team.velocity))
+    expect time.date(rule.updated_at) == march(10)
+    expect rule.details.settings
+      == [setting(1, "Low", 40, 6), setting(2, "Mid", 118, 11.71), setting(3, "High", 190, 13)]
+
+    tab.click("Sheet")
+    expect planned_names(tab) == ["Low", "Far", "All"] and not tab.is_visible("Off estimate")
+    expect tab.is_visible("Plan 1 is in force, but no longer fits.")
+    expect tab.has_text(css(".drift"), "sends 208 referrals a day, and the capacity is 200.")
+    expect team.bo.send(Server.plans.one(1)) == plan and team.bo.send(Server.days.list()) == days
+  })
+}
+
+test "using measured figures puts the settings back in order, and a hold stays with its setting" {
+  play(() => {
+    team = team_with_a_plan()
+    team.maya.send(Server.sheet.choose(team.velocity, 2))
+    _ = upload(team.maya, header + rows("Velocity", 2, 8, 200, 20))
+    team.ann.send(using_measured(team.ann, team.velocity, 2))
+    rule = team.ann.send(Server.sheet.show()).rules[0]
+    expect rule.settings.map(it => it.name) == ["Low", "High", "Mid"]
+    expect rule.planned == setting(2, "Mid", 200, 20)
+  })
+}
+
+type Meanwhile = more_frauds | too_few_days | other_setting_edited | setting_removed | retired
+
+test "measured figures aren't used if they or the rule have changed since they were seen" {
+  play(() => {
+    team = team_after_the_week()
+    (stale, mid) = (using_measured(team.ann, team.velocity, 2), setting(2, "Mid", 90, 11))
+    match each(Meanwhile.all) {
+      :more_frauds => _ = upload(team.maya, header + rows("Velocity", 6, 6, 140, 16))
+      :too_few_days => remove_result(team.maya, 6, team.velocity)
+      :other_setting_edited =>
+        change_settings(team.ann, team.velocity, [setting(1, "Low", 4, 1), mid])
+      :setting_removed => change_settings(team.ann, team.velocity, [setting(1, "Low", 40, 6)])
+      :retired => retire(team.ann, team.velocity)
+    }
+
+    rule = team.ann.send(Server.rules.one(team.velocity))
+    expect team.ann.send(stale) fails e and e.message.contains("have changed since you saw them")
+    expect team.ann.send(Server.rules.one(team.velocity)) == rule
+  })
+}
+
+test "using measured figures as a file arrives saves those that were seen, or nothing" {
+  play(() => {
+    team = team_after_the_week()
+    call = using_measured(team.ann, team.velocity, 2)
+    late = uploading(header + rows("Velocity", 9, 9, 900, 90))
+    simulate(only: [], () => {
+      replies = tasks.map_index(2, i => if i == 0 {
+        team.ann.post_call(call)
+      } else {
+        team.maya.post_call(late)
+      })
+
+      expect replies[1].status() == 200
+      mid = team.ann.send(Server.rules.one(team.velocity)).details.settings[1]
+      if replies[0].contains("have changed since you saw them") {
+        expect mid == setting(2, "Mid", 90, 11)
+      } else {
+        expect mid == setting(2, "Mid", 118, 11.71)
+      }
+    })
+  })
 }

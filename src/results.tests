@@ -1,12 +1,12 @@
 import tasks
 import server/scenarios { anonymous, kill, start }
+import ./account { signed_in }
 import ./in_force { march }
 import ./main { play }
 import ./people { id_of }
-import ./account { signed_in }
 import ./team {
-  header, rows, team_after_the_week, the_week, uploading, enter, manager, outcome, recorded,
-  remove_result, retire, skip_to, team_with_a_plan,
+  enter, header, manager, outcome, recorded, remove_result, retire, rows, skip_to,
+  team_after_the_week, team_with_a_plan, the_week, uploading,
 }
 
 with scenarios

@@ -3,10 +3,12 @@ import calls { Edit, Seen }
 import unicode
 import server/backend { Tx, User }
 import server/private_rows { Private }
-import ../share/figures { RuleDetails, Setting }
+import ../share/figures { RuleDetails, Setting, Settings }
 import ../share/plan { Line, setting_for }
 import ./access
 import ./account
+import ./adjusting
+import ./measuring
 import ./setting_ids
 import ./state { Rule, State }
 
@@ -63,7 +65,43 @@ export mutation update(
   change: Edit<RuleDetails>,
 ) -> RuleDetails {
   rule = access.rule_to_edit(db, user, id)
-  typed = change.over(rule.details)
+  save_edit(edit db, user, id, rule, change.over(rule.details), tx.now)
+}
+
+// What an engineer saw when she chose to use a setting's measured figures. `setting` has those.
+pub data Offer {
+  rule_id: Text,
+  details: RuleDetails,
+  updated_at: Moment,
+  is_retired: Bool,
+  setting: Setting,
+}
+
+export mutation use_measured(user: User, edit db: State, edit tx: Tx, seen: Seen<Offer>) {
+  id = seen.value.rule_id
+  rule = access.rule_to_edit(db, user, id)
+  stale = "The rule or its measured figures have changed since you saw them. Check them again."
+  setting = as_measured(db, user, id, rule, seen.value.setting.id) else fail calls.invalid(stale)
+  Rule { details, updated_at, is_retired, .. } = rule
+  seen.check_unchanged(Offer { rule_id: id, details, updated_at, is_retired, setting }, stale)
+  settings = Settings.of(details.settings.map(it => if it.id == setting.id { setting } else { it }))
+    else panic("no name or id has changed")
+  _ = save_edit(edit db, user, id, rule, RuleDetails { ..details, settings }, tx.now)
+}
+
+fn as_measured(db: State, user: User, id: Str, rule: Rule, setting_id: Int) -> Setting? {
+  setting = try adjusting.find(rule.details.settings, setting_id)
+  measuring.of_setting(db, user, id, setting_id)?.applied_to(setting)
+}
+
+fn save_edit(
+  edit db: State,
+  user: User,
+  id: Str,
+  rule: Rule,
+  typed: RuleDetails,
+  now: Moment,
+) -> RuleDetails {
   settings = setting_ids.identify(typed.settings, rule, ids_in_use(db, user, id))
   details = RuleDetails { ..typed, settings }.ordered()
   check_name_is_free(db, user, id, details.name)
@@ -71,7 +109,7 @@ export mutation update(
   // Saving the form as it was mustn't make old figures look fresh.
   if details != rule.details {
     removed = setting_ids.removed_after(rule, settings)
-    db.rules.put(id, Private(user.id, Rule { ..rule, details, removed, updated_at: tx.now }))
+    db.rules.put(id, Private(user.id, Rule { ..rule, details, removed, updated_at: now }))
   }
 
   details

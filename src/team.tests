@@ -3,12 +3,14 @@ import calls { Edit, ExportCall, Seen }
 import time { Date }
 import server/scenarios { TestClient, checkpoint, move_clock }
 import ../share/figures { Outcome, Referrals, RuleDetails, RuleName, Settings, setting }
+import ../share/measure { measured_for }
 import ./adoption
 import ./days
 import ./in_force { march }
+import ./measuring
 import ./people { invited }
 import ./results { Counts, Entry }
-import ./rules
+import ./rules { Offer, ShownRule }
 import ./sheet
 
 pub fn manager(name: Str = "maya") -> TestClient { invited(name, :manager).0 }
@@ -163,6 +165,23 @@ pub fn team_with_three_plans() -> Team {
   skip_to(march(12))
   _ = upload(team.maya, the_week())
   team
+}
+
+// The call that would use a setting's measured figures as they are now, or its own if it has none.
+pub fn using_measured(client: TestClient, rule_id: Str, setting_id: Int) -> ExportCall<()> {
+  ShownRule { details, updated_at, is_retired, .. } = client.send(Server.rules.one(rule_id))
+  own = details.settings.first_where(it => it.id == setting_id)
+    else setting(setting_id, "None", 0, 0)
+  mean = measured_for(own, client.send(Server.measuring.of_rule(rule_id)))
+  offer = Offer {
+    rule_id,
+    details,
+    updated_at,
+    is_retired,
+    setting: mean?.applied_to(own) else own,
+  }
+
+  Server.rules.use_measured(Seen.of(offer))
 }
 
 pub fn outcome(referrals: Referrals, frauds: Referrals) -> Outcome { Outcome { referrals, frauds } }

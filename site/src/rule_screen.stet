@@ -4,15 +4,19 @@ import icons { Icon }
 import extra/data_table
 import widgets/relative_time { RelativeTime }
 import ../../share/figures { Setting }
+import ../../share/measure { Measured, measured_for }
 import ../../share/steps { Step, step_up_to }
 import ../../src/account
-import ../../src/rules
+import ../../src/measuring
+import ../../src/rules { ShownRule }
 import ./layout { Shell }
-import ./rule_actions { HandOverButton, RetireButton }
+import ./measured_figures { OffEstimate }
+import ./rule_actions { HandOverButton, RetireButton, UseMeasuredButton }
 import ./words
 
 view RuleScreen(id: Text) at "/rules/{id}" in Shell {
   live rule = await Server.rules.one(id)
+  live measured = await Server.measuring.of_rule(id)
   live me = await Server.account.me()
 
   <title>{@rule.details.name}</title>
@@ -34,7 +38,7 @@ view RuleScreen(id: Text) at "/rules/{id}" in Shell {
       <p class="alert">"This rule is retired, so new plans leave it out."</p>
     }
     if not @rule.details.description.is_blank() { <p class="note">{@rule.details.description}</p> }
-    <SettingsTable settings={@rule.details.settings} in_force={@rule.in_force}/>
+    <SettingsTable rule={@rule} measured={@measured}/>
   </main>
 }
 
@@ -42,33 +46,39 @@ data SettingRow { position: Int, name: Text }
 
 SettingRow is fields.Fields
 
-view SettingsTable(settings: [Setting], in_force: Setting?) {
+view SettingsTable(rule: ShownRule, measured: [Measured]) {
+  live settings = rule.details.settings
   live columns = [
     data_table.column("name", "Setting", sortable: false),
     figure_column("referrals", "Referrals a day"),
     figure_column("frauds", "Frauds caught a day"),
+    data_table.column("measured", "Measured", hidden: measured.is_empty(), has_data: false),
     figure_column("extra_referrals", "Extra referrals"),
     figure_column("extra_frauds", "Extra frauds"),
     figure_column("rate", "Yield"),
   ]
-  live rows = List.filled_by(settings.size, i => SettingRow { position: i, name: settings[i].name })
+  live rows =
+    List.filled_by(@settings.size, i => SettingRow { position: i, name: @settings[i].name })
   live table = data_table.table(@rows, row => row.name, @columns)
 
   <data_table.Table table={@table} label="Settings">
     view cell(row, field) {
-      setting = settings.get(row.position) else return
-      match (field, step_up_to(settings, row.position)) {
+      setting = @settings.get(row.position) else return
+      match (field, step_up_to(@settings, row.position)) {
         ("name", _) => {
           <strong>{setting.name}</strong>
-          if setting.id == in_force?.id { " " <span class="badge success">"In force"</span> }
+          if setting.id == rule.in_force?.id { " " <span class="badge success">"In force"</span> }
         }
         ("referrals", _) => "{words.referrals(setting.referrals)}"
         ("frauds", _) => "{words.frauds(setting.frauds)}"
+        ("measured", _) if measured_for(setting, measured) is some(mean) => {
+          <MeasuredCell rule={rule} setting={setting} mean={mean}/>
+        }
         ("extra_referrals", some(step)) => "{words.referrals_change(step.extra_referrals())}"
         ("extra_frauds", some(step)) => "{words.frauds_change(step.extra_frauds())}"
         ("rate", some(step)) => <div>
           <div>{words.rate(step)}</div>
-          if words.baseline(settings, row.position) is some(baseline) {
+          if words.baseline(@settings, row.position) is some(baseline) {
             <small class="muted">{baseline}</small>
           }
         </div>
@@ -76,6 +86,19 @@ view SettingsTable(settings: [Setting], in_force: Setting?) {
       }
     }
   </data_table.Table>
+}
+
+view MeasuredCell(rule: ShownRule, setting: Setting, mean: Measured) {
+  <div class="measured">
+    <div>"{words.referrals(mean.referrals)} referrals, {words.frauds(mean.frauds)} frauds"</div>
+    <div>
+      <small class="muted">"over {mean.day_count} days"</small>
+      if mean.is_off_estimate(setting) { " " <OffEstimate/> }
+    </div>
+    if rule.may_edit and mean.applied_to(setting) != setting {
+      <UseMeasuredButton rule={rule} setting={mean.applied_to(setting)}/>
+    }
+  </div>
 }
 
 fn figure_column(field: Str, label: Str) -> data_table.Column {
