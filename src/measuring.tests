@@ -1,7 +1,7 @@
 import tasks
 import test_tabs { css }
 import time { Date }
-import server/scenarios { TestClient, kill, start }
+import server/scenarios { TestClient, becomes_true, kill, start }
 import ../share/figures { setting }
 import ./account
 import ./days { warnings }
@@ -12,7 +12,8 @@ import ./rules
 import ./sheet { planned_names, totals }
 import ./team {
   change_settings, enter, header, remove_result, rename, retire, rows, set_capacity, skip_to,
-  team_after_the_week, team_with_a_plan, team_with_three_plans, upload, uploading, using_measured,
+  team_after_the_week, team_with_a_plan, team_with_three_plans, the_week, upload, uploading,
+  using_measured,
 }
 
 with scenarios, test_tabs
@@ -174,6 +175,17 @@ test "a setting's own engineer uses its measured figures, and no plan or day cha
     expect tab.is_visible("Plan 1 is in force, but no longer fits.")
     expect tab.has_text(css(".drift"), "sends 208 referrals a day, and the capacity is 200.")
     expect team.bo.send(Server.plans.one(1)) == plan and team.bo.send(Server.days.list()) == days
+  })
+}
+
+test "a rule's page that's open gains measured figures when they come" {
+  play(() => {
+    team = team_with_a_plan()
+    tab = team.bo.open_tab("/rules/{team.travel}")
+    expect not tab.is_visible("Measured")
+    _ = upload(team.maya, the_week())
+    expect becomes_true(5s, () => tab.is_visible("36 referrals, 3.0 frauds"))
+    expect not tab.is_visible("Off estimate")
   })
 }
 

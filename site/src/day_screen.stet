@@ -134,7 +134,7 @@ view RulesTable(date: Date, rules: [DayRule], manages: Bool) {
     if rule.outcome is some(outcome) {
       <CorrectDialog date={date} rule={rule} outcome={outcome} on.close={@open_id = none}/>
     } else {
-      <EnterDialog date={date} rule_id={rule.id} on.close={@open_id = none}/>
+      <EnterDialog date={date} rule={rule} on.close={@open_id = none}/>
     }
   }
 }

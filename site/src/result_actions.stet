@@ -4,7 +4,9 @@ import editing { Draft }
 import icons { Icon }
 import locale
 import router
+import text_search
 import time { Date }
+import widgets/combobox { Option }
 import widgets/dialog
 import widgets/toasts
 import ../../share/figures { Outcome }
@@ -20,9 +22,14 @@ pub view EnterButton(date: Date? = none) {
   if @is_open { <EnterDialog date={date} on.close={@is_open = false}/> }
 }
 
-// The day and the rule are only suggestions.
-pub view EnterDialog(date: Date?, rule_id: Str = "", on.close) {
+// The day and the rule are only defaults.
+pub view EnterDialog(date: Date?, rule: DayRule? = none, on.close) {
+  var typed = ""
   live all_rules = Server.rules.list()
+  live matches = @all_rules.map(listed => {
+    options = listed.map(it => Option { value: it.id, label: it.details.name })
+    options.filter(it => text_search.contains(it.label, @typed))
+  })
 
   <dialog.Dialog aria-label="Enter a result" on.close={on.close()}>
     <form
@@ -43,24 +50,21 @@ pub view EnterDialog(date: Date?, rule_id: Str = "", on.close) {
       <div>
         <label>
           "Rule"
-          if @all_rules is some(listed) {
-            <select name="rule_id" value={rule_id} required>
-              <option value="">"Choose…"</option>
-              for rule in listed.sorted_by(it => it.details.name.lower_ascii()) {
-                <option value={rule.id}>
-                  {rule.details.name}
-                  if rule.is_retired { " (retired)" }
-                </option>
-              }
-            </select>
-          }
+          <combobox.SearchableSelect
+            name="rule_id"
+            options={@matches}
+            initial={rule.map(it => Option { value: it.id, label: it.name })}
+            on.search={@typed = value}
+            style.width="100%"
+            required
+          />
         </label>
       </div>
       <Field label="Referrals" name="referrals" inputmode="numeric" autocomplete="off" required/>
       <Field label="Frauds" name="frauds" inputmode="numeric" autocomplete="off" required/>
       <footer>
         <button type="button" on.click={on.close()}>"Cancel"</button>
-        <button class="primary" disabled={@all_rules is none}>"Record"</button>
+        <button class="primary">"Record"</button>
       </footer>
     </form>
   </dialog.Dialog>
