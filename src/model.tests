@@ -1,19 +1,29 @@
 // Runs generated actions on the server and on a plain model of NOTES.md, and compares all that the
 // team is shown after each. Proofs can't tell that a mutation saves what it was asked to.
 import calls { Edit, Seen }
+import time { Date }
 import server/scenarios { TestClient, kill, start }
-import ../share/figures { Referrals, RuleDetails, RuleName, Setting, Settings }
+import ../share/figures {
+  Frauds, Outcome, Referrals, RuleDetails, RuleName, Setting, Settings, Totals,
+}
 import ../share/plan { Line }
+import ./account { signed_in }
+import ./days
 import ./drift { Difference }
 import ./handover { Ownership }
+import ./in_force { march }
 import ./main { play }
 import ./people { invited }
 import ./plans
 import ./ranking
+import ./results { Counts, Entry }
 import ./rules
 import ./sheet { Reason }
 import ./suggestion { Drawn, Small, drawn_rule, slow_suggestion }
-import ./team { adopt_draft, change_settings, manager, set_capacity }
+import ./team {
+  adopt_draft, change_settings, header, manager, outcome, set_capacity, skip_to, uploading,
+  using_measured,
+}
 
 type Which = first | second | third
 type Engineer = ann | bo
@@ -36,6 +46,18 @@ type Action =
   | switch_refits
   | adopt
   | restart
+  | on_results(ResultAction)
+
+// An `Ago` counts days back from today.
+type Ago = Int where 0 <= it <= 12
+
+type ResultAction =
+  | pass_days(Ago)
+  | upload(Few, Ago, (Small?, Small?, Small?))  // Its newest day, its length and each rule's size.
+  | enter_or_correct(Ago, Which, Small)
+  | remove_result(Ago, Which)
+  | remove_day(Ago)
+  | use_measured(Engineer, Which, SettingId)
 
 type Actions = List<Action> where it.size <= 16
 
@@ -70,6 +92,11 @@ data Model {
   capacity: Int,
   refits: Bool = false,
   plans: List<(Int, List<Line>)> = [],  // Each has its capacity.
+
+  // Days count from 1 March. It's always morning, so no plan is adopted as a day begins.
+  today: Int = 0,
+  adoption_days: List<Int> = [],
+  results: Map<(Int, Text), Outcome> = Map(),  // By the day and the rule's id.
 }
 
 fn in_order(settings: [Setting]) -> Settings {
@@ -133,6 +160,51 @@ fn Model.may_adopt(self) -> Bool {
     and @plans.last() != some((@capacity, lines))
 }
 
+fn date_of(day: Int) -> Date { march(1).plus_days(day) else panic("that's a date") }
+
+// This is 0 if no plan was in force as the day began.
+fn Model.plan_number(self, day: Int) -> Int { @adoption_days.count(adopted => adopted < day) }
+
+fn Model.may_record(self, day: Int) -> Bool { day < @today and @plan_number(day) > 0 }
+
+fn Model.adopted(self, number: Int, rule_id: Str) -> Setting? {
+  @plans[number - 1].1.first_where(line => line.rule_id == rule_id)?.setting
+}
+
+// Gives the newest first.
+fn Model.recorded_days(self) -> List<Int> {
+  List
+    .filled_by(@today, day => day)
+    .filter(day => @results.any((key, _) => key.0 == day))
+    .reversed()
+}
+
+fn Model.referrals_on(self, day: Int) -> Int {
+  @rules.sum(rule => Int(@results.get((day, rule.id))?.referrals else 0))
+}
+
+// Returns the setting with its measured figures, and the number of days.
+fn Model.measured(self, rule_id: Str, setting: Setting) -> (Setting, Int)? {
+  var count = 0, referrals = 0, frauds = 0
+  for day in @recorded_days() {
+    sent = @results.get((day, rule_id)) else continue
+    var was_in_force = true
+    for number in @plan_number(day)..=@plan_number(day + 1) {
+      if @adopted(number, rule_id)?.id != setting.id { was_in_force = false }
+    }
+
+    if was_in_force and count < 28 {
+      (count, referrals, frauds) = (count + 1, referrals + sent.referrals, frauds + sent.frauds)
+    }
+  }
+
+  if count < 7 { return none }
+  var whole = 0
+  while whole * count < referrals { whole += 1 }
+  mean = Frauds.units(100 * frauds).div(count, :half_up)
+  (Setting { ..setting, referrals: whole, frauds: mean }, count)
+}
+
 // ## Acting on both
 
 data People { maya: TestClient, engineers: List<(TestClient, Text)> }
@@ -150,8 +222,8 @@ fn saved_settings(client: TestClient, id: Str) -> Settings {
   client.send(Server.rules.one(id)).details.settings
 }
 
-fn act(action: Action, people: People, edit model: Model) {
-  maya = people.maya
+fn act(action: Action, edit people: People, edit model: Model) {
+  maya = copy people.maya
   match action {
     :new_figures(who, which, drawn) => {
       edit rule = model.rules[Int(which)]
@@ -202,11 +274,96 @@ fn act(action: Action, people: People, edit model: Model) {
     }
     :adopt => {
       expect is_accepted(() => adopt_draft(maya)) == model.may_adopt()
-      if model.may_adopt() { model.plans.push((model.capacity, model.draft())) }
+      if model.may_adopt() {
+        model.plans.push((model.capacity, model.draft()))
+        model.adoption_days.push(model.today)
+      }
     }
     :restart => {
       kill()
       start([])
+    }
+    :on_results(step) => act_on_results(step, edit people, edit model)
+  }
+}
+
+// Figures differ from day to day, so that counting the wrong days gives a different average.
+fn made_up(size: Int, day: Int) -> Outcome {
+  referrals = size + day.abs() % 5
+  outcome(referrals, day.abs() % (referrals + 1))
+}
+
+fn act_on_results(action: ResultAction, edit people: People, edit model: Model) {
+  maya = copy people.maya
+  match action {
+    :pass_days(count) => {
+      model.today += count
+      if count > 0 { skip_to(date_of(model.today)) }
+
+      // A session only lasts a month.
+      people.maya = signed_in("maya")
+      for who in Engineer.all { people.engineers[Int(who)].0 = signed_in(who.name) }
+    }
+    :upload(ago, length, sizes) => {
+      var file = Text(header), after = copy model.results, counts = Counts {}, is_good = true
+      for day in max(0, model.today - ago - length)..=model.today - ago {
+        for i, size in [sizes.0, sizes.1, sizes.2] {
+          (rule, sent) = (model.rules[i], made_up(size else continue, day))
+          file += "{date_of(day)},{rule.name},{sent.referrals},{sent.frauds}\n"
+          is_good = is_good and model.may_record(day)
+          match after.get((day, rule.id)) {
+            none => counts.added += 1
+            some(was) => if was == sent { counts.unchanged += 1 } else { counts.changed += 1 }
+          }
+
+          after[(day, rule.id)] = sent
+        }
+      }
+
+      if is_good {
+        expect maya.send(uploading(file)) == counts
+        model.results = after
+      } else {
+        expect maya.send(uploading(file)) fails e and e.kind is :invalid
+      }
+    }
+    :enter_or_correct(ago, which, size) => {
+      (day, id) = (model.today - ago, copy model.rules[Int(which)].id)
+      sent = made_up(size, day)
+      if model.results.get((day, id)) is some(was) {
+        _ = maya.send(Server.results.correct(date_of(day), id, Edit.of(was, sent)))
+      } else {
+        expect is_accepted(() => maya.send(Server.results.enter(date_of(day), id, sent)))
+          == model.may_record(day)
+      }
+
+      if model.may_record(day) { model.results[(day, id)] = sent }
+    }
+    :remove_result(ago, which) => {
+      (day, rule_id) = (model.today - ago, copy model.rules[Int(which)].id)
+      was = model.results.swap_remove((day, rule_id)) else return
+      maya.send(Server.results.remove(Seen.of(Entry { date: date_of(day), rule_id, outcome: was })))
+    }
+    :remove_day(ago) => {
+      day = model.today - ago
+      if not model.recorded_days().has(day) { return }
+      maya.send(Server.results.remove_day(Seen.of(maya.send(Server.days.one(date_of(day))))))
+      model.results.retain((key, _) => key.0 != day)
+    }
+    :use_measured(who, which, id) => {
+      (client, rule) = (people.engineers[Int(who)].0, copy model.rules[Int(which)])
+      found = if rule.setting(id) is some(setting) {
+        model.measured(rule.id, setting)
+      } else {
+        none
+      }
+
+      expect is_accepted(() => client.send(using_measured(client, rule.id, id)))
+        == (who == rule.owner and found is not none)
+      if who == rule.owner and found is some((measured, _)) {
+        model.rules[Int(which)].settings =
+          in_order(rule.settings.map(it => if it.id == id { measured } else { it }))
+      }
     }
   }
 }
@@ -282,9 +439,47 @@ fn expect_same_drift(client: TestClient, model: Model) {
   expect (drift.referrals, drift.capacity) == (referrals, model.capacity)
 }
 
+fn expect_same_days(client: TestClient, model: Model) {
+  (listed, recorded) = (client.send(Server.days.list()), model.recorded_days())
+  expect listed.map(it => it.date) == recorded.map(date_of)
+  for i, day in recorded {
+    number = model.plan_number(day)
+    (capacity, lines) = model.plans[number - 1]
+    expect (listed[i].plan_number, listed[i].capacity) == (number, capacity)
+    expect listed[i].expected.referrals == lines.sum(line => Int(line.setting.referrals))
+    expect listed[i].real.referrals == model.referrals_on(day)
+    expect listed[i].real.frauds.units
+      == 100 * model.rules.sum(rule => Int(model.results.get((day, rule.id))?.frauds else 0))
+    expect listed[i].missing_count == lines.count(
+      line => line.setting.referrals > 0 and not model.results.has((day, line.rule_id))
+    )
+  }
+
+  recent = client.send(Server.days.recent())
+  own = recorded.filter(day => model.plan_number(day) == model.plans.size)
+  latest = own[..min(7, own.size)]
+  expect (recent?.count else 0) == latest.size
+  expect (recent?.over_count else 0)
+    == latest.count(day => model.referrals_on(day) > model.plans[model.plans.size - 1].0)
+}
+
+fn expect_same_measures(client: TestClient, model: Model) {
+  shown = client.send(Server.sheet.show())
+  for i, rule in model.active() {
+    found = rule.settings.filter_map(setting => model.measured(rule.id, setting))
+    expect shown.rules[i].measured.map(it => (it.setting_id, it.referrals, it.frauds, it.day_count))
+      == found.map(((it, count)) => (it.id, it.referrals, it.frauds, count))
+  }
+
+  draft = model.draft()
+  counted = draft.map(line => model.measured(line.rule_id, line.setting)?.0 else line.setting)
+  is_measured = draft.any(line => model.measured(line.rule_id, line.setting) is not none)
+  expect shown.measured_totals == if is_measured { some(Totals(counted)) } else { none }
+}
+
 fn expect_agreement(drawn: (Drawn, Drawn, Drawn), capacity: Capacity, actions: [Action]) {
   play(() => {
-    people = People { maya: manager(), engineers: [invited("ann"), invited("bo")] }
+    var people = People { maya: manager(), engineers: [invited("ann"), invited("bo")] }
     set_capacity(people.maya, capacity)
     var model = Model { capacity }
     for (name, owner, figures) in [
@@ -306,12 +501,14 @@ fn expect_agreement(drawn: (Drawn, Drawn, Drawn), capacity: Capacity, actions: [
 
     // Adopting first gives the later actions a plan to drift from.
     for action in [Action.adopt] + actions {
-      act(action, people, edit model)
+      act(action, edit people, edit model)
       reader = people.engineers[0].0
       expect_same_sheet(reader, model)
       expect_same_steps(reader, model)
       expect_same_plans(reader, model)
       expect_same_drift(reader, model)
+      expect_same_days(reader, model)
+      expect_same_measures(reader, model)
     }
   })
 }
@@ -336,4 +533,34 @@ test "a held and adopted setting is followed through any run of edits to its rul
   three: Drawn = [(1, 1), (4, 3), (9, 4)]
   edits = saves.map(typed => Action.retype(:first, typed))
   expect_agreement((three, three, three), 40, [Action.hold(:first, held), :adopt] + edits)
+}
+
+// A rule may be moved, some days pass and are uploaded, and then two more things happen.
+data Spell {
+  hold: (Which, SettingId)?,
+  days: Ago,
+  sizes: (Small, Small, Small?),
+  then: (ResultAction, Action),
+}
+
+type Spells = List<Spell> where it.size <= 5
+
+// The first test seldom runs long enough for a setting to be measured.
+test "results are followed through weeks of changing plans" (spells: Spells) with scenarios {
+  set_time_limit(5m)
+  three: Drawn = [(1, 1), (4, 3), (9, 4)]
+  var actions = List<Action>()
+  for spell in spells {
+    if spell.hold is some((which, id)) { actions += [Action.hold(which, id), :adopt] }
+    actions += [
+      Action.on_results(:pass_days(spell.days)),
+      :on_results(
+        :upload(1, max(0, spell.days - 2), (spell.sizes.0, spell.sizes.1, spell.sizes.2))
+      ),
+      :on_results(spell.then.0),
+      spell.then.1,
+    ]
+  }
+
+  expect_agreement((three, three, three), 27, actions)
 }
