@@ -1,13 +1,15 @@
 import tasks
 import server/scenarios { anonymous, kill, start }
+import ../share/figures { RuleDetails, setting }
 import ./account { signed_in }
 import ./in_force { march }
 import ./main { play }
-import ./people { id_of }
+import ./people { id_of, invited }
 import ./team {
-  enter, header, manager, outcome, recorded, remove_result, retire, rows, skip_to,
-  team_after_the_week, team_with_a_plan, the_week, uploading,
+  adopt_draft, set_capacity, enter, header, manager, outcome, recorded, remove_result, retire, rows,
+  skip_to, team_after_the_week, team_with_a_plan, the_week, uploading,
 }
+import ./rules
 
 with scenarios
 
@@ -151,5 +153,28 @@ test "of two files that are sent at once, one replaces the whole of the other" {
       expect counts[1 - last] == Counts { added: 2 }
       expect recorded(managers[0]) == ["3 {last}/0.00", "2 {last}/0.00"]
     })
+  })
+}
+
+test "a file of 20,000 rows is recorded" {
+  set_time_limit(5m)
+  play(() => {
+    (maya, ann) = (manager(), invited("ann").0)
+    today = march(2).plus_days(400) else panic("that's a date")
+    dates = march(2).through(today)[..400]
+    var file = Text(header)
+    for number in 0..50 {
+      details = RuleDetails { name: "Rule {number}", settings: [setting(1, "On", 2, 1)] }
+      _ = ann.send(Server.rules.add(details))
+      for date in dates { file += "{date},Rule {number},3,1\n" }
+    }
+
+    set_capacity(maya, 100)
+    adopt_draft(maya)
+    skip_to(today)
+    later = signed_in("maya")
+    expect later.send(uploading(file)) == Counts { added: 20_000 }
+    listed = later.send(Server.days.list())
+    expect listed.size == 400 and listed.all(day => day.real.referrals == 150)
   })
 }

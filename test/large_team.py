@@ -1,5 +1,9 @@
 #!/usr/bin/env python3
-"""Plans for 500 rules of 8 settings each on the built server, and checks what's adopted."""
+"""Plans for 500 rules of 8 settings each on the built server, and checks what's adopted.
+
+It then sends the largest file of results. The server's clock can't be moved here, so no day has both
+begun with a plan and ended, and every row is read and refused. src/results.tests records as many.
+"""
 import http.cookiejar
 import json
 import os
@@ -7,6 +11,7 @@ import random
 import re
 import subprocess
 import time
+import urllib.error
 import urllib.request
 import uuid
 
@@ -28,13 +33,20 @@ def wait_for(attempt):
     raise TimeoutError
 
 
+def as_form(file):
+    part = "--part\r\nContent-Disposition: form-data; name="
+    body = f'{part}"arguments"\r\n\r\n{{"file": 1}}\r\n{part}"file"; filename="a.csv"\r\n\r\n{file}\r\n--part--\r\n'
+    return "multipart/form-data; boundary=part", body
+
+
 def new_client():
     cookies = urllib.request.HTTPCookieProcessor(http.cookiejar.CookieJar())
     opener = urllib.request.build_opener(cookies, urllib.request.ProxyHandler({}))
 
-    def call(export, **arguments):
-        headers = {"Content-Type": "application/json", "Origin": URL, "Idempotency-Key": uuid.uuid4().hex}
-        request = urllib.request.Request(f"{URL}/_calls/{export}", json.dumps(arguments).encode(), headers)
+    def call(export, file=None, **arguments):
+        content_type, body = ("application/json", json.dumps(arguments)) if file is None else as_form(file)
+        headers = {"Content-Type": content_type, "Origin": URL, "Idempotency-Key": uuid.uuid4().hex}
+        request = urllib.request.Request(f"{URL}/_calls/{export}", body.encode(), headers)
         return json.loads(opener.open(request, timeout=60).read() or "null")
 
     return call
@@ -63,6 +75,15 @@ def made_up_settings(chance):
         yield {"id": level, "name": f"Level {level}", "referrals": referrals, "frauds": hundredths / 100}
 
 
+def refusal_of_rows(admin, count):
+    rows = (f"2999-01-01,Rule {number % RULE_COUNT},9,1,{'x' * 2_470}\r\n" for number in range(count))
+    try:
+        admin("results/upload", file="Date,Rule,Referrals,Frauds,Note\r\n" + "".join(rows))
+    except urllib.error.HTTPError as error:
+        return json.load(error)
+    raise AssertionError("the file was recorded")
+
+
 def check():
     admin = wait_for(lambda: signed_in("admin@example.com"))
     engineer, chance = invite_engineer(admin), random.Random(1)
@@ -80,6 +101,10 @@ def check():
     lines = engineer("plans/one", number=number)["lines"]
     assert [line["rule_name"] for line in lines] == [f"Rule {n}" for n in range(RULE_COUNT)]
     assert CAPACITY - 60 < sum(line["setting"]["referrals"] for line in lines) <= CAPACITY
+
+    refusal = refusal_of_rows(admin, 20_000)
+    assert "has 20,000 bad rows" in refusal["message"] and len(refusal["others"]) == 10, refusal
+    assert "20,000 rows at most" in refusal_of_rows(admin, 20_001)["message"]
 
 
 settings = {**os.environ, "ADMIN_EMAIL": "admin@example.com", "ADMIN_PASSWORD": PASSWORD, "SMTP": "log"}

@@ -32,6 +32,7 @@ pub view EnterDialog(date: Date?, rule: DayRule? = none, on.close) {
   })
 
   <dialog.Dialog aria-label="Enter a result" on.close={on.close()}>
+    // allow(unchecked-edit): it only adds, and is refused if there's a result to replace.
     <form
       on.submit={
         await Server.results.enter(form)
