@@ -96,7 +96,7 @@ pub fn lines_in_force(db: State, user: User) -> List<Line> {
 }
 
 pub fn history(db: State, user: User) -> History {
-  claim result == state.history_of(db)
+  claim identical(result, state.history_of(db))
 
   db.plans.all().to_list().map(it => (it.0, copy open(user, it.1)))
 }

@@ -1,7 +1,8 @@
 // Finds the results that each setting's measured figures come from. Nothing is saved, so they can't
 // fall behind a correction.
+import time { Date }
 import server/backend { User }
-import ../share/figures { Setting }
+import ../share/figures { Outcome, Setting }
 import ../share/measure { Measured, average, most_days }
 import ./access
 import ./state { State }
@@ -17,7 +18,22 @@ pub fn of_settings(db: State, user: User, rule_id: Str, settings: [Setting]) -> 
 }
 
 pub fn of_setting(db: State, user: User, rule_id: Str, setting_id: Int) -> Measured? {
+  average(setting_id, latest_outcomes(db, user, rule_id, setting_id))
+}
+
+fn latest_outcomes(db: State, user: User, rule_id: Str, setting_id: Int) -> List<Outcome> {
+  claim result.size <= 28
+
+  // Each is a result that was recorded, and that counts toward this setting of this rule.
+  claim every outcome in result {
+    any key: (Date, Text) {
+      key.1 == rule_id
+        and db.results.row(key) is some(row)
+        and state.inside(row).setting_id == setting_id
+        and state.inside(row).outcome == outcome
+    }
+  }
+
   counted = db.results.all_with_key(it => it.by_setting, (rule_id, setting_id))
-  latest = counted.reversed().limit(most_days).values()
-  average(setting_id, latest.map(row => copy access.open(user, row).outcome))
+  counted.reversed().limit(most_days).values().map(row => copy access.open(user, row).outcome)
 }

@@ -38,8 +38,37 @@ export mutation upload(
     ((id, row)) => (unicode.name_key(access.open(user, row).details.name), id),
   )
   context = Context { rule_ids, history: access.history(db, user), now: tx.now }
+  record_all(edit db, user, results_file.read(file.bytes, context), tx.user_id, tx.now)
+}
+
+// If this fails, the store undoes what it had done.
+fn record_all(edit db: State, user: User, entries: [Entry], user_id: Str, now: Moment) -> Counts {
+  claim if succeeds {
+    result.added + result.changed + result.unchanged == entries.size
+  }
+
+  // Every row is saved, and every other result stays.
+  claim if succeeds {
+    every date: Date {
+      every rule_id: Text {
+        saved_outcome(db, date, rule_id) == after_rows(old db, entries, date, rule_id)
+      }
+    }
+  }
+
+  claim only_records(old db, db, user_id, now)
+
+  history = access.history(db, user)
   var counts = Counts {}
-  for entry in results_file.read(file.bytes, context) {
+  for done, entry in entries {
+    invariant only_records(old db, db, user_id, now)
+    invariant counts.added + counts.changed + counts.unchanged == done
+    invariant every date: Date {
+      every rule_id: Text {
+        saved_outcome(db, date, rule_id) == after_rows(old db, entries[..done], date, rule_id)
+      }
+    }
+
     was = access.outcome_of(db, user, entry.date, entry.rule_id)
     if was == entry.outcome {
       counts.unchanged += 1
@@ -47,7 +76,7 @@ export mutation upload(
     }
 
     if was is none { counts.added += 1 } else { counts.changed += 1 }
-    save(edit db, context.history, entry.date, entry.rule_id, entry.outcome, tx.user_id, tx.now)
+    save(edit db, history, entry.date, entry.rule_id, entry.outcome, user_id, now)
   }
 
   counts
@@ -102,7 +131,7 @@ export mutation remove(staff: Staff, edit db: State, edit tx: Tx, seen: Seen<Ent
 export mutation remove_day(staff: Staff, edit db: State, seen: Seen<ShownDay>) {
   date = seen.value.summary.date
   seen.check_unchanged(days.look_up(db, User.of_staff(staff), date))
-  for key in db.results.all().under(date).keys() { db.results.remove(key) }
+  _ = db.results.remove_range(:under(date))
   db.days.remove(date)
 }
 
@@ -129,4 +158,35 @@ fn mark_changed(edit db: State, history: History, date: Date, user_id: Str, now:
   if date_fault(history, date, now) is some(reason) { fail calls.invalid(reason, field: "date") }
   plan_number = in_force.plan_on(history, date) else panic("having no plan is a fault")
   db.days.put(date, Private(user_id, Day { plan_number, changed_at: now }))
+}
+
+// ## What the claims mean
+
+spec fn saved_outcome(db: State, date: Date, rule_id: Str) -> Outcome? {
+  state.inside(try db.results.row((date, rule_id))).outcome
+}
+
+spec fn after_rows(db: State, entries: [Entry], date: Date, rule_id: Str) -> Outcome? {
+  entry = entries.last() else return saved_outcome(db, date, rule_id)
+  if entry.date == date and entry.rule_id == rule_id { return entry.outcome }
+  after_rows(db, entries[..entries.size - 1], date, rule_id)
+}
+
+// Only days and results have changed, and each as `State.rules` asks.
+spec fn only_records(before: State, after: State, user_id: Str, now: Moment) -> Bool {
+  identical(after, State { ..before, days: after.days, results: after.results })
+    and (every date: Date {
+      identical(after.days.row(date), before.days.row(date))
+        or (after.days.row(date) is some(row)
+          and in_force.end_of(date) <= now
+          and in_force.plan_on(state.history_of(before), date) == state.inside(row).plan_number
+          and row.owner == user_id
+          and state.inside(row).changed_at == now)
+    })
+    and every key: (Date, Text) {
+      identical(after.results.row(key), before.results.row(key))
+        or (after.results.row(key) is some(row)
+          and state.inside(row).setting_id
+            == in_force.setting_all_day(state.history_of(before), key.0, key.1))
+    }
 }

@@ -84,9 +84,13 @@ export mutation use_measured(user: User, edit db: State, edit tx: Tx, seen: Seen
   setting = as_measured(db, user, id, rule, seen.value.setting.id) else fail calls.invalid(stale)
   Rule { details, updated_at, is_retired, .. } = rule
   seen.check_unchanged(Offer { rule_id: id, details, updated_at, is_retired, setting }, stale)
+  _ = save_edit(edit db, user, id, rule, with_setting(details, setting), tx.now)
+}
+
+fn with_setting(details: RuleDetails, setting: Setting) -> RuleDetails {
   settings = Settings.of(details.settings.map(it => if it.id == setting.id { setting } else { it }))
     else panic("no name or id has changed")
-  _ = save_edit(edit db, user, id, rule, RuleDetails { ..details, settings }, tx.now)
+  RuleDetails { ..details, settings }
 }
 
 fn as_measured(db: State, user: User, id: Str, rule: Rule, setting_id: Int) -> Setting? {
@@ -104,6 +108,10 @@ fn save_edit(
 ) -> RuleDetails {
   settings = setting_ids.identify(typed.settings, rule, ids_in_use(db, user, id))
   details = RuleDetails { ..typed, settings }.ordered()
+  prove every setting in details.settings {
+    setting_ids.is_known_by_name(setting, rule.details.settings)
+  }
+
   check_name_is_free(db, user, id, details.name)
 
   // Saving the form as it was mustn't make old figures look fresh.

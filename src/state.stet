@@ -238,24 +238,12 @@ pub State is saved_state.Stored {
     kept_apart = tx.keeps_rule("recording results changes no rule or plan", only_records)
     proved require kept_apart
 
-    // This copies every plan, which a change that records nothing can do without.
-    history: History = if is_same_record { [] } else { history_of(after) }
-    is_true_day = days.all_changes(before.days, (date, _, new_row) => {
-      row = new_row else return true
-      in_force.end_of(date) <= tx.now
-        and in_force.plan_on(history, date) == inside(row).plan_number
-        and row.owner == tx.user_id
-        and inside(row).changed_at == tx.now
-    })
-
+    // These two copy every plan, which a change that records nothing can do without.
+    is_true_day = is_same_record or are_true_days(before, after, tx.user_id, tx.now)
     kept_days = tx.keeps_rule("a day has ended, and records its plan and its change", is_true_day)
     proved require kept_days
 
-    counts_truly = results.all_changes(before.results, (key, _, new_row) => {
-      row = new_row else return true
-      inside(row).setting_id == in_force.setting_all_day(history, key.0, key.1)
-    })
-
+    counts_truly = is_same_record or count_truly(before, after)
     kept_counts =
       tx.keeps_rule("a result counts toward the setting that was in force all day", counts_truly)
     proved require kept_counts
@@ -330,6 +318,27 @@ pub fn has_current_names(lines: [Line], db: State) -> Bool {
       and line.rule_name == inside(row).details.name
       and line.engineer == account.name_of(db, row.owner)
   )
+}
+
+// Whether each day that a change saves has ended, and has its plan, that user and that time.
+fn are_true_days(before: State, after: State, user_id: Str, now: Moment) -> Bool {
+  history = history_of(after)
+  after.days.all_changes(before.days, (date, _, new_row) => {
+    row = new_row else return true
+    in_force.end_of(date) <= now
+      and in_force.plan_on(history, date) == inside(row).plan_number
+      and row.owner == user_id
+      and inside(row).changed_at == now
+  })
+}
+
+// Whether each result that a change saves counts toward the setting that was in force all its day.
+fn count_truly(before: State, after: State) -> Bool {
+  history = history_of(after)
+  after.results.all_changes(before.results, (key, _, new_row) => {
+    row = new_row else return true
+    inside(row).setting_id == in_force.setting_all_day(history, key.0, key.1)
+  })
 }
 
 fn is_listed_truly(db: State, date: Date) -> Bool {
