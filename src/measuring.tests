@@ -1,7 +1,7 @@
 import tasks
 import test_tabs { css }
 import time { Date }
-import server/scenarios { TestClient, becomes_true, kill, start }
+import server/scenarios { TestClient, becomes_true, kill, start, wait }
 import ../share/figures { setting }
 import ./account
 import ./days { warnings }
@@ -11,9 +11,9 @@ import ./plans
 import ./rules
 import ./sheet { planned_names, totals }
 import ./team {
-  change_settings, enter, header, remove_result, rename, retire, rows, set_capacity, skip_to,
-  team_after_the_week, team_with_a_plan, team_with_three_plans, the_week, upload, uploading,
-  using_measured,
+  adopt_draft, change_settings, enter, header, remove_result, rename, retire, rows, set_capacity,
+  skip_to, team_after_the_week, team_with_a_plan, team_with_three_plans, the_week, upload,
+  uploading, using_measured,
 }
 
 with scenarios, test_tabs
@@ -189,6 +189,21 @@ test "a rule's page that's open gains measured figures when they come" {
   })
 }
 
+test "an engineer uses the measured figures of one setting and then another" {
+  play(() => {
+    team = team_with_a_plan()
+    team.maya.send(Server.sheet.choose(team.velocity, 1))
+    adopt_draft(team.maya)
+    skip_to(march(20))
+    _ = upload(team.maya, the_week() + rows("Velocity", 11, 17, 50, 7))
+    tab = team.ann.open_tab("/rules/{team.velocity}")
+    tab.click("Use measured figures for Mid")
+    tab.click("Use measured figures for Low")
+    expect team.bo.send(Server.rules.one(team.velocity)).details.settings[..2]
+      == [setting(1, "Low", 50, 7), setting(2, "Mid", 118, 11.71)]
+  })
+}
+
 test "using measured figures puts the settings back in order, and a hold stays with its setting" {
   play(() => {
     team = team_with_a_plan()
@@ -219,6 +234,25 @@ test "measured figures aren't used if they or the rule have changed since they w
     rule = team.ann.send(Server.rules.one(team.velocity))
     expect team.ann.send(stale) fails e and e.message.contains("have changed since you saw them")
     expect team.ann.send(Server.rules.one(team.velocity)) == rule
+  })
+}
+
+test "a change that arrives as she looks stops her first press, and not her second" {
+  play(() => {
+    team = team_after_the_week()
+    tab = team.ann.open_tab("/rules/{team.velocity}")
+    if each(true, false) {
+      _ = upload(team.maya, header + rows("Velocity", 6, 6, 140, 16))
+    } else {
+      rename(team.ann, team.velocity, "Speed")
+    }
+
+    wait(5s)
+    for referrals in [90, 118] {
+      tab.click("Use measured figures for Mid")
+      expect team.bo.send(Server.rules.one(team.velocity)).details.settings[1].referrals
+        == referrals
+    }
   })
 }
 

@@ -68,22 +68,24 @@ export mutation update(
   save_edit(edit db, user, id, rule, change.over(rule.details), tx.now)
 }
 
-// What an engineer saw when she chose to use a setting's measured figures. `setting` has those.
-pub data Offer {
-  rule_id: Text,
-  details: RuleDetails,
-  updated_at: Moment,
-  is_retired: Bool,
-  setting: Setting,
-}
+// All of a rule that its engineer can change.
+pub data RuleVersion { id: Text, details: RuleDetails, updated_at: Moment, is_retired: Bool }
 
-export mutation use_measured(user: User, edit db: State, edit tx: Tx, seen: Seen<Offer>) {
-  id = seen.value.rule_id
+// `seen_setting` has the measured figures that she saw.
+export mutation use_measured(
+  user: User,
+  edit db: State,
+  edit tx: Tx,
+  seen_rule: Seen<RuleVersion>,
+  seen_setting: Seen<Setting>,
+) {
+  id = seen_rule.value.id
   rule = access.rule_to_edit(db, user, id)
   stale = "The rule or its measured figures have changed since you saw them. Check them again."
-  setting = as_measured(db, user, id, rule, seen.value.setting.id) else fail calls.invalid(stale)
   Rule { details, updated_at, is_retired, .. } = rule
-  seen.check_unchanged(Offer { rule_id: id, details, updated_at, is_retired, setting }, stale)
+  seen_rule.check_unchanged(RuleVersion { id, details, updated_at, is_retired }, stale)
+  setting = as_measured(db, user, id, rule, seen_setting.value.id) else fail calls.invalid(stale)
+  seen_setting.check_unchanged(setting, stale)
   _ = save_edit(edit db, user, id, rule, with_setting(details, setting), tx.now)
 }
 

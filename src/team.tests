@@ -10,7 +10,7 @@ import ./in_force { march }
 import ./measuring
 import ./people { invited }
 import ./results { Counts, Entry }
-import ./rules { Offer, ShownRule }
+import ./rules { RuleVersion, ShownRule }
 import ./sheet
 
 pub fn manager(name: Str = "maya") -> TestClient { invited(name, :manager).0 }
@@ -173,15 +173,8 @@ pub fn using_measured(client: TestClient, rule_id: Str, setting_id: Int) -> Expo
   own = details.settings.first_where(it => it.id == setting_id)
     else setting(setting_id, "None", 0, 0)
   mean = measured_for(own, client.send(Server.measuring.of_rule(rule_id)))
-  offer = Offer {
-    rule_id,
-    details,
-    updated_at,
-    is_retired,
-    setting: mean?.applied_to(own) else own,
-  }
-
-  Server.rules.use_measured(Seen.of(offer))
+  rule = RuleVersion { id: rule_id, details, updated_at, is_retired }
+  Server.rules.use_measured(Seen.of(rule), Seen.of(mean?.applied_to(own) else own))
 }
 
 pub fn outcome(referrals: Referrals, frauds: Referrals) -> Outcome { Outcome { referrals, frauds } }

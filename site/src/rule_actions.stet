@@ -1,10 +1,10 @@
 // The buttons that retire a rule, bring it back, hand it over and use its measured figures.
-import calls
+import calls { Seen }
 import widgets/dialog
 import widgets/toasts
 import ../../share/figures { Setting }
 import ../../src/handover { Ownership }
-import ../../src/rules { Offer, ShownRule }
+import ../../src/rules { RuleVersion, ShownRule }
 
 pub view RetireButton(rule: ShownRule) {
   live decision = calls.deciding_on(rule)
@@ -64,20 +64,14 @@ pub view HandOverButton(rule: ShownRule) {
 }
 
 // `setting` has the measured figures.
-pub view UseMeasuredButton(rule: ShownRule, setting: Setting) {
-  live decision = calls.deciding_on(Offer {
-    rule_id: rule.id,
-    details: rule.details,
-    updated_at: rule.updated_at,
-    is_retired: rule.is_retired,
-    setting,
-  })
+pub view UseMeasuredButton(seen_rule: Seen<RuleVersion>, setting: Setting) {
+  live decision = calls.deciding_on(setting)
 
   <button
     class="small"
     aria-label="Use measured figures for {setting.name}"
     on.click={
-      await Server.rules.use_measured(@decision.seen)
+      await Server.rules.use_measured(seen_rule, @decision.seen)
       toasts.show("“{setting.name}” now has its measured figures.", kind: :success)
     }
   >

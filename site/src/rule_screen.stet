@@ -1,4 +1,5 @@
 // One rule, and what each of its stricter settings would add.
+import calls
 import fields
 import icons { Icon }
 import extra/data_table
@@ -8,7 +9,7 @@ import ../../share/measure { Measured, measured_for }
 import ../../share/steps { Step, step_up_to }
 import ../../src/account
 import ../../src/measuring
-import ../../src/rules { ShownRule }
+import ../../src/rules { RuleVersion, ShownRule }
 import ./layout { Shell }
 import ./measured_figures { OffEstimate }
 import ./rule_actions { HandOverButton, RetireButton, UseMeasuredButton }
@@ -48,6 +49,16 @@ SettingRow is fields.Fields
 
 view SettingsTable(rule: ShownRule, measured: [Measured]) {
   live settings = rule.details.settings
+
+  // The rows share this, or using one setting's figures would look like someone else's edit to the
+  // next.
+  live decision = calls.deciding_on(RuleVersion {
+    id: rule.id,
+    details: rule.details,
+    updated_at: rule.updated_at,
+    is_retired: rule.is_retired,
+  })
+
   live columns = [
     data_table.column("name", "Setting", sortable: false),
     figure_column("referrals", "Referrals a day"),
@@ -72,7 +83,11 @@ view SettingsTable(rule: ShownRule, measured: [Measured]) {
         ("referrals", _) => "{words.referrals(setting.referrals)}"
         ("frauds", _) => "{words.frauds(setting.frauds)}"
         ("measured", _) if measured_for(setting, measured) is some(mean) => {
-          <MeasuredCell rule={rule} setting={setting} mean={mean}/>
+          <MeasuredCell setting={setting} mean={mean}>
+            if rule.may_edit and mean.applied_to(setting) != setting {
+              <UseMeasuredButton seen_rule={@decision.seen} setting={mean.applied_to(setting)}/>
+            }
+          </MeasuredCell>
         }
         ("extra_referrals", some(step)) => "{words.referrals_change(step.extra_referrals())}"
         ("extra_frauds", some(step)) => "{words.frauds_change(step.extra_frauds())}"
@@ -88,16 +103,14 @@ view SettingsTable(rule: ShownRule, measured: [Measured]) {
   </data_table.Table>
 }
 
-view MeasuredCell(rule: ShownRule, setting: Setting, mean: Measured) {
+view MeasuredCell(setting: Setting, mean: Measured, children: view()) {
   <div class="measured">
     <div>"{words.referrals(mean.referrals)} referrals, {words.frauds(mean.frauds)} frauds"</div>
     <div>
       <small class="muted">"over {mean.day_count} days"</small>
       if mean.is_off_estimate(setting) { " " <OffEstimate/> }
     </div>
-    if rule.may_edit and mean.applied_to(setting) != setting {
-      <UseMeasuredButton rule={rule} setting={mean.applied_to(setting)}/>
-    }
+    children()
   </div>
 }
 
