@@ -5,12 +5,15 @@ A tuning sheet that shares a fraud team's daily reviews among its detection rule
 - **Engineers** enter each of their rules' settings, with the referrals and frauds that they expect in a day.
 - **The operations manager** enters the capacity. The sheet shows what each stricter setting adds, and suggests a plan by repeatedly taking the step with the most extra fraud per extra referral. She can hold any rule at another setting, have the rest refitted around it, and adopt the result.
 - **Adopted plans** are kept as they were, and can be downloaded. Everyone is warned when the rules drift from the plan in force, or it no longer fits.
+- **Results** are what the rules really sent. The manager uploads them as CSV or enters them by hand, and each day is compared with its plan. Their averages appear beside the engineers' figures, and an engineer can take them as her own.
 
 NOTES.md has the rules in full.
 
 ## Limits
 - The suggestion is a good guide, but another mix can sometimes catch far more. With a capacity of 100, it takes a step that catches 1 fraud for 1 referral, and then has no room for one that catches 99 for 100.
 - There's no limit on rules, but a team is expected to have 500 at most. The sheet is slow beyond about 1,000.
+- Measured figures follow a setting through a rename or an edit. So if an engineer changes what a setting really does, its old days still count until newer ones replace them. To start afresh, she can remove it and add one with a new name.
+- A result's plan and setting are worked out when it's saved, by the server's clock and the times at which plans were adopted. They're wrong if that clock was.
 - Managers are trusted to invite engineers. One could invite a second address of her own, hand it a rule and change the figures, and no screen would show it.
 
 ## Starting it
@@ -21,17 +24,20 @@ Sign in at http://127.0.0.1:8081, and invite the team from People. Nobody can jo
 
 To check it, run `stet prove --thorough` and `stet test --thorough --scripts`. You need Node 22.15 or later, and Python 3 for one script.
 
-To read it, start at src/state.stet (the data and its rules), src/access.stet (who may do what) and src/suggestion.stet. The page is in site/src/, and share/ has what both sides use.
+To read it, start at src/state.stet (the data and its rules), src/access.stet (who may do what), src/suggestion.stet and src/results.stet. The page is in site/src/, and share/ has what both sides use.
 
 ## What's proved
 For every mutation, and checked again at each save:
 - Only its own engineer changes a rule. A manager can hand it over, but can't change what's in it.
 - No rule is given a name that another has, and a rule's settings are saved in order of referrals.
 - A name that's in a rule both before and after an edit is the same setting, so its hold and its count in the plan in force stay with it. Knowing a setting that's renamed, or that comes back after it was removed, is only tested.
-- Only a manager or an admin changes the capacity, adjusts the sheet, adopts a plan or sets someone else's name.
+- Only a manager or an admin changes the capacity, adjusts the sheet, adopts a plan, changes a result or sets someone else's name.
 - A new plan has exactly one setting for each rule that isn't retired, with that rule's current figures. It keeps every held setting that still exists, and its referrals are within the capacity.
 - A new plan records the capacity, the time, and the names of its rules, their engineers and its manager, as they then were. It has the next number, and isn't empty or a repeat of the last.
 - An adopted plan is never changed or removed.
+- A change to results changes no rule and no plan.
+- A day that's saved has ended, and has the plan that was in force as it began. It names whoever saved it, and when.
+- A result is saved as counting toward a setting just if the day's plan has that setting, and so does each plan adopted during the day. So no moment of that day had the rule at another.
 
 The suggestion, for any rules and capacity:
 - It starts each rule at its lightest. Each step is the one with the most extra fraud per extra referral of all that then fit, with ties settled as NOTES.md says, and those steps lead to the suggested settings.
@@ -48,11 +54,18 @@ The sheet and adopting, for any saved data:
 What a setting adds, for any settings:
 - It's measured from whichever setting before it catches most, or the earlier of two such. So it has extra frauds just if none before it catches as much. Working out the yield from that, showing it and naming that setting are only tested.
 
-The compiler also checks that a query can only look inside a rule or a plan on behalf of someone who is signed in.
+Results, for any saved data:
+- When a file is recorded, each row that was read from it is saved, and every other result stays. The three counts add up to its rows. Reading the file, and which count a row goes in, are only tested.
+- The results that are found for a setting are 28 at most, and each was recorded and counts toward that setting of that rule. So a missing one is never taken as zero. That they're the latest, each taken once, is only tested.
+- Their average has referrals rounded up and frauds to the nearest hundredth, halves up. There's none with fewer than 7.
+- A setting is off estimate just if its measured referrals are outside 80% to 120% of the engineer's.
+
+The compiler also checks that a query can only look inside a rule, a plan or a result on behalf of someone who is signed in.
 
 ### Where the proofs stop
 - They end at the server's answers, and don't cover what the page draws or sends.
 - The rules about saving cover this build's changes, and not rows that a backup or another release brings.
+- That a refused or interrupted file leaves nothing behind rests on the store's transactions.
 - They trust Stet's store, its sign-in and its comparison of names, and say nothing of a call that panics.
 - They don't say that the suggestion is the best possible plan, and it isn't always.
 - The steps beyond capacity don't say what a little more of it would buy. That may be a smaller step, which isn't listed.
@@ -60,26 +73,30 @@ The compiler also checks that a query can only look inside a rule or a plan on b
 - They know a person by their account, so a manager with a second account can act as an engineer.
 
 ## What's checked as it arrives
-A setting never catches more frauds than it has referrals, and a rule has 1 to 8 settings with different names. Their types refuse anything else, in a form or a request.
+A setting never catches more frauds than it has referrals, and a rule has 1 to 8 settings with different names. A result has whole numbers, and no more frauds than referrals. Their types refuse anything else, in a form or a request.
 
-No change is saved if it would leave an invitation pending that its sender could no longer send. That's checked at each save, and isn't proved.
+No change is saved if it would leave an invitation pending that its sender could no longer send, a recorded day with no results, or a result whose day isn't recorded. Those are checked at each save, and aren't proved.
 
 ## What's only tested
 - The whole server against a plain model, on generated edits, holds, handovers, adoptions and restarts (src/model.tests). That covers what the proofs leave out: that each edit saves what was asked for, which setting each row of an edit is, which settings a refit picks, the sheet's "Held" and "Refitted" marks, that the list of steps is given today's rules and capacity, how each drifted rule is described, that no other is listed, and reading plans back.
-- That no reply shows an email address to an engineer, or anything in a rule or a plan to a visitor or a disabled account.
+- The same model on weeks of uploads, corrections, removals and changes of plan. It covers each day's totals and how many rules it's missing, the warning about days, measured figures, the draft's totals by them, and using them.
+- Reading a CSV file and refusing a bad one (src/results_file.tests), and the order and marks on a day's page.
+- That no reply shows an email address to an engineer, or anything in a rule, a plan or a result to a visitor or a disabled account.
 - Invitations, against a plain model of who sent each, which links work and how many a change ends (src/invitations.tests).
 - Roles, and whom a rule can be handed to.
-- That an out-of-date screen can't overwrite a rule or the capacity.
-- Lost replies, crashes and restarts. Six races, each in about ten orders.
+- That an out-of-date screen can't overwrite a rule, a result or the capacity, or use measured figures that have changed.
+- Lost replies, crashes and restarts. Eight races, most in about ten orders.
 - All of the page, including its own totals, the chart and the download. Generated cases check that the review shows each new figure, that a half-entered rule is kept, that "Release all" leaves no hold, which settings show a gain, and how yields and warnings are shown.
 - A team with 500 rules of 8 settings, whose sheet takes about a second to work out. That time grows with the square of the number of rules. By hand, 3,000 took 16 seconds, and adopting them held up all other changes for 8.
+- A file of 20,000 rows. By hand, one takes about 0.3 seconds, and other changes wait meanwhile. With a year of results for 500 rules, the sheet took 1.1 times as long as before with 8 settings each, and up to 1.4 times with 3.
 
 ## Stet's page parts
-Every table is an extra/data_table, and the dialogs, toasts, tabs, menus and icons are Stet's too. The chart is plain SVG, since there's no part for one. These were left:
+Every table is an extra/data_table, and the dialogs, toasts, tabs, menus, uploads, icons and the combobox that finds a rule are Stet's too. The chart is plain SVG, since there's no part for one. These were left:
 - data_table's grid, for entering settings. It edits a cell at a time, and a rule's few settings are checked and saved together as a form.
+- That grid for results too, since a result's two figures are checked and saved together.
 - extra/sortable, since settings are put in order by their referrals.
 - extra/diff_view, which compares text, while plans are compared rule by rule.
-- combobox, since a select holds one team's engineers, and tooltips, since the sheet's two marks have a legend.
+- combobox for handing a rule over, since a select holds one team's engineers, and tooltips, since the sheet's two marks have a legend.
 
 ## Putting it online
 Stet's pages are experimental, and `stet doc KNOWN.pages` lists their known bugs.

@@ -110,6 +110,8 @@ fn save_edit(
 ) -> RuleDetails {
   settings = setting_ids.identify(typed.settings, rule, ids_in_use(db, user, id))
   details = RuleDetails { ..typed, settings }.ordered()
+
+  // This is what `State.rules` needs to know, to see that no setting has lost its id.
   prove every setting in details.settings {
     setting_ids.is_known_by_name(setting, rule.details.settings)
   }
