@@ -1,7 +1,8 @@
 # Notes
 
 ## Open questions
-None.
+- Should going back to a plan release the holds that disagree with it? For now it's refused until the manager releases them, since a hold is never overruled.
+- What should going back do with a rule that the earlier plan doesn't have? For now it's at its lightest unless it's held, which is nearest to that plan's workload. It could instead keep the setting that's in force.
 
 ## Rules that always hold
 Who may see and do what:
@@ -18,6 +19,9 @@ Plans:
 - No plan is adopted with more referrals than the capacity.
 - An adopted plan is never changed or removed.
 - Nobody adopts figures that they haven't been shown. The review lists each setting and figure that differs from the plan in force.
+- Going back to an earlier plan is an adoption, so all of these rules hold for it, and its confirmation is its review.
+- A plan that's marked "Back to plan N" has plan N's setting for every rule that the two share.
+- Going back adds exactly one plan, or changes nothing at all. So it leaves the capacity and the holds alone.
 - The suggestion never goes over capacity if any plan could fit.
 - A setting that a manager holds is never overruled. With "Refit the other rules" on, the draft fits if any plan with the held settings would.
 - While a rule keeps a setting's name, no edit moves a hold, or the plan in force's count, from it to another setting.
@@ -63,6 +67,14 @@ Results:
 - A plan that no longer fits stays in force as it was adopted, and everyone is warned.
 - When the plan in force is added up by today's figures, a retired rule counts as nothing, and a removed setting counts as it was adopted.
 - A rule that isn't in the plan in force is listed in the warning and counts as nothing, since it sends nothing until a plan has it.
+- On a narrow screen, the sheet's warnings come first, before the draft.
+
+Going back:
+- A manager or an admin can go back to any plan but the one in force. The new plan has that plan's settings with today's figures and names, and today's capacity.
+- A rule that has since been retired is left out. One that the earlier plan doesn't have is at its held setting, or else at its lightest, and the confirmation names it.
+- It's refused if one of the earlier plan's settings has been removed, if a rule is held at another setting, or for any reason that would stop the draft, such as being over capacity. The confirmation says why, and names the rules.
+- The confirmation shows things as they were when it was opened. If a plan has been adopted since, or the capacity or anything in the new plan has changed, she's told, and has to open it again.
+- The mark names the plan that she chose, even if that one went back to another.
 
 Recording results:
 - Days run from midnight to midnight UTC. A day's plan is the one in force as it began, which includes one adopted on the stroke of midnight.
@@ -78,7 +90,7 @@ Recording results:
 
 Days:
 - Results lists the recorded days, newest first. Each is compared with its own plan's figures and capacity, as they were adopted.
-- A rule that the plan expects referrals from, but has no result, is "Missing", and makes the day "Incomplete". An incomplete day is added up from the results that it has.
+- A rule that the plan expects referrals from, but has no result, is "Missing", and makes the day "Incomplete". An incomplete day is added up from the results that it has. Its page shows any excess over capacity, but never room to spare.
 - A result for a rule outside the day's plan is marked "Not in plan", and counts in the day's totals. All of its referrals are its overrun.
 - A day's page has the largest overrun first, and then the rules with no result. Of two that tie, the older rule is first. A rule has its present name there, and a setting has the name that was adopted.
 - Of the latest 7 recorded days of the plan in force, the sheet warns everyone how many were over that plan's capacity, if any.
