@@ -68,6 +68,29 @@ test "a rule with no result is missing, and its day is incomplete" {
   })
 }
 
+test "an incomplete day claims no room to spare, but shows any excess" {
+  play(() => {
+    team = team_after_the_week()
+    tab = team.maya.open_tab("/results/2027-03-02")
+    expect stats(tab) == ["190", "180 planned", "20", "21.5 planned", "200", "10 to spare"]
+    tab.click("Remove Travel")
+    tab.click("Remove it")
+    expect tab.is_visible("Incomplete")
+    expect stats(tab) == ["154", "180 planned", "17", "21.5 planned", "200"]
+
+    tab.click("Correct Velocity")
+    tab.type("Referrals", "146")
+    tab.click("Save")
+    expect stats(tab) == ["200", "180 planned", "17", "21.5 planned", "200"]
+
+    tab.click("Correct Velocity")
+    tab.type("Referrals", "170")
+    tab.click("Save")
+    expect tab.is_visible("Incomplete")
+    expect stats(tab) == ["224", "180 planned", "17", "21.5 planned", "200", "24 over capacity"]
+  })
+}
+
 test "a rule that the plan expects nothing from isn't missing" {
   play(() => {
     team = new_team(capacity: 70)

@@ -55,7 +55,10 @@ view DayTotals(summary: DaySummary) {
     <div>
       <dt>"The plan's capacity"</dt>
       <dd>{words.referrals(summary.capacity)}</dd>
-      <dd><Spare referrals={summary.real.referrals} capacity={summary.capacity}/></dd>
+      // A missing result could use up any room that seems to be left.
+      if summary.missing_count == 0 or summary.real.referrals > summary.capacity {
+        <dd><Spare referrals={summary.real.referrals} capacity={summary.capacity}/></dd>
+      }
     </div>
   </dl>
 }
