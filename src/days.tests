@@ -172,6 +172,24 @@ test "the warning stays when the last rule is retired" {
   })
 }
 
+test "on a phone the warnings come before the draft, and show without scrolling" {
+  set_time_limit(2m)
+  play(() => {
+    team = team_after_the_week()
+    change_settings(team.bo, team.travel, [setting(1, "Far", 35, 3)])
+    tab = team.maya.open_tab("/")
+    tab.resize(390, 800)
+    expect tab.texts(css(".overload strong")) == ["4 of 7 days were over capacity."]
+    for warning in [".drift", ".overload"] {
+      box = tab.bounding_box(css(warning))
+      expect box.y >= 0.0 and box.y + box.height <= tab.bounding_box(css("nav")).y
+      expect box.y + box.height <= tab.bounding_box(css("aside")).y
+    }
+
+    expect tab.bounding_box(css("nav")).y <= 800.0 and not tab.overflows_horizontally(css("html"))
+  })
+}
+
 // ## Changing results through the page
 
 fn choose_file(tab: BrowserTab, name: Str, text: Str) {
