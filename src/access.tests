@@ -4,6 +4,7 @@ import server/scenarios { TestClient, anonymous }
 import server/two_worlds
 import ../share/figures { RuleDetails, RuleName, setting }
 import ./account { joined, signed_in }
+import ./going_back
 import ./handover { Ownership }
 import ./in_force { march }
 import ./main { play }
@@ -84,8 +85,10 @@ test "nobody outside the team can tell what's in a result" with scenarios {
       () => team.maya.post_call(Server.results.enter(march(3), team.velocity, outcome(99, 9))),
     )
 
+    guess = Server.going_back.confirm(1, Seen.of(team.maya.send(Server.sheet.show()).proposal), "")
     for outsider in [leaver, anonymous()] {
       expect upload(outsider, the_week()) fails e and e.kind is :signed_out
+      expect outsider.send(guess) fails e and e.kind is :signed_out
     }
   })
 }
@@ -122,6 +125,7 @@ fn set_up_users(name: Str) -> Customer {
     staff_only: [
       "/_calls/people/*",
       "/_calls/adoption/*",
+      "/_calls/going_back/*",
       "/_calls/handover/*",
       "/_calls/results/*",
       "/_calls/sheet/* except /_calls/sheet/show",

@@ -93,6 +93,7 @@ export mutation adopt(
       and state.inside(row).lines == seen.value.lines
       and seen.value.capacity == state.inside(row).capacity
       and state.inside(row).note == note
+      and state.inside(row).back_to is none
   }
 
   // It's refused only if the sheet has changed, or for the reason that the sheet showed.
@@ -106,6 +107,19 @@ export mutation adopt(
     proposal,
     "The sheet has changed since you saw it. Check the plan, and adopt it again.",
   )
+  put_in_force(edit db, user, proposal, note, none, tx.user_id, tx.now)
+}
+
+// Saves a proposal as the next plan, unless there's an obstacle. Returns the plan's number.
+pub fn put_in_force(
+  edit db: State,
+  user: User,
+  proposal: Proposal,
+  note: Note,
+  back_to: Int?,
+  user_id: Str,
+  now: Moment,
+) -> Int {
   if obstacle(proposal, access.plan_in_force(db, user)) is some(reason) {
     fail calls.invalid(reason)
   }
@@ -114,10 +128,11 @@ export mutation adopt(
     capacity: proposal.capacity else panic("having no capacity is an obstacle"),
     lines: proposal.lines,
     note,
-    adopted_by: account.name_of(db, tx.user_id),
-    adopted_at: tx.now,
+    adopted_by: account.name_of(db, user_id),
+    adopted_at: now,
+    back_to,
   }
 
-  db.plans.insert(proposal.number, Private(tx.user_id, plan))
+  db.plans.insert(proposal.number, Private(user_id, plan))
   proposal.number
 }

@@ -14,7 +14,7 @@ import ./team {
 
 with scenarios
 
-fn adopted(client: TestClient, number: Int) -> List<Text> {
+pub fn adopted(client: TestClient, number: Int) -> List<Text> {
   lines = client.send(Server.plans.one(number)).lines
   lines.map(line => "{line.rule_name} {line.setting.name} {line.setting.referrals}")
 }

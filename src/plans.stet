@@ -13,6 +13,7 @@ pub data ShownPlan {
   note: Text,
   adopted_by: Text,
   adopted_at: Moment,
+  back_to: Int?,
   is_in_force: Bool,
   previous: List<Line>?,
 }
@@ -26,6 +27,7 @@ export query one(user: User, db: State, number: Int) -> ShownPlan {
     note: plan.note,
     adopted_by: plan.adopted_by,
     adopted_at: plan.adopted_at,
+    back_to: plan.back_to,
     is_in_force: number == db.plans.size(),
     previous: access.adopted_plan(db, user, number - 1)?.lines,
   }
@@ -39,6 +41,7 @@ pub data ListedPlan {
   note: Text,
   adopted_by: Text,
   adopted_at: Moment,
+  back_to: Int?,
 }
 
 // Gives the newest first.
@@ -55,6 +58,7 @@ export query list(user: User, db: State) -> List<ListedPlan> {
       note: plan.note,
       adopted_by: plan.adopted_by,
       adopted_at: plan.adopted_at,
+      back_to: plan.back_to,
     }
   })
 }

@@ -6,6 +6,7 @@ import ./account_mail
 import ./adoption
 import ./days
 import ./drift
+import ./going_back
 import ./handover
 import ./measuring
 import ./people
@@ -30,6 +31,7 @@ pub fn add(edit router: backend.Router) {
   adoption.add_routes(edit router)
   days.add_routes(edit router)
   drift.add_routes(edit router)
+  going_back.add_routes(edit router)
   handover.add_routes(edit router)
   measuring.add_routes(edit router)
   people.add_routes(edit router)

@@ -37,6 +37,7 @@ pub data Plan {
   note: Note,
   adopted_by: Text,
   adopted_at: Moment,
+  back_to: Int? = none,  // The number of the earlier plan that it went back to.
 }
 
 // A day that has results. Its row's owner is whoever last changed them.
@@ -227,6 +228,16 @@ pub State is saved_state.Stored {
     kept_news = tx.keeps_rule("a new plan isn't empty, or a repeat of the last", is_news)
     proved require kept_news
 
+    is_marked_truly = all_new_plans(before, after, (number, plan) => {
+      back_to = plan.back_to else return true
+      back_to < number - 1
+        and plans.get(back_to) is some(earlier)
+        and has_settings_of(plan.lines, inside(earlier).lines)
+    })
+
+    kept_marks = tx.keeps_rule("a plan that goes back has the earlier settings", is_marked_truly)
+    proved require kept_marks
+
     is_same_record = days.all_changes(before.days, (_, _, _) => false)
       and results.all_changes(before.results, (_, _, _) => false)
     kept_results = tx.keeps_rule("only a manager changes results", manages or is_same_record)
@@ -317,6 +328,14 @@ pub fn has_current_names(lines: [Line], db: State) -> Bool {
     line => db.rules.get(line.rule_id) is some(row)
       and line.rule_name == inside(row).details.name
       and line.engineer == account.name_of(db, row.owner)
+  )
+}
+
+// Whether each rule that's in both plans is at the same setting in both, whatever its figures.
+pub fn has_settings_of(lines: [Line], earlier: [Line]) -> Bool {
+  lines.all(
+    line => earlier.all(was => was.rule_id != line.rule_id)
+      or earlier.any(was => was.rule_id == line.rule_id and was.setting.id == line.setting.id)
   )
 }
 

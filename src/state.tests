@@ -211,6 +211,35 @@ test "a new plan isn't empty, or a repeat of the last" {
   expect tx.broken_rule is some(error) and error.text() == rule
 }
 
+// Plans 1 and 2 have Velocity at Low, with older figures, and plan 3 is in force with it Off.
+fn broken_by_going_back(back_to: Int, chosen: Setting, earlier_rule: Str = "old") -> Text? {
+  var before = State { capacity: 10 }
+  before.names.insert("ann", "Ann")
+  before.names.insert("maya", "Maya")
+  before.rules.insert("old", rule_of("ann"))
+  earlier = Private("maya", plan_of([line_for(earlier_rule, setting(1, "Lenient", 8, 1))]))
+  before.plans.insert(1, earlier)
+  before.plans.insert(2, earlier)
+  before.plans.insert(3, Private("maya", plan_of([line_for("old", setting(3, "Off", 1, 0))])))
+  var after = copy before, tx = saved_state.fake_tx("maya", Moment.epoch(), Role.manager.rank())
+  after.plans.insert(4, Private("maya", Plan { ..plan_of([line_for("old", chosen)]), back_to }))
+  saved_state.run_rules(before, after, edit tx)
+  tx.broken_rule.map(error => "{error.text()}")
+}
+
+test "a plan that goes back has the earlier settings, for each rule that the two share" {
+  rule = "a plan that goes back has the earlier settings"
+  (low, off) = (setting(1, "Low", 10, 1), setting(3, "Off", 0, 0))
+  for number in [1, 2] {
+    expect broken_by_going_back(number, low) is none
+    expect broken_by_going_back(number, off) == rule
+    expect broken_by_going_back(number, off, earlier_rule: "retired") is none
+  }
+
+  // These are no plan, the one in force and the new one itself.
+  for number in [0, 3, 4] { expect broken_by_going_back(number, off) == rule }
+}
+
 // ## Results
 
 // Saves a result of the rule "old", as Maya would at the start of 3 March.

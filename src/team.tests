@@ -6,6 +6,7 @@ import ../share/figures { Outcome, Referrals, RuleDetails, RuleName, Settings, s
 import ../share/measure { measured_for }
 import ./adoption
 import ./days
+import ./going_back
 import ./in_force { march }
 import ./measuring
 import ./people { invited }
@@ -89,6 +90,14 @@ pub fn adopting(client: TestClient) -> ExportCall<Int> {
 
 pub fn adopt_draft(client: TestClient) { _ = client.send(adopting(client)) }
 
+// The call that would go back to a plan, as its confirmation shows it now.
+pub fn going_back_to(client: TestClient, number: Int) -> ExportCall<Int> {
+  shown = client.send(Server.going_back.review(number))
+  Server.going_back.confirm(number, Seen.of(shown.proposal), "")
+}
+
+pub fn go_back(client: TestClient, number: Int) { _ = client.send(going_back_to(client, number)) }
+
 // ## Results
 
 // Sets the server's clock to this hour of a day, in UTC.
@@ -138,6 +147,15 @@ pub fn upload(client: TestClient, file: Str) -> (Int, Int, Int) {
 pub fn team_after_the_week() -> Team {
   team = team_with_a_plan()
   expect upload(team.maya, the_week()) == (21, 0, 0)
+  team
+}
+
+// At 09:00 on 10 March, with a capacity of 300, plan 2 moved Travel to Near. It's now noon.
+pub fn team_with_two_plans() -> Team {
+  team = team_after_the_week()
+  set_capacity(team.maya, 300)
+  adopt_draft(team.maya)
+  skip_to(march(10), hour: 12)
   team
 }
 
