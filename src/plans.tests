@@ -3,7 +3,10 @@ import server/scenarios { wait }
 import ../share/figures { RuleDetails, setting }
 import ./main { play }
 import ./rules
-import ./team { adopt_draft, change_settings, manager, new_team, retire, set_capacity }
+import ./team {
+  adopt_draft, change_settings, go_back, manager, new_team, retire, set_capacity,
+  team_with_two_plans,
+}
 
 with scenarios, test_tabs
 
@@ -59,6 +62,42 @@ test "a plan downloads with the figures that it was adopted with" {
     adopt_draft(team.maya)
     change_settings(team.bo, team.travel, [setting(1, "Far", 35, 3.5)])
     tab = team.ann.open_tab("/plans/1")
+    tab.click("Download CSV")
+    expect tab.downloads()[0].text().lines()[1..].join("; ")
+      == "Velocity,ann,Mid,90,11.00; Travel,bo,Far,30,3.00; Gift cards,bo,All,60,7.50"
+  })
+}
+
+test "a plan that went back is marked with a link, on its page and in the list" {
+  set_time_limit(2m)
+  play(() => {
+    team = team_with_two_plans()
+    go_back(team.maya, 1)
+    tab = team.ann.open_tab("/plans")
+    expect tab.texts(css("tbody tr")) == [
+      "Plan 3 In force Back to plan 1 Mar 10, 2027, 12:00 PM maya 300 180 21.5",
+      "Plan 2 Mar 10, 2027, 9:00 AM maya 300 260 25.75",
+      "Plan 1 Mar 1, 2027, 9:00 AM maya 200 180 21.5",
+    ]
+
+    // Measuring moves this test to a real browser, where the row's own link could cover the mark's.
+    expect not tab.bounding_box("Back to plan 1").overlaps(tab.bounding_box("Plan 3"))
+    tab.click("Back to plan 1")
+    expect tab.address() == "/plans/1" and tab.texts(css("hgroup .badge")) == ["Replaced by plan 2"]
+    tab.click("Replaced by plan 2")
+    expect tab.texts(css("hgroup .badge")) == ["Replaced by plan 3"]
+    tab.click("Replaced by plan 3")
+    expect tab.texts(css("hgroup .badge")) == ["In force", "Back to plan 1"]
+    tab.click("Back to plan 1")
+    expect tab.address() == "/plans/1"
+  })
+}
+
+test "a plan that went back downloads as any other does" {
+  play(() => {
+    team = team_with_two_plans()
+    go_back(team.maya, 1)
+    tab = team.ann.open_tab("/plans/3")
     tab.click("Download CSV")
     expect tab.downloads()[0].text().lines()[1..].join("; ")
       == "Velocity,ann,Mid,90,11.00; Travel,bo,Far,30,3.00; Gift cards,bo,All,60,7.50"

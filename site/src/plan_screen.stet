@@ -9,6 +9,7 @@ import ../../share/plan { Line, change_in, dropped, settings_of }
 import ../../src/drift
 import ../../src/plans { ShownPlan }
 import ./drift_notice { DriftNotice }
+import ./going_back { BackTo }
 import ./layout { Shell }
 import ./load_meter { Spare }
 import ./plan_csv { as_csv }
@@ -30,6 +31,7 @@ view PlanScreen(number: Int) at "/plans/{number}" in Shell {
           } else {
             <a class="badge" href="/plans/{number + 1}">"Replaced by plan {number + 1}"</a>
           }
+          if @adopted.back_to is some(earlier) { <BackTo number={earlier}/> }
         </div>
         <p>"Adopted by {@adopted.adopted_by} on {locale.date_time(@adopted.adopted_at)}"</p>
       </hgroup>

@@ -3,6 +3,7 @@ import fields
 import locale
 import extra/data_table { DataTable }
 import ../../src/plans { ListedPlan }
+import ./going_back { BackTo }
 import ./layout { Shell }
 import ./words
 
@@ -42,6 +43,7 @@ view PlansScreen() at "/plans" in Shell {
           "plan.number" => {
             <a class="row-link" href="/plans/{plan.number}">"Plan {plan.number}"</a>
             if plan.number == @adopted.size { " " <span class="badge success">"In force"</span> }
+            if plan.back_to is some(earlier) { " " <BackTo number={earlier}/> }
           }
           "plan.adopted_at" => "{locale.date_time(plan.adopted_at)}"
           "plan.capacity" => "{words.referrals(plan.capacity)}"
