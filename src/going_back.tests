@@ -1,14 +1,16 @@
 import tasks
-import server/scenarios { TestClient }
+import test_tabs { BrowserTab, css }
+import server/scenarios { TestClient, kill, start, wait }
 import ../share/figures { RuleDetails, setting }
+import ./account { signed_in }
 import ./adoption { adopted }
 import ./days
 import ./in_force { march }
 import ./main { play }
 import ./measuring { measured }
-import ./plans
+import ./plans { ShownPlan }
 import ./rules
-import ./sheet
+import ./sheet { planned_names }
 import ./team {
   Team, add_pilot, adopt_draft, adopting, change_settings, enter, go_back, going_back_to, manager,
   rename, retire, set_capacity, skip_to, team_with_two_plans, velocity,
@@ -172,5 +174,158 @@ test "going back adds one whole plan, even if the server crashes or its disk fai
     _ = simulate(() => same_key.post_call(call))
     expect same_key.send(call) == 3
     expect adopted(maya, 3) == first_plan and marks(maya) == [1, none, none]
+  })
+}
+
+// ## Through the page
+
+const button = "Go back to this plan"
+
+fn confirmation(client: TestClient, number: Int) -> BrowserTab {
+  tab = client.open_tab("/plans/{number}")
+  tab.click(button)
+  tab
+}
+
+test "a manager goes back once, even if the reply is lost, and the sheet stays as it was"
+    with test_tabs {
+  play(() => {
+    team = team_with_two_plans()
+    before = [1, 2].map(number => team.ann.send(Server.plans.one(number)))
+    tab = confirmation(team.maya, 1)
+    expect tab.is_focused(css("dialog hgroup"))
+    expect tab.texts(css("dialog li")) == ["Travel Was “Near” Far 30 referrals, 3.0 frauds"]
+    expect tab.texts(css("dialog p")) == [
+      "Its settings would be adopted as plan 3. By today's figures, that uses 180 of 300 daily reviews, and should catch 21.5 frauds.",
+    ]
+
+    tab.type("Note for the team (optional)", "Queue too long")
+    tab.set_network(each(:ok, :lost_reply(1)))
+    tab.click("Go back")
+    wait(10s)
+    expect tab.address() == "/plans/3" and tab.count(css("dialog")) == 0
+    if each(false, true) {
+      kill()
+      start([])
+      tab.reload()
+    }
+
+    expect tab.texts(css("hgroup .badge")) == ["In force", "Back to plan 1"]
+    expect tab.is_visible("Adopted by maya on Mar 10, 2027, 12:00 PM")
+    expect tab.is_visible("Queue too long")
+    expect tab.texts(css("dd")) == ["300", "180", "120 to spare", "21.5", "−4.25 vs. plan 2"]
+    expect adopted(team.ann, 3) == first_plan and marks(team.ann) == [1, none, none]
+    for plan in before {
+      expect team.ann.send(Server.plans.one(plan.number))
+        == ShownPlan { ..plan, is_in_force: false }
+    }
+
+    tab.click("Sheet")
+    expect tab.value("Daily capacity") == "300" and planned_names(tab) == ["Mid", "Near", "All"]
+    expect tab.texts(css(".tile:has(.in-force) .name")) == ["Mid", "Far", "All"]
+    expect team.ann.send(Server.sheet.show()).held_ids.is_empty()
+  })
+}
+
+test "canceling the confirmation changes nothing" with test_tabs {
+  play(() => {
+    team = team_with_two_plans()
+    tab = confirmation(team.maya, 1)
+    tab.click("Cancel")
+    expect tab.count(css("dialog")) == 0 and marks(team.ann) == [none, none]
+    expect team.ann.send(Server.plans.one(2)).is_in_force
+  })
+}
+
+test "every plan but the one in force has the button, for an admin too" with test_tabs {
+  play(() => {
+    team = team_with_two_plans()
+    admin = signed_in("admin")
+    expect not admin.open_tab("/plans/2").is_visible(button)
+    go_back(team.maya, 1)
+    expect not admin.open_tab("/plans/3").is_visible(button)
+    tab = confirmation(admin, 2)
+    tab.click("Go back")
+    expect tab.address() == "/plans/4"
+    expect tab.texts(css("hgroup .badge")) == ["In force", "Back to plan 2"]
+    expect tab.texts(css("dd")) == ["300", "260", "40 to spare", "25.75", "+4.25 vs. plan 3"]
+    expect adopted(team.ann, 4) == ["Velocity Mid 90", "Travel Near 110", "Gift cards All 60"]
+    expect tab.has_text(css("hgroup"), "Adopted by {admin.send(Server.account.me()).name} on")
+  })
+}
+
+test "an engineer has no button, and her request to go back is refused" with test_tabs {
+  play(() => {
+    team = team_with_two_plans()
+    expect team.maya.open_tab("/plans/1").is_visible(button)
+    expect not team.ann.open_tab("/plans/1").is_visible(button)
+    expect team.ann.send(going_back_to(team.maya, 1)) fails e and e.kind is :forbidden
+    expect marks(team.ann) == [none, none]
+  })
+}
+
+test "a plan that's adopted after the confirmation opens stops every press, until it's reopened"
+    with test_tabs {
+  play(() => {
+    team = team_with_two_plans()
+    (tab, admin) = (confirmation(team.maya, 1), signed_in("admin"))
+    set_capacity(admin, 400)
+    adopt_draft(admin)
+    wait(each(0s, 1h))
+    for _ in 0..2 {
+      tab.click("Go back")
+      expect tab.has_text(css("dialog"), "Things have changed since you opened this")
+      expect marks(team.ann) == [none, none, none]
+    }
+
+    tab.click("Cancel")
+    tab.click(button)
+    expect tab.texts(css("dialog li")) == [
+      "Velocity Was “High” Mid 90 referrals, 11.0 frauds",
+      "Travel Was “Near” Far 30 referrals, 3.0 frauds",
+    ]
+
+    tab.click("Go back")
+    expect tab.address() == "/plans/4"
+  })
+}
+
+test "the confirmation shows new figures, and the rules that have come or gone" with test_tabs {
+  play(() => {
+    team = team_with_two_plans()
+    change_settings(team.ann, team.velocity, [setting(2, "Mid", 118, 11.71)])
+    retire(team.bo, team.gift_cards)
+    _ = add_pilot(team.bo)
+    tab = confirmation(team.maya, 1)
+    expect tab.has_text(css("dialog"), "uses 153 of 300 daily reviews, and should catch 15.71")
+    expect tab.texts(css("dialog li, dialog p.muted")) == [
+      "Velocity Figures were 90 and 11.0 Mid 118 referrals, 11.71 frauds",
+      "Travel Was “Near” Far 30 referrals, 3.0 frauds",
+      "Pilot Added On 5 referrals, 1.0 frauds",
+      "Gift cards Retired",
+      "Not in plan 1, so at the lightest setting unless held: Pilot",
+      "Retired since plan 1, so left out: Gift cards",
+    ]
+  })
+}
+
+test "the confirmation says what stands in the way" with test_tabs {
+  play(() => {
+    team = team_with_two_plans()
+    set_capacity(team.maya, 170)
+    tab = confirmation(team.maya, 1)
+    expect tab.is_visible("This plan is 10 over capacity, so it can't be adopted.")
+    expect tab.is_disabled("Go back")
+
+    tab.click("Cancel")
+    set_capacity(team.maya, 400)
+    team.maya.send(Server.sheet.choose(team.velocity, 3))
+    change_settings(team.bo, team.travel, [setting(2, "Near", 110, 7.25)])
+    tab.click(button)
+    expect tab.is_disabled("Go back")
+      and tab.texts(css("dialog li")) == [
+        "Velocity is held at “High”. Release it on the sheet first.",
+        "Travel no longer has “Far”. Its engineer can add it back.",
+      ]
   })
 }

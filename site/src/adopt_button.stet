@@ -56,7 +56,7 @@ view Heading(proposal: Proposal) {
   </hgroup>
 }
 
-view Changes(lines: [Line], in_force: [Line]) {
+pub view Changes(lines: [Line], in_force: [Line]) {
   live changed = lines.filter(line => change_in(line, in_force) is not :unchanged)
   live left_out = dropped(in_force, lines)
 

@@ -6,10 +6,11 @@ import locale
 import extra/data_table
 import ../../share/figures { total_frauds, total_referrals }
 import ../../share/plan { Line, change_in, dropped, settings_of }
+import ../../src/account
 import ../../src/drift
 import ../../src/plans { ShownPlan }
 import ./drift_notice { DriftNotice }
-import ./going_back { BackTo }
+import ./going_back { BackTo, GoBackButton }
 import ./layout { Shell }
 import ./load_meter { Spare }
 import ./plan_csv { as_csv }
@@ -18,6 +19,7 @@ import ./words
 view PlanScreen(number: Int) at "/plans/{number}" in Shell {
   live adopted = await Server.plans.one(number)
   live since_adoption = await Server.drift.show()
+  live me = await Server.account.me()
   live left_out = dropped(@adopted.previous else [], @adopted.lines).map(line => line.rule_name)
 
   <title>"Plan {number}"</title>
@@ -35,6 +37,7 @@ view PlanScreen(number: Int) at "/plans/{number}" in Shell {
         </div>
         <p>"Adopted by {@adopted.adopted_by} on {locale.date_time(@adopted.adopted_at)}"</p>
       </hgroup>
+      if @me.manages and not @adopted.is_in_force { <GoBackButton earlier={@adopted}/> }
       <button on.click={Files.download(File([as_csv(@adopted.lines)], "plan-{number}.csv"))}>
         <Icon name={icons.download}/>
         "Download CSV"
