@@ -21,7 +21,7 @@ import ./rules
 import ./sheet { Reason }
 import ./suggestion { Drawn, Small, drawn_rule, slow_suggestion }
 import ./team {
-  adopt_draft, change_settings, header, manager, outcome, set_capacity, skip_to, uploading,
+  adopt_draft, change_settings, go_back, header, manager, outcome, set_capacity, skip_to, uploading,
   using_measured,
 }
 
@@ -45,6 +45,7 @@ type Action =
   | release(Which)
   | switch_refits
   | adopt
+  | go_back(Few)  // How many plans before the one in force.
   | restart
   | on_results(ResultAction)
 
@@ -92,6 +93,7 @@ data Model {
   capacity: Int,
   refits: Bool = false,
   plans: List<(Int, List<Line>)> = [],  // Each has its capacity.
+  marks: Map<Int, Int> = Map(),         // The plan that each went back to, by number.
 
   // Days count from 1 March. It's always morning, so no plan is adopted as a day begins.
   today: Int = 0,
@@ -153,11 +155,33 @@ fn Model.draft(self) -> List<Line> {
   lines
 }
 
-fn Model.may_adopt(self) -> Bool {
-  lines = @draft()
+fn Model.may_adopt(self, lines: List<Line>) -> Bool {
   not lines.is_empty()
     and lines.sum(line => Int(line.setting.referrals)) <= @capacity
     and @plans.last() != some((@capacity, lines))
+}
+
+// Returns none if that isn't an earlier plan, or if one of its settings has gone or is held off.
+fn Model.going_back(self, number: Int) -> List<Line>? {
+  if not 1 <= number < @plans.size { return none }
+  var lines = List<Line>()
+  for rule in @active() {
+    held = rule.setting(rule.held)
+    setting = match @adopted(number, rule.id) {
+      some(was) => try rule.setting(was.id)
+      none => held else rule.settings[0]
+    }
+
+    if held is not none and held != setting { return none }
+    lines.push(Line { rule_id: rule.id, rule_name: rule.name, engineer: rule.owner.name, setting })
+  }
+
+  lines
+}
+
+fn Model.adopt(edit self, take lines: List<Line>) {
+  @plans.push((@capacity, lines))
+  @adoption_days.push(@today)
 }
 
 fn date_of(day: Int) -> Date { march(1).plus_days(day) else panic("that's a date") }
@@ -273,10 +297,22 @@ fn act(action: Action, edit people: People, edit model: Model) {
       maya.send(Server.sheet.set_refits(model.refits))
     }
     :adopt => {
-      expect is_accepted(() => adopt_draft(maya)) == model.may_adopt()
-      if model.may_adopt() {
-        model.plans.push((model.capacity, model.draft()))
-        model.adoption_days.push(model.today)
+      draft = model.draft()
+      expect is_accepted(() => adopt_draft(maya)) == model.may_adopt(draft)
+      if model.may_adopt(draft) { model.adopt(draft) }
+    }
+    :go_back(ago) => {
+      number = model.plans.size - ago
+      if number < 1 {
+        expect go_back(maya, number) fails e and e.kind is :not_found
+        return
+      }
+
+      lines = model.going_back(number) else []
+      expect is_accepted(() => go_back(maya, number)) == model.may_adopt(lines)
+      if model.may_adopt(lines) {
+        model.adopt(lines)
+        model.marks[model.plans.size] = number
       }
     }
     :restart => {
@@ -373,7 +409,7 @@ fn act_on_results(action: ResultAction, edit people: People, edit model: Model) 
 fn expect_same_sheet(client: TestClient, model: Model) {
   shown = client.send(Server.sheet.show())
   (active, suggested, draft) = (model.active(), model.suggested(), model.draft())
-  expect shown.proposal.lines == draft and (shown.obstacle is none) == model.may_adopt()
+  expect shown.proposal.lines == draft and (shown.obstacle is none) == model.may_adopt(draft)
   for i, rule in active {
     reason: Reason = if rule.setting(rule.held) is not none {
       :held
@@ -412,6 +448,7 @@ fn expect_same_plans(client: TestClient, model: Model) {
   for i, adopted in model.plans {
     shown = client.send(Server.plans.one(i + 1))
     expect (shown.capacity, shown.lines) == adopted
+    expect shown.back_to == model.marks.get(i + 1)
     expect shown.is_in_force == (i + 1 == model.plans.size)
   }
 }
@@ -533,6 +570,30 @@ test "a held and adopted setting is followed through any run of edits to its rul
   three: Drawn = [(1, 1), (4, 3), (9, 4)]
   edits = saves.map(typed => Action.retype(:first, typed))
   expect_agreement((three, three, three), 40, [Action.hold(:first, held), :adopt] + edits)
+}
+
+// A plan is adopted with one rule moved, two things happen, and then Maya tries to go back.
+data Detour { moved: (Which, SettingId), retired: Which?, then: (Action, Action), ago: Few }
+
+type Detours = List<Detour> where it.size <= 4
+
+// The first test seldom has enough plans to go back to.
+test "going back is followed through changes to the rules and the sheet" (detours: Detours)
+    with scenarios {
+  set_time_limit(5m)
+  three: Drawn = [(1, 1), (4, 3), (9, 4)]
+  var actions = List<Action>()
+  for detour in detours {
+    (which, id) = detour.moved
+    actions += [Action.hold(which, id), :adopt, :release(which)]
+    if detour.retired is some(rule) {
+      actions += Engineer.all.map(who => Action.retire_or_restore(who, rule))
+    }
+
+    actions += [detour.then.0, detour.then.1, :go_back(max(1, detour.ago))]
+  }
+
+  expect_agreement((three, three, three), 27, actions)
 }
 
 // A rule may be moved, some days pass and are uploaded, and then two more things happen.
