@@ -15,7 +15,8 @@ import ./suggestion { lightest }
 pub data Review { proposal: Proposal, in_force: List<Line>, conflicts: List<Text>, obstacle: Text? }
 
 export query review(staff: Staff, db: State, number: Int) -> Review {
-  review_of(db, User.of_staff(staff), number)
+  user = User.of_staff(staff)
+  review_of(db, user, earlier_lines(db, user, number))
 }
 
 // Returns the new plan's number.
@@ -27,25 +28,93 @@ export mutation confirm(
   seen: Seen<Proposal>,
   note: Note,
 ) -> Int {
+  // It adds exactly one plan, or changes nothing at all.
+  claim if fails { identical(db, old db) }
+  claim if succeeds {
+    identical(db, State { ..old db, plans: db.plans })
+      and db.plans.size() == (old db).plans.size() + 1
+      and every other: Int {
+        other == result or identical(db.plans.row(other), (old db).plans.row(other))
+      }
+  }
+
+  // That plan is the one that she saw. It has the number that she saw, so none has come between.
+  claim if succeeds {
+    db.plans.row(result) is some(row)
+      and result == db.plans.size()
+      and result == seen.value.number
+      and state.inside(row).lines == seen.value.lines
+      and seen.value.capacity == state.inside(row).capacity
+      and state.inside(row).note == note
+      and state.inside(row).back_to == number
+  }
+
+  // It's in her name.
+  claim if succeeds and db.plans.row(result) is some(row) {
+    row.owner == tx.user_id
+      and state.inside(row).adopted_by == account.name_of(db, tx.user_id)
+      and state.inside(row).adopted_at == tx.now
+  }
+
+  // It's refused only if things have changed, or for a reason that the confirmation showed.
+  claim succeeds
+    == (number < (old db).plans.size()
+      and (old db).plans.row(number) is some(row)
+      and review_of(old db, User.of_staff(staff), state.inside(row).lines)
+        is Review { proposal, conflicts, obstacle, .. }
+      and seen.value == proposal
+      and conflicts.is_empty()
+      and obstacle is none)
+
   user = User.of_staff(staff)
-  now = review_of(db, user, number)
+  current = review_of(db, user, earlier_lines(db, user, number))
   seen.check_unchanged(
-    now.proposal,
+    current.proposal,
     "Things have changed since you opened this, so you haven't gone back. Cancel, and check again.",
   )
-  if now.conflicts.first() is some(conflict) { fail calls.invalid(conflict) }
-  adoption.put_in_force(edit db, user, now.proposal, note, number, tx.user_id, tx.now)
+  if current.conflicts.first() is some(conflict) { fail calls.invalid(conflict) }
+  adoption.put_in_force(edit db, user, current.proposal, note, number, tx.user_id, tx.now)
 }
 
-fn review_of(db: State, user: User, number: Int) -> Review {
+fn earlier_lines(db: State, user: User, number: Int) -> List<Line> {
   earlier = access.adopted_plan(db, user, number) else fail calls.not_found("There's no such plan.")
   if number >= db.plans.size() { fail calls.invalid("This plan is already in force.") }
+  earlier.lines
+}
+
+fn review_of(db: State, user: User, earlier: [Line]) -> Review {
+  claim state.covers(result.proposal.lines, db.rules)
+  claim state.has_current_names(result.proposal.lines, db)
+  claim result.proposal.capacity == db.capacity
+    and result.obstacle == adoption.obstacle(result.proposal, access.plan_in_force(db, user))
+
+  // There's a conflict just if the plan would lack an earlier setting, or would overrule a hold.
+  claim result.conflicts.is_empty() == every line in result.proposal.lines {
+    if setting_for(earlier, line.rule_id) is some(was) { can_return_to(was.id, line.rule_id, db) }
+  }
+
+  claim if result.conflicts.is_empty() {
+    state.has_settings_of(result.proposal.lines, earlier)
+      and state.keeps_holds(result.proposal.lines, db)
+  }
+
+  // Going back is for lightening the load, so a rule that the earlier plan doesn't have sends no
+  // more than it must, unless a manager has asked for that.
+  claim every line in result.proposal.lines {
+    if setting_for(earlier, line.rule_id) is none and db.rules.row(line.rule_id) is some(row) {
+      db.choices.row(line.rule_id) == line.setting.id
+        or every other in state.inside(row).details.settings {
+          line.setting.referrals <= other.referrals
+        }
+    }
+  }
+
   active = access.active_rules(db, user)
   lines = active.map(rule => Line {
     rule_id: rule.id,
     rule_name: rule.details.name,
     engineer: account.name_of(db, rule.owner_id),
-    setting: setting_of(rule, earlier.lines, db.choices.get(rule.id)),
+    setting: setting_of(rule, earlier, db.choices.get(rule.id)),
   })
 
   proposal = Proposal { number: db.plans.size() + 1, capacity: db.capacity, lines }
@@ -54,7 +123,7 @@ fn review_of(db: State, user: User, number: Int) -> Review {
     obstacle: adoption.obstacle(proposal, in_force),
     proposal,
     in_force: in_force?.lines else [],
-    conflicts: active.filter_map(rule => conflict(rule, earlier.lines, db.choices.get(rule.id))),
+    conflicts: active.filter_map(rule => conflict(rule, earlier, db.choices.get(rule.id))),
   }
 }
 
@@ -75,4 +144,15 @@ fn conflict(rule: ActiveRule, earlier: [Line], held_id: Int?) -> Text? {
   held = try find(rule.details.settings, held_id)
   if held.id == was.id { return none }
   "{rule.details.name} is held at “{held.name}”. Release it on the sheet first."
+}
+
+// ## What the claims mean
+
+// The rule still has that setting, and isn't held at another that it has.
+spec fn can_return_to(setting_id: Int, rule_id: Str, db: State) -> Bool {
+  row = db.rules.row(rule_id) else return false
+  settings = state.inside(row).details.settings
+  (any setting in settings { setting.id == setting_id }) and every other in settings {
+    other.id == setting_id or db.choices.row(rule_id) != other.id
+  }
 }

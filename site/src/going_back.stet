@@ -12,7 +12,9 @@ import ../../src/plans { ShownPlan }
 import ./adopt_button { Changes }
 import ./words
 
-pub view BackTo(number: Int) { <a class="badge" href="/plans/{number}">"Back to plan {number}"</a> }
+pub view BackTo(number: Int) {
+  <a class="badge" href="/plans/{number}">"Back to plan {number}"</a>
+}
 
 pub view GoBackButton(earlier: ShownPlan) {
   // This doesn't follow changes, so no press can undo a plan that was adopted after it opened.
@@ -26,6 +28,7 @@ pub view GoBackButton(earlier: ShownPlan) {
     <dialog.Dialog aria-label="Go back to plan {earlier.number}" on.close={@opened = none}>
       <form
         on.submit={
+          // allow(unchecked-edit): no refresh reaches the review, so it's just what she read.
           number = await Server.going_back.confirm(earlier.number, Seen.of(review.proposal), form)
           toasts.show("Plan {number} is now in force.", kind: :success)
           router.push("/plans/{number}")
