@@ -1,5 +1,6 @@
 #!/usr/bin/env python3
 """Plans for 500 rules of 8 settings each on the built server, and checks what's adopted.
+It replaces that plan, and goes back to it.
 
 It then sends the largest file of results. The server's clock can't be moved here, so no day has both
 begun with a plan and ended, and every row is read and refused. src/results.tests records as many.
@@ -84,6 +85,18 @@ def refusal_of_rows(admin, count):
     raise AssertionError("the file was recorded")
 
 
+def check_going_back(admin, first_lines):
+    admin("sheet/set_capacity", change={"was": CAPACITY, "now": 2 * CAPACITY})
+    assert admin("adoption/adopt", seen=admin("sheet/show")["proposal"], note="") == 2
+    started = time.monotonic()
+    review = admin("going_back/review", number=1)
+    assert review["in_force"] != first_lines
+    assert admin("going_back/confirm", number=1, seen=review["proposal"], note="x" * 1_000) == 3
+    print(f"Going back took {time.monotonic() - started:.2f} s.")
+    plan = admin("plans/one", number=3)
+    assert (plan["lines"], plan["back_to"], plan["capacity"]) == (first_lines, 1, 2 * CAPACITY)
+
+
 def check():
     admin = wait_for(lambda: signed_in("admin@example.com"))
     engineer, chance = invite_engineer(admin), random.Random(1)
@@ -101,6 +114,7 @@ def check():
     lines = engineer("plans/one", number=number)["lines"]
     assert [line["rule_name"] for line in lines] == [f"Rule {n}" for n in range(RULE_COUNT)]
     assert CAPACITY - 60 < sum(line["setting"]["referrals"] for line in lines) <= CAPACITY
+    check_going_back(admin, lines)
 
     refusal = refusal_of_rows(admin, 20_000)
     assert "has 20,000 bad rows" in refusal["message"] and len(refusal["others"]) == 10, refusal
