@@ -4,7 +4,7 @@ A tuning sheet that shares a fraud team's daily reviews among its detection rule
 
 - **Engineers** enter each of their rules' settings, with the referrals and frauds that they expect in a day.
 - **The operations manager** enters the capacity. The sheet shows what each stricter setting adds, and suggests a plan by repeatedly taking the step with the most extra fraud per extra referral. She can hold any rule at another setting, have the rest refitted around it, and adopt the result.
-- **Adopted plans** are kept as they were, and can be downloaded. Everyone is warned when the rules drift from the plan in force, or it no longer fits.
+- **Adopted plans** are kept as they were, and can be downloaded. Everyone is warned when the rules drift from the plan in force, or it no longer fits. A manager can go back to an earlier plan from its page, which adopts its settings again as a new plan.
 - **Results** are what the rules really sent. The manager uploads them as CSV or enters them by hand, and each day is compared with its plan. Their averages appear beside the engineers' figures, and an engineer can take them as her own.
 
 NOTES.md has the rules in full.
@@ -12,6 +12,7 @@ NOTES.md has the rules in full.
 ## Limits
 - The suggestion is a good guide, but another mix can sometimes catch far more. With a capacity of 100, it takes a step that catches 1 fraud for 1 referral, and then has no room for one that catches 99 for 100.
 - There's no limit on rules, but a team is expected to have 500 at most. The sheet is slow beyond about 1,000.
+- Going back restores which setting each rule is at, and not what an engineer has since made of that setting. So its totals can differ from the earlier plan's.
 - Measured figures follow a setting through a rename or an edit. So if an engineer changes what a setting really does, its old days still count until newer ones replace them. To start afresh, she can remove it and add one with a new name.
 - A result's plan and setting are worked out when it's saved, by the server's clock and the times at which plans were adopted. They're wrong if that clock was.
 - Managers are trusted to invite engineers. One could invite a second address of her own, hand it a rule and change the figures, and no screen would show it.
@@ -22,7 +23,7 @@ NOTES.md has the rules in full.
 
 Sign in at http://127.0.0.1:8081, and invite the team from People. Nobody can join without an invitation, and only an engineer can add a rule. With no mail settings, each invitation's link is printed in the terminal. Admins give roles, and can demote or disable each other. Either ends the pending invitations that the person could no longer send.
 
-To check it, run `stet prove --thorough` and `stet test --thorough --scripts`. You need Node 22.15 or later, and Python 3 for one script.
+To check it, run `stet prove --thorough` and `stet test --thorough --scripts`. You need Node 22.15 or later, Chromium for the two tests of layout, and Python 3 for one script.
 
 To read it, start at src/state.stet (the data and its rules), src/access.stet (who may do what), src/suggestion.stet and src/results.stet. The page is in site/src/, and share/ has what both sides use.
 
@@ -34,6 +35,7 @@ For every mutation, and checked again at each save:
 - Only a manager or an admin changes the capacity, adjusts the sheet, adopts a plan, changes a result or sets someone else's name.
 - A new plan has exactly one setting for each rule that isn't retired, with that rule's current figures. It keeps every held setting that still exists, and its referrals are within the capacity.
 - A new plan records the capacity, the time, and the names of its rules, their engineers and its manager, as they then were. It has the next number, and isn't empty or a repeat of the last.
+- A plan that's marked as going back names a plan before the one that it replaces, and has that plan's setting for every rule that the two share.
 - An adopted plan is never changed or removed.
 - A change to results changes no rule and no plan.
 - A day that's saved has ended, and has the plan that was in force as it began. It names whoever saved it, and when.
@@ -50,6 +52,12 @@ The sheet and adopting, for any saved data:
 - The draft never overrules a hold. With "Refit the other rules" off, a hold moves no other rule. With it on, the draft fits if any plan with the held settings would.
 - What's adopted is exactly the proposal that the page sent as seen. Adopting is refused only if that has changed, there's no capacity, there are no rules, it's over capacity or it's already in force.
 - The total behind "no longer fits" is that of the plan in force, by today's figures as NOTES.md counts them. Every rule that has been added or retired since, or whose adopted setting has changed or gone, is listed.
+
+Going back, for any saved data:
+- It adds exactly one plan and changes nothing else, or it's refused and changes nothing. That plan is marked with the one that was chosen, and has her name and her note.
+- It's exactly the proposal that the page sent as seen, with the same number. So it's refused if another plan has been adopted since. That the page sends what it showed on opening is only tested.
+- Otherwise it's refused only if the plan isn't an earlier one, one of its settings has been removed, a rule is held at another, or for a reason that would stop the draft.
+- A rule that the earlier plan doesn't have is at its held setting, or else at one with the fewest referrals. Which of two such is only tested.
 
 What a setting adds, for any settings:
 - It's measured from whichever setting before it catches most, or the earlier of two such. So it has extra frauds just if none before it catches as much. Working out the yield from that, showing it and naming that setting are only tested.
@@ -78,16 +86,16 @@ A setting never catches more frauds than it has referrals, and a rule has 1 to 8
 No change is saved if it would leave an invitation pending that its sender could no longer send, a recorded day with no results, or a result whose day isn't recorded. Those are checked at each save, and aren't proved.
 
 ## What's only tested
-- The whole server against a plain model, on generated edits, holds, handovers, adoptions and restarts (src/model.tests). That covers what the proofs leave out: that each edit saves what was asked for, which setting each row of an edit is, which settings a refit picks, the sheet's "Held" and "Refitted" marks, that the list of steps is given today's rules and capacity, how each drifted rule is described, that no other is listed, and reading plans back.
+- The whole server against a plain model, on generated edits, holds, handovers, adoptions, going back and restarts (src/model.tests). That covers what the proofs leave out: that each edit saves what was asked for, which setting each row of an edit is, which settings a refit picks, the sheet's "Held" and "Refitted" marks, that the list of steps is given today's rules and capacity, how each drifted rule is described, that no other is listed, and reading plans back.
 - The same model on weeks of uploads, corrections, removals and changes of plan. It covers each day's totals and how many rules it's missing, the warning about days, measured figures, the draft's totals by them, and using them.
 - Reading a CSV file and refusing a bad one (src/results_file.tests), and the order and marks on a day's page.
 - That no reply shows an email address to an engineer, or anything in a rule, a plan or a result to a visitor or a disabled account.
 - Invitations, against a plain model of who sent each, which links work and how many a change ends (src/invitations.tests).
 - Roles, and whom a rule can be handed to.
 - That an out-of-date screen can't overwrite a rule, a result or the capacity, or use measured figures that have changed.
-- Lost replies, crashes and restarts. Eight races, most in about ten orders.
-- All of the page, including its own totals, the chart and the download. Generated cases check that the review shows each new figure, that a half-entered rule is kept, that "Release all" leaves no hold, which settings show a gain, and how yields and warnings are shown.
-- A team with 500 rules of 8 settings, whose sheet takes about a second to work out. That time grows with the square of the number of rules. By hand, 3,000 took 16 seconds, and adopting them held up all other changes for 8.
+- Lost replies, crashes and restarts. Nine races, most in about ten orders.
+- All of the page, including its own totals, the chart and the download. Generated cases check that the review shows each new figure, that a half-entered rule is kept, that "Release all" leaves no hold, which settings show a gain, and how yields and warnings are shown. Chromium checks that the warnings are on a phone's first screen.
+- A team with 500 rules of 8 settings, whose sheet takes about a second to work out. That time grows with the square of the number of rules. By hand, 3,000 took 16 seconds, and adopting them held up all other changes for 8. Going back to a plan of 500 rules takes under 0.1 seconds.
 - A file of 20,000 rows. By hand, one takes about 0.3 seconds, and other changes wait meanwhile. With a year of results for 500 rules, the sheet took 1.1 times as long as before with 8 settings each, and up to 1.4 times with 3.
 
 ## Stet's page parts
