@@ -28,18 +28,19 @@ To check it, run `stet prove --thorough` and `stet test --thorough --scripts`. Y
 To read it, start at src/state.stet (the data and its rules), src/access.stet (who may do what), src/suggestion.stet and src/results.stet. The page is in site/src/, and share/ has what both sides use.
 
 ## What's proved
-For every mutation, and checked again at each save:
+For every change to the saved data, and checked again at each save:
 - Only its own engineer changes a rule. A manager can hand it over, but can't change what's in it.
 - No rule is given a name that another has, and a rule's settings are saved in order of referrals.
-- A name that's in a rule both before and after an edit is the same setting, so its hold and its count in the plan in force stay with it. Knowing a setting that's renamed, or that comes back after it was removed, is only tested.
+- A setting that keeps its name through an edit is still the same setting, so holds and plans go on referring to it. Recognizing one that's renamed, or that's added back after it was removed, is only tested.
 - Only a manager or an admin changes the capacity, adjusts the sheet, adopts a plan, changes a result or sets someone else's name.
 - A new plan has exactly one setting for each rule that isn't retired, with that rule's current figures. It keeps every held setting that still exists, and its referrals are within the capacity.
 - A new plan records the capacity, the time, and the names of its rules, their engineers and its manager, as they then were. It has the next number, and isn't empty or a repeat of the last.
-- A plan that's marked as going back names a plan before the one that it replaces, and has that plan's setting for every rule that the two share.
+- A plan that's marked "Back to plan N" has plan N's setting for every rule that the two share. Plan N is older than the plan that it replaces.
 - An adopted plan is never changed or removed.
 - A change to results changes no rule and no plan.
-- A day that's saved has ended, and has the plan that was in force as it began. It names whoever saved it, and when.
-- A result is saved as counting toward a setting just if the day's plan has that setting, and so does each plan adopted during the day. So no moment of that day had the rule at another.
+- A day is only recorded once it has ended, and under the plan that was in force as it began.
+- A day's "Last changed by" is only ever set to whoever is making the change, and the time. That every change to its results updates it is only tested.
+- A result counts toward a setting only if its rule was at that setting all day. It does count if the day's plan has the setting, and so does each plan adopted during the day.
 
 The suggestion, for any rules and capacity:
 - It starts each rule at its lightest. Each step is the one with the most extra fraud per extra referral of all that then fit, with ties settled as NOTES.md says, and those steps lead to the suggested settings.
@@ -50,23 +51,25 @@ The suggestion, for any rules and capacity:
 The sheet and adopting, for any saved data:
 - The sheet's suggestion is for the active rules and today's capacity, and its draft is the plan that would be adopted.
 - The draft never overrules a hold. With "Refit the other rules" off, a hold moves no other rule. With it on, the draft fits if any plan with the held settings would.
-- What's adopted is exactly the proposal that the page sent as seen. Adopting is refused only if that has changed, there's no capacity, there are no rules, it's over capacity or it's already in force.
-- The total behind "no longer fits" is that of the plan in force, by today's figures as NOTES.md counts them. Every rule that has been added or retired since, or whose adopted setting has changed or gone, is listed.
+- What's adopted is exactly the plan that the page says the manager saw. Adopting is refused only if the draft has changed since, there's no capacity, there are no rules, it's over capacity or it's already in force.
+- The "no longer fits" warning adds up the plan in force by today's figures, as NOTES.md counts them. It lists every rule that has been added or retired since, or whose adopted setting has changed or gone.
 
 Going back, for any saved data:
-- It adds exactly one plan and changes nothing else, or it's refused and changes nothing. That plan is marked with the one that was chosen, and has her name and her note.
-- It's exactly the proposal that the page sent as seen, with the same number. So it's refused if another plan has been adopted since. That the page sends what it showed on opening is only tested.
-- Otherwise it's refused only if the plan isn't an earlier one, one of its settings has been removed, a rule is held at another, or for a reason that would stop the draft.
-- A rule that the earlier plan doesn't have is at its held setting, or else at one with the fewest referrals. Which of two such is only tested.
+- It adds exactly one plan and changes nothing else, or it's refused and changes nothing. The new plan is marked with the one that the manager chose, and has her name and her note.
+- The new plan is exactly the one that the page says she saw, number and all. So going back is refused if that has changed, or another plan has been adopted since.
+- Otherwise it's refused only if the plan isn't an earlier one, one of its settings has been removed, a rule is held at a different setting, or for a reason that would stop the draft being adopted.
+- A rule that the earlier plan doesn't have is at its held setting, or else at one with the fewest referrals. Settling a tie is only tested.
+- The confirmation is only tested: the changes that it lists, the reasons that it gives, and that it sends what it showed on opening.
 
 What a setting adds, for any settings:
-- It's measured from whichever setting before it catches most, or the earlier of two such. So it has extra frauds just if none before it catches as much. Working out the yield from that, showing it and naming that setting are only tested.
+- It's measured from whichever setting before it catches most, or the earlier of two such. So it has extra frauds exactly when it catches more than every setting before it. Working out the yield from that, showing it and naming that setting are only tested.
 
 Results, for any saved data:
-- When a file is recorded, each row that was read from it is saved, and every other result stays. The three counts add up to its rows. Reading the file, and which count a row goes in, are only tested.
-- The results that are found for a setting are 28 at most, and each was recorded and counts toward that setting of that rule. So a missing one is never taken as zero. That they're the latest, each taken once, is only tested.
-- Their average has referrals rounded up and frauds to the nearest hundredth, halves up. There's none with fewer than 7.
-- A setting is off estimate just if its measured referrals are outside 80% to 120% of the engineer's.
+- When a file is recorded, each row that was read from it is saved, and every other result stays. The three counts add up to its rows. Reading the file's figures, accepting or refusing it, and which count a row goes in are only tested. So is what's saved when a result is entered, corrected or removed by hand.
+- Looking up a setting's results finds 28 at most. Each was recorded and counts toward that setting, so a missing one is never found as a zero.
+- An average needs 7 results. It rounds referrals up, and frauds to the nearest hundredth, halves up.
+- The rest of a measured figure is only tested: that the latest results are all found, once each, that just those are averaged, and that it's shown beside the right setting.
+- A setting is "Off estimate" exactly when its measured referrals are outside 80% to 120% of the engineer's.
 
 The compiler also checks that a query can only look inside a rule, a plan or a result on behalf of someone who is signed in.
 
@@ -75,9 +78,10 @@ The compiler also checks that a query can only look inside a rule, a plan or a r
 - The rules about saving cover this build's changes, and not rows that a backup or another release brings.
 - That a refused or interrupted file leaves nothing behind rests on the store's transactions.
 - They trust Stet's store, its sign-in and its comparison of names, and say nothing of a call that panics.
+- They take two things from the app's own code, which are only tested: when a day ends, and which name is a person's.
 - They don't say that the suggestion is the best possible plan, and it isn't always.
 - The steps beyond capacity don't say what a little more of it would buy. That may be a smaller step, which isn't listed.
-- A hold is on a setting, and not on its figures. So an engineer can rename a held setting or change them.
+- A setting is still "the same" after its engineer renames it or changes its figures. So a hold, going back and measured figures may all follow it to something quite different. And a new setting that has an old one's name isn't always that setting.
 - They know a person by their account, so a manager with a second account can act as an engineer.
 
 ## What's checked as it arrives
