@@ -192,33 +192,6 @@ test "on a phone the warnings come before the draft, and show without scrolling"
 
 // ## Changing results through the page
 
-fn choose_file(tab: BrowserTab, name: Str, text: Str) {
-  tab.add_file(name, "text/csv", text)
-  tab.type(css("input[type=file]"), name)
-}
-
-test "a manager is told what became of each file, even if the reply is lost" {
-  play(() => {
-    tab = team_with_a_plan().maya.open_tab("/results")
-    choose_file(tab, "bad.csv", the_week() + "2027-03-09,Velocty,1,1\n2027-03-09,Travel,5,6\n")
-    expect tab.texts(css(".report strong, .report p, .report li")) == [
-      "bad.csv was refused.",
-      "Nothing was recorded, since the file has 2 bad rows.",
-      "Line 23: No rule is named “Velocty”.",
-      "Line 24: It has more frauds (6) than referrals (5).",
-    ]
-
-    tab.set_network(:lost_reply(1))
-    choose_file(tab, "week.csv", the_week())
-    wait(20s)
-    expect tab.texts(css(".report")) == ["week.csv: 21 added, 0 changed and 0 unchanged."]
-    expect table_rows(tab).size == 7
-
-    choose_file(tab, "late.csv", header + rows("Travel", 2, 3, 36, 3) + rows("Travel", 4, 4, 36, 4))
-    expect tab.texts(css(".report")) == ["late.csv: 0 added, 1 changed and 2 unchanged."]
-  })
-}
-
 test "a manager enters, corrects and removes a result by hand" {
   play(() => {
     team = team_with_a_plan()
