@@ -1,8 +1,13 @@
 // Uploading files on the Results page, whatever the connection does.
+import calls { Edit }
 import test_tabs { BrowserTab, css, in_row }
 import server/scenarios { wait }
+import ./in_force { march }
 import ./main { play }
-import ./team { Team, header, recorded, rows, team_with_a_plan, team_with_two_plans, the_week }
+import ./results
+import ./team {
+  Team, header, outcome, recorded, rows, team_with_a_plan, team_with_two_plans, the_week,
+}
 
 with scenarios, test_tabs
 
@@ -89,5 +94,135 @@ test "a file doesn't wait for one that has failed, which is only recorded if it'
     wait(1m)
     expect reports(tab).has("a.csv: 0 added, 1 changed and 0 unchanged.") == tries_again
     expect second_of_march(team) == if tries_again { "2 140/15.00" } else { "2 390/20.00" }
+  })
+}
+
+// ## Against a plain model
+
+type Name = a | b | c
+type Nth = Int where 0 <= it <= 2
+type Connection = good | slow | losing_a_reply | down
+type Press = choose(Name, is_bad: Bool) | try_again(Nth) | remove(Nth)
+type Presses = List<Press> where it.size <= 5
+type Afterward = stay | correct_by_hand | leave_and_return
+
+// Maya makes her presses in quick succession, and then waits until no file is on its way.
+data Round { connection: Connection, presses: Presses, afterward: Afterward }
+
+type Rounds = List<Round> where it.size <= 4
+
+// Each file gives Velocity a number of referrals for 2 March that no other file does. One that's
+// tried again keeps its place in the list, but gets a new turn.
+data Upload { name: Text, referrals: Int, is_bad: Bool, turn: Int = 0, has_failed: Bool = false }
+
+data Model {
+  listed: List<Upload> = [],
+  turns: Int = 0,
+  referrals: Int = 100,  // Velocity's, as recorded for 2 March.
+}
+
+// Returns the place in the list of one of the uploads that have failed, if any has.
+fn Model.failed(self, nth: Nth) -> Int? {
+  places = List.filled_by(@listed.size, i => i).filter(i => @listed[i].has_failed)
+  if places.is_empty() { none } else { places[nth % places.size] }
+}
+
+fn Model.choose(edit self, place: Int) {
+  @turns += 1
+  @listed[place].turn = @turns
+  @listed[place].has_failed = false
+}
+
+// The files that are on their way arrive in order, or else they all fail.
+fn Model.settle(edit self, connection: Connection) {
+  if connection is :down {
+    for edit upload in @listed { upload.has_failed = true }
+  }
+
+  for upload in @listed.filter(it => not it.has_failed).sorted_by(it => it.turn) {
+    if not upload.is_bad { @referrals = upload.referrals }
+  }
+
+  @listed.retain(it => it.has_failed)
+}
+
+fn click_in_list(tab: BrowserTab, place: Int, button: Str) {
+  tab.click(css(".uploads li:nth-child({place + 1}) button", text: button))
+}
+
+fn make_press(press: Press, tab: BrowserTab, edit model: Model) {
+  match press {
+    :choose(name, is_bad) => {
+      upload = Upload { name: "{name.name}.csv", referrals: 200 + model.turns, is_bad }
+      rule = if is_bad { "Rule {upload.referrals}" } else { "Velocity" }
+      choose_file(tab, upload.name, header + rows(rule, 2, 2, upload.referrals, 10))
+      model.listed.push(upload)
+      model.choose(model.listed.size - 1)
+    }
+    :try_again(nth) => if model.failed(nth) is some(place) {
+      click_in_list(tab, place, "Try again")
+      model.choose(place)
+    }
+    :remove(nth) => if model.failed(nth) is some(place) {
+      click_in_list(tab, place, "Remove")
+      _ = model.listed.remove(place)
+    }
+  }
+}
+
+fn expect_same_page(tab: BrowserTab, model: Model) {
+  listed =
+    tab.texts(css(".uploads li")).map(row => (Text(row.cut(' ').0), row.contains("Try again")))
+  expect listed == model.listed.map(it => (it.name, it.has_failed))
+}
+
+fn play_round(round: Round, team: Team, tab: BrowserTab, edit model: Model) {
+  match round.connection {
+    :good => {}
+    :slow => tab.set_network(:late_request(10s), optional: true)
+    :losing_a_reply => tab.set_network(:lost_reply(1), optional: true)
+    :down => tab.set_network(:offline)
+  }
+
+  for press in round.presses {
+    make_press(press, tab, edit model)
+    if round.connection is :good { model.settle(:good) }
+    expect_same_page(tab, model)
+  }
+
+  wait(1m)
+  tab.set_network(:ok)
+  wait(10s)
+  model.settle(round.connection)
+  expect_same_page(tab, model)
+  expect second_of_march(team) == "2 {model.referrals + 90}/20.00"
+  match round.afterward {
+    :stay => {}
+    :correct_by_hand => {
+      change = Edit.of(outcome(model.referrals, 10), outcome(500, 10))
+      _ = team.maya.send(Server.results.correct(march(2), team.velocity, change))
+      model.referrals = 500
+    }
+    :leave_and_return => {
+      tab.click("Plans")
+      tab.click("Results")
+    }
+  }
+}
+
+test "each file is listed at once, and recorded in the order chosen unless it's removed" (
+  first: Presses,
+  rounds: Rounds,
+) {
+  set_time_limit(5m)
+  play(() => {
+    team = team_with_two_plans()
+    tab = team.maya.open_tab("/results")
+    var model = Model {}
+
+    // An outage first gives the later rounds some failures to deal with.
+    for round in [Round { connection: :down, presses: first, afterward: :stay }] + rounds {
+      play_round(round, team, tab, edit model)
+    }
   })
 }
