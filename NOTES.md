@@ -84,6 +84,8 @@ Recording results:
 - A date is written 2027-03-02. A rule is found by its present name, compared as for duplicates, even if it's retired. Spaces around a cell don't count.
 - A figure is written in digits. In a file that commas separate, it may have its thousands marked, as "1,200" in quotes. A row with more cells than the header is bad, since that's how 1,200 looks without them.
 - A row replaces any result for its day and rule, and other results stay. The manager is told how many were added, changed and unchanged.
+- A file is listed as soon as it's chosen, and never waits for one that has failed. Files are recorded in the order chosen, and "Try again" counts as choosing afresh.
+- A failed upload stays listed until it's tried again or removed, even if she visits another screen or chooses the same file. "Remove" records nothing.
 - A bad row, or a second row for one day and rule, refuses the file. She's told how many there are, and the line and one reason for each of the first ten.
 - She can enter, correct or remove one result by hand, or remove a day. Entering one that's already there is refused, and so is correcting or removing what has changed since she saw it.
 - A day is recorded for as long as it has a result. Saving figures that it already has doesn't change who last changed it, or when.

@@ -8,26 +8,33 @@ import ../../src/results { Counts }
 
 type Report = recorded(Counts) | refused(CallError)
 
+// A failed upload is still listed when she comes back to Results, and can be tried again then. So
+// its report can't belong to the view in which it was chosen.
+var reports = List<(Text, Report)>()
+
+// `uploads.send` keeps the files in order. It doesn't return while one is waiting to be tried
+// again, so no file may wait here for another.
+action send(file: File) {
+  overlap if running
+
+  @reports.clear()
+  report = await uploads.send(file, () => await report_on(file)) else return
+  @reports.push((file.name, report))
+}
+
 pub view ResultsUpload() {
-  var reports = List<(Text, Report)>()
-
-  action send(files: List<File>) {
-    queue if running
-
-    @reports.clear()
-    for file in files {
-      report = await uploads.send(file, () => await report_on(file)) else continue
-      @reports.push((file.name, report))
-    }
+  task forget_on_leaving {
+    on_exit(() => @reports.clear())
+    await until false
   }
 
-  <uploads.DropZone class="card stack" on.files={send(value)}>
+  <uploads.DropZone class="card stack" on.files={for file in value { send(file) }}>
     <div class="row">
       <uploads.FileButton
         class="primary"
         accept=".csv,text/csv"
         multiple={false}
-        on.files={send(value)}
+        on.files={for file in value { send(file) }}
       >
         <Icon name={icons.upload}/>
         "Upload a CSV file"
