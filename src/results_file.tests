@@ -2,7 +2,9 @@ import server/scenarios
 import ./in_force { march }
 import ./main { play }
 import ./state { Plan }
-import ./team { header, outcome, recorded, rows, team_with_a_plan, uploading }
+import ./team {
+  header, outcome, recorded, rows, team_with_a_plan, team_with_two_plans, upload, uploading,
+}
 
 // It's 10 March, and a plan has been in force since the year 1970.
 fn context() -> Context {
@@ -86,6 +88,34 @@ test "thousands may be marked, but only where they can't be mistaken" {
   expect refusal_of("{header}2027-03-02,Velocity,1,000,5")[1..]
     == ["Line 2: It has more cells than the header."]
   expect refusal_of("Date;Rule;Referrals;Frauds\n2027-03-02;Velocity;1,200;0").size == 2
+}
+
+test "a row with more cells than the header is refused, even if the extra ones are blank"
+    with scenarios {
+  play(() => {
+    team = team_with_two_plans()
+    file = each(
+      "Date,Rule,Referrals,Frauds,Note\n2027-03-02,Velocity,1,000,5,",
+      "Date,Rule,Frauds,Referrals,Note\n2027-03-02,Velocity,1,1,200,",
+    )
+    expect team.maya.send(uploading(file)) fails e
+      and said(e)[1..] == ["Line 2: It has more cells than the header."]
+    expect recorded(team.ann).last() == "2 190/20.00"
+  })
+}
+
+test "a row may be narrower than the header, and a blank line may be wider" with scenarios {
+  play(() => {
+    team = team_with_two_plans()
+    file = """
+      Date,Rule,Referrals,Frauds,Note
+      2027-03-02,Velocity,"1,000",5,
+      2027-03-03,Velocity,300,10
+      ,,,,,,,,
+      """
+    expect upload(team.maya, file) == (0, 2, 0)
+    expect recorded(team.ann)[5..] == ["3 390/20.00", "2 1090/15.00"]
+  })
 }
 
 test "the header names each column once" {
