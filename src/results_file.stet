@@ -158,6 +158,9 @@ fn header_in(cells: [Text], line: Int) -> Header {
 
 // A row may leave off its last cells, which are then blank.
 fn Header.cells_in(self, row: [Text]) -> Cells {
+  // In a wider row, nothing says which cell is in which column.
+  proved require row.size <= @width
+
   cells = @positions.map(position => Text(unicode.trim(row.get(position) else "")))
   Cells { date: cells[0], rule: cells[1], referrals: cells[2], frauds: cells[3] }
 }

@@ -171,6 +171,43 @@ test "whatever another column holds, and wherever it is, the rows are read as wr
   expect read(writer.take_text(), context()) == entries
 }
 
+table Filler   | cell: Str {
+  empty        | ""
+  spaces       | "  "
+  empty_quotes | "\"\""
+  figure       | "7"
+}
+
+type Fillers = List<Filler> where it.size <= 4
+type Lines = List<(Bool, Fillers)> where it.size <= 8
+type NoteCount = Int where 0 <= it <= 2
+
+// Each line has a result or else four empty cells, and then any number of others.
+test "just the lines that are wider than the header and aren't blank are refused" (
+  note_count: NoteCount,
+  lines: Lines,
+  has_semicolons: Bool,
+) {
+  var file = "Date,Rule,Referrals,Frauds{",Note".repeat(note_count)}\n"
+  var entries = List<Entry>(), faults = List<Text>()
+  for i, (has_result, others) in lines {
+    file += if has_result { "{march(i + 1)},Velocity,9,1" } else { ",,," }
+    file += others.map(it => ",{it.cell}").join("") + "\n"
+    if others.size > note_count and (has_result or others.has(:figure)) {
+      faults.push("Line {i + 2}: It has more cells than the header.")
+    } else if has_result {
+      entries.push(Entry { date: march(i + 1), rule_id: "v", outcome: outcome(9, 1) })
+    }
+  }
+
+  if has_semicolons { file = file.replace(",", ";") }
+  if faults.is_empty() {
+    expect read(file, context()) == entries
+  } else {
+    expect read(file, context()) fails e and said(e)[1..] == faults
+  }
+}
+
 test "any bytes are read or refused" (bytes: List<u8>, has_header: Bool) {
   expect refusal_of(concat([if has_header { header } else { "" }, bytes])).size <= 11
 }
