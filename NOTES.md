@@ -33,6 +33,7 @@ Figures:
 Results:
 - A result counts only toward the setting that was in force all through its day, and a missing result is never averaged as zero.
 - A file is recorded whole or not at all.
+- No row with more cells than its header is recorded.
 - Recording results never changes a rule's figures or an adopted plan.
 - A result is for a day that has ended, and that began with a plan in force. It never has more frauds than referrals.
 - The suggestion, the refit and adoption go by the engineers' figures alone.
@@ -80,9 +81,10 @@ Recording results:
 - Days run from midnight to midnight UTC. A day's plan is the one in force as it began, which includes one adopted on the stroke of midnight.
 - A rule has one result a day at most. Both of its figures are whole numbers from 0 to 1,000,000.
 - A file is CSV in UTF-8, of up to 20,000 rows and 50 MB. Commas or semicolons separate its cells, since Excel writes either.
-- Its header names Date, Rule, Referrals and Frauds once each, in any order and any case. Other columns are ignored, and so is a line with nothing in those four.
+- Its header names Date, Rule, Referrals and Frauds once each, in any order and any case. Other columns are ignored, and so is a line with nothing in those four that's no wider than the header.
 - A date is written 2027-03-02. A rule is found by its present name, compared as for duplicates, even if it's retired. Spaces around a cell don't count.
-- A figure is written in digits. In a file that commas separate, it may have its thousands marked, as "1,200" in quotes. A row with more cells than the header is bad, since that's how 1,200 looks without them.
+- A figure is written in digits. In a file that commas separate, it may have its thousands marked, as "1,200" in quotes.
+- A row with more cells than the header is bad, even if the extra ones are blank, since that's how 1,200 looks without quotes. A line whose cells are all blank is ignored, however many it has.
 - A row replaces any result for its day and rule, and other results stay. The manager is told how many were added, changed and unchanged.
 - A file is listed as soon as it's chosen, and never waits for one that has failed. Files are recorded in the order chosen, and "Try again" counts as choosing afresh.
 - A failed upload stays listed until it's tried again or removed, even if she visits another screen or chooses the same file. "Remove" records nothing.

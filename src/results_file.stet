@@ -111,11 +111,11 @@ fn rows_of(bytes: [u8], separator: csv.Separator) -> List<(Int, Cells, Text?)> {
         rows.push((reader.line, blank, unreadable(kind)))
       }
       :row => if header is some(columns) {
-        cells = columns.cells_in(reader.row)
-        if not is_blank(reader.row[min(columns.width, reader.row.size)..]) {
-          rows.push((reader.line, cells, "It has more cells than the header."))
-        } else if cells != blank {
-          rows.push((reader.line, cells, none))
+        if reader.row.size <= columns.width {
+          cells = columns.cells_in(reader.row)
+          if cells != blank { rows.push((reader.line, cells, none)) }
+        } else if not is_blank(reader.row) {
+          rows.push((reader.line, blank, "It has more cells than the header."))
         }
       } else if not is_blank(reader.row) {
         header = header_in(reader.row, reader.line)
