@@ -97,6 +97,61 @@ test "a file doesn't wait for one that has failed, which is only recorded if it'
   })
 }
 
+// ## Several files
+
+fn fixes(second_rule: Str) -> Text {
+  header + rows("Velocity", 2, 2, 300, 10) + rows(second_rule, 3, 3, 1, 1)
+}
+
+test "a refusal stays beside the next file's counts, until its file is chosen again" {
+  play(() => {
+    team = team_with_two_plans()
+    tab = team.maya.open_tab("/results")
+    tab.set_network(:late_request(3s))
+    choose_file(tab, "fixes.csv", fixes("Velocty"))
+    wait(each(1s, 5s))
+    choose_file(tab, "march-9.csv", header + rows("Travel", 9, 9, 36, 3))
+    wait(1m)
+    expect reports(tab) == [
+      "fixes.csv was refused. Nothing was recorded, since the file has 1 bad row. Line 3: No rule is named “Velocty”.",
+      "march-9.csv: 1 added, 0 changed and 0 unchanged.",
+    ]
+    expect second_of_march(team) == "2 190/20.00"
+
+    choose_file(tab, "fixes.csv", fixes("Velocity"))
+    expect reports(tab) == [
+      "march-9.csv: 1 added, 0 changed and 0 unchanged.",
+      "fixes.csv: 0 added, 2 changed and 0 unchanged.",
+    ]
+  })
+}
+
+test "she's told which of the files that she dropped were canceled, and which it was too late for" {
+  play(() => {
+    team = team_with_two_plans()
+    tab = team.maya.open_tab("/results")
+    names = List.filled_by(5, i => "{i}.csv")
+    for i, name in names {
+      tab.add_file(name, "text/csv", header + rows("Velocity", 2, 2, i, 0))
+    }
+
+    tab.set_network(:late_request(10s))
+    tab.drop_files(css(".drop-zone small.muted"), names.map(name => name[..]))
+
+    // The first has already gone, the second is next, and the last is still waiting for its turn.
+    for name in ["4.csv", "1.csv", "0.csv"] { tab.click(in_row(name, "Cancel")) }
+    wait(1m)
+    expect reports(tab).sorted() == [
+      "0.csv: 0 added, 1 changed and 0 unchanged.",
+      "1.csv was canceled, and wasn't recorded.",
+      "2.csv: 0 added, 1 changed and 0 unchanged.",
+      "3.csv: 0 added, 1 changed and 0 unchanged.",
+      "4.csv was canceled, and wasn't recorded.",
+    ]
+    expect second_of_march(team) == "2 93/10.00"
+  })
+}
+
 // ## Against a plain model
 
 type Name = a | b | c
