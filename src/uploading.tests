@@ -157,7 +157,7 @@ test "she's told which of the files that she dropped were canceled, and which it
 type Name = a | b | c
 type Nth = Int where 0 <= it <= 2
 type Connection = good | slow | losing_a_reply | down
-type Press = choose(Name, is_bad: Bool) | try_again(Nth) | remove(Nth)
+type Press = choose(Name, is_bad: Bool) | try_again(Nth) | remove(Nth) | dismiss(Nth)
 type Presses = List<Press> where it.size <= 5
 type Afterward = stay | correct_by_hand | leave_and_return
 
@@ -172,6 +172,7 @@ data Upload { name: Text, referrals: Int, is_bad: Bool, turn: Int = 0, has_faile
 
 data Model {
   listed: List<Upload> = [],
+  reported: List<Upload> = [],
   turns: Int = 0,
   referrals: Int = 100,  // Velocity's, as recorded for 2 March.
 }
@@ -186,6 +187,8 @@ fn Model.choose(edit self, place: Int) {
   @turns += 1
   @listed[place].turn = @turns
   @listed[place].has_failed = false
+  name = copy @listed[place].name
+  @reported.retain(it => it.name != name)
 }
 
 // The files that are on their way arrive in order, or else they all fail.
@@ -196,6 +199,7 @@ fn Model.settle(edit self, connection: Connection) {
 
   for upload in @listed.filter(it => not it.has_failed).sorted_by(it => it.turn) {
     if not upload.is_bad { @referrals = upload.referrals }
+    @reported.push(upload)
   }
 
   @listed.retain(it => it.has_failed)
@@ -222,13 +226,24 @@ fn make_press(press: Press, tab: BrowserTab, edit model: Model) {
       click_in_list(tab, place, "Remove")
       _ = model.listed.remove(place)
     }
+    :dismiss(nth) => if not model.reported.is_empty() {
+      place = nth % model.reported.size
+      tab.click(css(".reports > :nth-child({place + 1}) button"))
+      _ = model.reported.remove(place)
+    }
   }
+}
+
+fn Upload.report(self) -> Text {
+  if not @is_bad { return "{@name}: 0 added, 1 changed and 0 unchanged." }
+  "{@name} was refused. Nothing was recorded, since the file has 1 bad row. Line 2: No rule is named “Rule {@referrals}”."
 }
 
 fn expect_same_page(tab: BrowserTab, model: Model) {
   listed =
     tab.texts(css(".uploads li")).map(row => (Text(row.cut(' ').0), row.contains("Try again")))
   expect listed == model.listed.map(it => (it.name, it.has_failed))
+  expect reports(tab) == model.reported.map(it => it.report())
 }
 
 fn play_round(round: Round, team: Team, tab: BrowserTab, edit model: Model) {
@@ -261,11 +276,12 @@ fn play_round(round: Round, team: Team, tab: BrowserTab, edit model: Model) {
     :leave_and_return => {
       tab.click("Plans")
       tab.click("Results")
+      model.reported.clear()
     }
   }
 }
 
-test "each file is listed at once, and recorded in the order chosen unless it's removed" (
+test "each file is listed at once, and is recorded and reported in order unless it's removed" (
   first: Presses,
   rounds: Rounds,
 ) {
