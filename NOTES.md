@@ -34,6 +34,7 @@ Results:
 - A result counts only toward the setting that was in force all through its day, and a missing result is never averaged as zero.
 - A file is recorded whole or not at all.
 - No row with more cells than its header is recorded.
+- While a manager stays on Results, she's told what became of every file that she chooses, and none is held back unseen.
 - Recording results never changes a rule's figures or an adopted plan.
 - A result is for a day that has ended, and that began with a plan in force. It never has more frauds than referrals.
 - The suggestion, the refit and adoption go by the engineers' figures alone.
@@ -88,6 +89,7 @@ Recording results:
 - A row replaces any result for its day and rule, and other results stay. The manager is told how many were added, changed and unchanged.
 - A file is listed as soon as it's chosen, and never waits for one that has failed. Files are recorded in the order chosen, and "Try again" counts as choosing afresh.
 - A failed upload stays listed until it's tried again or removed, even if she visits another screen or chooses the same file. "Remove" records nothing.
+- Each file's outcome is shown under its name, whether it was recorded, refused or canceled. That stays until she dismisses it, chooses a file of that name again, or leaves Results, even for a day's page.
 - A bad row, or a second row for one day and rule, refuses the file. She's told how many there are, and the line and one reason for each of the first ten.
 - She can enter, correct or remove one result by hand, or remove a day. Entering one that's already there is refused, and so is correcting or removing what has changed since she saw it.
 - A day is recorded for as long as it has a result. Saving figures that it already has doesn't change who last changed it, or when.

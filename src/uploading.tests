@@ -27,6 +27,7 @@ test "a manager is told what became of each file, even if the reply is lost" {
       "Line 24: It has more frauds (6) than referrals (5).",
     ]
 
+    tab.click("Dismiss bad.csv")
     tab.set_network(:lost_reply(1))
     choose_file(tab, "week.csv", the_week())
     wait(20s)
@@ -34,7 +35,10 @@ test "a manager is told what became of each file, even if the reply is lost" {
     expect tab.count(css("tbody tr")) == 7
 
     choose_file(tab, "late.csv", header + rows("Travel", 2, 3, 36, 3) + rows("Travel", 4, 4, 36, 4))
-    expect tab.texts(css(".report")) == ["late.csv: 0 added, 1 changed and 2 unchanged."]
+    expect tab.texts(css(".report")) == [
+      "week.csv: 21 added, 0 changed and 0 unchanged.",
+      "late.csv: 0 added, 1 changed and 2 unchanged.",
+    ]
   })
 }
 

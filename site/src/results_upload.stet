@@ -1,4 +1,4 @@
-// Where a manager uploads a file of results, and is told what became of it.
+// Where a manager uploads files of results, and is told what became of each.
 import browser
 import calls { CallError }
 import icons { Icon }
@@ -6,20 +6,39 @@ import locale
 import uploads
 import ../../src/results { Counts }
 
-type Report = recorded(Counts) | refused(CallError)
+type Fate = recorded(Counts) | refused(CallError) | canceled
+data Report { key number: Int, name: Text, fate: Fate }
 
 // A failed upload is still listed when she comes back to Results, and can be tried again then. So
 // its report can't belong to the view in which it was chosen.
-var reports = List<(Text, Report)>()
+var reports = List<Report>()
+var last_number = 0
 
 // `uploads.send` keeps the files in order. It doesn't return while one is waiting to be tried
 // again, so no file may wait here for another.
 action send(file: File) {
   overlap if running
 
-  @reports.clear()
-  report = await uploads.send(file, () => await report_on(file)) else return
-  @reports.push((file.name, report))
+  var was_tried = false
+  fate = await uploads.send(file, () => {
+    was_tried = true
+    await fate_of(file)
+  })
+
+  // It failed, and the list of uploads has told her so.
+  if fate is none and was_tried { return }
+  @last_number += 1
+  @reports.push(Report { number: @last_number, name: file.name, fate: fate else :canceled })
+}
+
+// The list of uploads has room for one message, and a refused file may have ten more.
+fn fate_of(file: File) -> Fate {
+  counts = await Server.results.upload(file) catch e {
+    if e.kind is not :invalid { fail e }
+    return if e.code == "write_canceled" { :canceled } else { :refused(e) }
+  }
+
+  :recorded(counts)
 }
 
 pub view ResultsUpload() {
@@ -45,33 +64,46 @@ pub view ResultsUpload() {
       </small>
     </div>
     <uploads.UploadList/>
-    for i, (name, report) in @reports key i { <ReportNotice name={name} report={report}/> }
+    for entry in uploads.queue if entry.stage is not :failed(_, _) { <OnItsWay name={entry.name}/> }
+    <div class="reports stack">
+      for report in @reports { <ReportNotice report={report}/> }
+    </div>
   </uploads.DropZone>
 }
 
-// The list of uploads has room for one message, and a refused file may have ten more.
-fn report_on(file: File) -> Report {
-  counts = await Server.results.upload(file) catch e {
-    if e.kind is :invalid { return :refused(e) }
-    fail e
-  }
-
-  :recorded(counts)
+// This appears when a file is chosen, and also on "Try again", for which the list has no event.
+view OnItsWay(name: Str) {
+  task forget_earlier_reports { @reports.retain(report => report.name != name) }
 }
 
-view ReportNotice(name: Str, report: Report) {
-  match report {
-    :recorded(counts) => <p class="alert success report" role="status">
-      "{name}: {locale.number(counts.added)} added, {locale.number(counts.changed)} changed and {locale.number(counts.unchanged)} unchanged."
-    </p>
-    :refused(error) => <div class="alert danger report" role="alert">
-      <div>
-        <strong>"{name} was refused."</strong>
-        <p>{error.message}</p>
-        <ul>
-          for i, fault in (error.others else []) key i { <li>{fault.message}</li> }
-        </ul>
-      </div>
+view ReportNotice(report: Report) {
+  <div
+    class="alert report"
+    class.success={report.fate is :recorded(_)}
+    class.danger={report.fate is :refused(_)}
+    role={if report.fate is :refused(_) { "alert" } else { "status" }}
+  >
+    <div>
+      match report.fate {
+        :recorded(
+          counts
+        ) => "{report.name}: {locale.number(counts.added)} added, {locale.number(counts.changed)} changed and {locale.number(counts.unchanged)} unchanged."
+        :canceled => "{report.name} was canceled, and wasn't recorded."
+        :refused(error) => {
+          <strong>"{report.name} was refused."</strong>
+          <p>{error.message}</p>
+          <ul>
+            for i, fault in (error.others else []) key i { <li>{fault.message}</li> }
+          </ul>
+        }
+      }
     </div>
-  }
+    <button
+      class="ghost icon small"
+      aria-label="Dismiss {report.name}"
+      on.click={@reports.retain(other => other.number != report.number)}
+    >
+      <Icon name={icons.x}/>
+    </button>
+  </div>
 }
