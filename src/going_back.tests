@@ -9,6 +9,7 @@ import ./in_force { march }
 import ./main { play }
 import ./measuring { measured }
 import ./plans { ShownPlan }
+import ./results
 import ./rules
 import ./sheet { planned_names }
 import ./team {
@@ -327,5 +328,49 @@ test "the confirmation says what stands in the way" with test_tabs {
         "Velocity is held at “High”. Release it on the sheet first.",
         "Travel no longer has “Far”. Its engineer can add it back.",
       ]
+  })
+}
+
+// ## Measured figures
+
+fn totals_in(tab: BrowserTab) -> List<Text> { tab.texts(css("dialog hgroup p, dialog .alert")) }
+
+test "the confirmation warns of an excess by measured figures, which doesn't stop her"
+    with test_tabs {
+  play(() => {
+    team = team_with_two_plans()
+    tab = confirmation(team.maya, 1)
+    expect totals_in(tab) == [
+      "Its settings would be adopted as plan 3. By today's figures, that uses 180 of 300 daily reviews, and should catch 21.5 frauds.",
+      "By measured figures, it sends 208 referrals a day and catches 21.71 frauds.",
+    ]
+
+    tab.click("Cancel")
+    set_capacity(team.maya, 200)
+    tab.click(button)
+    expect totals_in(tab) == [
+      "Its settings would be adopted as plan 3. By today's figures, that uses 180 of 200 daily reviews, and should catch 21.5 frauds.",
+      "By measured figures, it sends 208 referrals a day and catches 21.71 frauds. That's 8 over capacity.",
+    ]
+
+    tab.click("Go back")
+    expect tab.address() == "/plans/3" and adopted(team.ann, 3) == first_plan
+
+    // Near has no measured figures, so it counts at Bo's.
+    set_capacity(team.maya, 270)
+    expect totals_in(confirmation(team.maya, 2)) == [
+      "Its settings would be adopted as plan 4. By today's figures, that uses 260 of 270 daily reviews, and should catch 25.75 frauds.",
+      "By measured figures, it sends 282 referrals a day and catches 25.96 frauds. That's 12 over capacity.",
+    ]
+  })
+}
+
+test "the confirmation has no measured totals if none of its settings is measured" with test_tabs {
+  play(() => {
+    team = team_with_two_plans()
+    team.maya.send(Server.results.remove_day(Seen.of(team.maya.send(Server.days.one(march(2))))))
+    expect totals_in(confirmation(team.maya, 1)) == [
+      "Its settings would be adopted as plan 3. By today's figures, that uses 180 of 300 daily reviews, and should catch 21.5 frauds.",
+    ]
   })
 }
