@@ -13,8 +13,9 @@ import ./results
 import ./rules
 import ./sheet { planned_names }
 import ./team {
-  Team, add_pilot, adopt_draft, adopting, change_settings, enter, go_back, going_back_to, manager,
-  rename, retire, set_capacity, skip_to, team_with_two_plans, velocity,
+  Team, add_pilot, adopt_draft, adopting, change_settings, enter, go_back, going_back_to, header,
+  manager, remove_result, rows, upload, rename, retire, set_capacity, skip_to, team_with_two_plans,
+  velocity,
 }
 
 with scenarios
@@ -372,5 +373,53 @@ test "the confirmation has no measured totals if none of its settings is measure
     expect totals_in(confirmation(team.maya, 1)) == [
       "Its settings would be adopted as plan 3. By today's figures, that uses 180 of 300 daily reviews, and should catch 21.5 frauds.",
     ]
+  })
+}
+
+type Spare = Int where 0 <= it <= 40
+type Since = lost_result | new_results | new_figures | new_rule | retirement
+
+// All that a dialog says of its plan's totals, and each warning that it gives.
+fn figures_in(tab: BrowserTab) -> (Text, List<Text>) {
+  heading = tab.texts(css("dialog hgroup p")).join("")
+  totals = heading.cut_text(" uses ").1 else panic("it gives no totals")
+  (Text(totals.cut_text(" frauds.").0), tab.texts(css("dialog .alert")))
+}
+
+test "going back shows the same totals and warning as adopting those settings would" (
+  to_second: Bool,
+  since: Set<Since>,
+  spare: Spare,
+) with test_tabs {
+  set_time_limit(5m)
+  play(() => {
+    team = team_with_two_plans()
+    skip_to(march(20))
+    set_capacity(team.maya, 1_000)
+    adopt_draft(team.maya)
+    for change in since {
+      match change {
+        :lost_result => remove_result(team.maya, 6, team.velocity)
+        :new_results => _ = upload(team.maya, header + rows("Travel", 11, 17, 125, 6))
+        :new_figures => change_settings(team.bo, team.gift_cards, [setting(3, "All", 45, 7.25)])
+        :new_rule => _ = add_pilot(team.bo)
+        :retirement => retire(team.bo, team.travel)
+      }
+    }
+
+    number = if to_second { 2 } else { 1 }
+    lines = team.maya.send(Server.going_back.review(number)).proposal.lines
+    set_capacity(team.maya, lines.sum(line => Int(line.setting.referrals)) + spare)
+    tab = confirmation(team.maya, number)
+    going_back = figures_in(tab)
+    tab.click("Cancel")
+
+    for line in lines {
+      team.maya.send(Server.sheet.choose(line.rule_id, line.setting.id))
+    }
+
+    tab.click("Sheet")
+    tab.click("Review and adopt")
+    expect going_back == figures_in(tab)
   })
 }
