@@ -22,6 +22,7 @@ Plans:
 - Going back to an earlier plan is an adoption, so all of these rules hold for it, and its confirmation is its review.
 - A plan that's marked "Back to plan N" has plan N's setting for every rule that the two share.
 - Going back adds exactly one plan, or changes nothing at all. So it leaves the capacity and the holds alone.
+- Going back shows the same totals and warning as adopting those settings from the sheet would.
 - The suggestion never goes over capacity if any plan could fit.
 - A setting that a manager holds is never overruled. With "Refit the other rules" on, the draft fits if any plan with the held settings would.
 - While a rule keeps a setting's name, no edit moves a hold, or the plan in force's count, from it to another setting.
@@ -75,7 +76,8 @@ Going back:
 - A manager or an admin can go back to any plan but the one in force. The new plan has that plan's settings with today's figures and names, and today's capacity.
 - A rule that has since been retired is left out. One that the earlier plan doesn't have is at its held setting, or else at its lightest, and the confirmation names it.
 - It's refused if one of the earlier plan's settings has been removed, if a rule is held at another setting, or for any reason that would stop the draft, such as being over capacity. The confirmation says why, and names each rule that's held or has lost its setting.
-- The confirmation shows things as they were when it was opened. If a plan has been adopted since, or the capacity or anything in the new plan has changed, she's told, and has to open it again.
+- The confirmation gives the new plan's measured totals and their warning, as the draft's review does. They don't stop her going back.
+- The confirmation shows things as they were when it was opened. If a plan has been adopted since, or the capacity or anything in the new plan has changed, she's told, and has to open it again. A change to results doesn't count as one.
 - The mark names the plan that she chose, even if that one went back to another.
 
 Recording results:

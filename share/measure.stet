@@ -1,5 +1,5 @@
 // A setting's measured figures, which are the averages of what it really sent and caught.
-import ./figures { Frauds, FraudsCaught, Outcome, Referrals, Setting }
+import ./figures { Frauds, FraudsCaught, Outcome, Referrals, Setting, Totals }
 
 pub const fewest_days = 7
 pub const most_days = 28
@@ -40,6 +40,13 @@ pub fn measured_for(setting: Setting, all: [Measured]) -> Measured? {
 // The setting with these figures in place of its engineer's.
 pub fn Measured.applied_to(self, setting: Setting) -> Setting {
   Setting { ..setting, referrals: @referrals, frauds: @frauds }
+}
+
+// Adds up a plan's settings by their measured figures, unless none has any. One that has none
+// counts by its engineer's.
+pub fn measured_totals(settings: [(Setting, Measured?)]) -> Totals? {
+  if settings.all(it => it.1 is none) { return none }
+  Totals(settings.map(((setting, mean)) => mean?.applied_to(setting) else setting))
 }
 
 pub fn Measured.is_off_estimate(self, setting: Setting) -> Bool {

@@ -2,19 +2,31 @@
 // the same rules as any other, so it's made from today's rules and figures.
 import calls { Seen }
 import server/backend { Staff, Tx, User }
-import ../share/figures { Note, Setting }
+import ../share/figures { Note, Setting, Totals }
 import ../share/plan { Line, setting_for }
 import ./access { ActiveRule }
 import ./account
 import ./adjusting { find }
 import ./adoption { Proposal }
+import ./measuring
 import ./state { State }
 import ./suggestion { lightest }
 
 // What the confirmation shows. While there are conflicts, the proposal can't be adopted.
-pub data Review { proposal: Proposal, in_force: List<Line>, conflicts: List<Text>, obstacle: Text? }
+pub data Review {
+  proposal: Proposal,
+  in_force: List<Line>,
+  conflicts: List<Text>,
+  obstacle: Text?,
+  measured_totals: Totals?,  // The proposal's, if any of its settings has measured figures.
+}
 
 export query review(staff: Staff, db: State, number: Int) -> Review {
+  // Its measured totals are those that the sheet would give for the same settings.
+  claim if succeeds {
+    result.measured_totals == measuring.of_plan(db, User.of_staff(staff), result.proposal.lines)
+  }
+
   user = User.of_staff(staff)
   review_of(db, user, earlier_lines(db, user, number))
 }
@@ -121,6 +133,7 @@ fn review_of(db: State, user: User, earlier: [Line]) -> Review {
   in_force = access.plan_in_force(db, user)
   Review {
     obstacle: adoption.obstacle(proposal, in_force),
+    measured_totals: measuring.of_plan(db, user, proposal.lines),
     proposal,
     in_force: in_force?.lines else [],
     conflicts: active.filter_map(rule => conflict(rule, earlier, db.choices.get(rule.id))),

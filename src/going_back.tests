@@ -199,6 +199,7 @@ test "a manager goes back once, even if the reply is lost, and the sheet stays a
     expect tab.texts(css("dialog li")) == ["Travel Was “Near” Far 30 referrals, 3.0 frauds"]
     expect tab.texts(css("dialog p")) == [
       "Its settings would be adopted as plan 3. By today's figures, that uses 180 of 300 daily reviews, and should catch 21.5 frauds.",
+      "By measured figures, it sends 208 referrals a day and catches 21.71 frauds.",
     ]
 
     tab.type("Note for the team (optional)", "Queue too long")

@@ -2,8 +2,9 @@
 // fall behind a correction.
 import time { Date }
 import server/backend { User }
-import ../share/figures { Outcome, Setting }
-import ../share/measure { Measured, average, most_days }
+import ../share/figures { Outcome, Setting, Totals }
+import ../share/measure { Measured, average, measured_for, measured_totals, most_days }
+import ../share/plan { Line }
 import ./access
 import ./state { State }
 
@@ -12,8 +13,18 @@ export query of_rule(user: User, db: State, id: Text) -> List<Measured> {
   of_settings(db, user, id, access.open(user, row).details.settings)
 }
 
+pub fn of_plan(db: State, user: User, lines: [Line]) -> Totals? {
+  measured_totals(
+    lines.map(line => (line.setting, of_setting(db, user, line.rule_id, line.setting.id)))
+  )
+}
+
 // Leaves out the settings that have too few results.
 pub fn of_settings(db: State, user: User, rule_id: Str, settings: [Setting]) -> List<Measured> {
+  claim every setting in settings {
+    measured_for(setting, result) == of_setting(db, user, rule_id, setting.id)
+  }
+
   settings.filter_map(setting => of_setting(db, user, rule_id, setting.id))
 }
 

@@ -10,6 +10,7 @@ import ../share/plan { Line }
 import ./account { signed_in }
 import ./days
 import ./drift { Difference }
+import ./going_back
 import ./handover { Ownership }
 import ./in_force { march }
 import ./main { play }
@@ -227,6 +228,12 @@ fn Model.measured(self, rule_id: Str, setting: Setting) -> (Setting, Int)? {
   while whole * count < referrals { whole += 1 }
   mean = Frauds.units(100 * frauds).div(count, :half_up)
   (Setting { ..setting, referrals: whole, frauds: mean }, count)
+}
+
+fn Model.measured_totals(self, lines: [Line]) -> Totals? {
+  counted = lines.map(line => @measured(line.rule_id, line.setting)?.0 else line.setting)
+  is_measured = lines.any(line => @measured(line.rule_id, line.setting) is not none)
+  if is_measured { Totals(counted) } else { none }
 }
 
 // ## Acting on both
@@ -508,10 +515,15 @@ fn expect_same_measures(client: TestClient, model: Model) {
       == found.map(((it, count)) => (it.id, it.referrals, it.frauds, count))
   }
 
-  draft = model.draft()
-  counted = draft.map(line => model.measured(line.rule_id, line.setting)?.0 else line.setting)
-  is_measured = draft.any(line => model.measured(line.rule_id, line.setting) is not none)
-  expect shown.measured_totals == if is_measured { some(Totals(counted)) } else { none }
+  expect shown.measured_totals == model.measured_totals(model.draft())
+}
+
+fn expect_same_confirmations(maya: TestClient, model: Model) {
+  for number in 1..model.plans.size {
+    lines = model.going_back(number) else continue
+    shown = maya.send(Server.going_back.review(number))
+    expect (shown.proposal.lines, shown.measured_totals) == (lines, model.measured_totals(lines))
+  }
 }
 
 fn expect_agreement(drawn: (Drawn, Drawn, Drawn), capacity: Capacity, actions: [Action]) {
@@ -546,6 +558,7 @@ fn expect_agreement(drawn: (Drawn, Drawn, Drawn), capacity: Capacity, actions: [
       expect_same_drift(reader, model)
       expect_same_days(reader, model)
       expect_same_measures(reader, model)
+      expect_same_confirmations(people.maya, model)
     }
   })
 }

@@ -3,7 +3,7 @@
 import calls { Edit }
 import server/backend { Staff, User }
 import ../share/figures { Referrals, Setting, Settings, Totals }
-import ../share/measure { Measured, measured_for }
+import ../share/measure { Measured, measured_for, measured_totals }
 import ../share/plan { Line, setting_for, settings_of }
 import ./access
 import ./account
@@ -63,6 +63,11 @@ export query show(user: User, db: State) -> Sheet {
     }
   }
 
+  // Its measured totals are those that going back to the same settings would give.
+  claim if succeeds {
+    result.measured_totals == measuring.of_plan(db, user, result.proposal.lines)
+  }
+
   active = access.active_rules(db, user)
   suggestion = suggest(active.map(rule => rule.details.settings), db.capacity else 0)
   proposal = adoption.propose(db, user)
@@ -81,26 +86,25 @@ export query show(user: User, db: State) -> Sheet {
     measured: measuring.of_settings(db, user, active[i].id, active[i].details.settings),
   })
 
+  measures = rules.map(rule => (rule.planned, measured_for(rule.planned, rule.measured)))
+  prove every i, line in proposal.lines {
+    measures[i] == (line.setting, measuring.of_setting(db, user, line.rule_id, line.setting.id))
+  }
+
+  prove measures == proposal.lines.map(
+    line => (line.setting, measuring.of_setting(db, user, line.rule_id, line.setting.id))
+  )
+
   Sheet {
     capacity: db.capacity,
     refits: db.refits,
-    measured_totals: measured_totals(rules),
+    measured_totals: measured_totals(measures),
     rules,
     held_ids: db.choices.all().keys(),
     obstacle: adoption.obstacle(proposal, in_force),
     proposal,
     in_force: lines_in_force,
   }
-}
-
-// A setting that has no measured figures counts by its engineer's.
-fn measured_totals(rules: [SheetRule]) -> Totals? {
-  if rules.all(rule => measured_for(rule.planned, rule.measured) is none) { return none }
-  Totals(
-    rules.map(
-      rule => measured_for(rule.planned, rule.measured)?.applied_to(rule.planned) else rule.planned
-    )
-  )
 }
 
 fn reason_for(planned: Setting, suggested: Setting, choice: Int?) -> Reason {

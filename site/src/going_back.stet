@@ -10,6 +10,7 @@ import ../../share/plan { Line, dropped, settings_of }
 import ../../src/going_back { Review }
 import ../../src/plans { ShownPlan }
 import ./adopt_button { Changes }
+import ./measured_figures { MeasuredTotals }
 import ./words
 
 pub view BackTo(number: Int) {
@@ -66,6 +67,9 @@ view Preview(earlier: ShownPlan, review: Review) {
     </p>
   </hgroup>
   if review.obstacle is some(reason) { <p class="alert danger">{reason}</p> }
+  if review.measured_totals is some(measured) {
+    <MeasuredTotals totals={measured} capacity={@proposal.capacity}/>
+  }
   <Changes lines={@proposal.lines} in_force={review.in_force}/>
   if not @added.is_empty() {
     <p class="muted">
