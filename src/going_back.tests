@@ -1,7 +1,9 @@
 import tasks
 import test_tabs { BrowserTab, css }
+import server/backend { fake_user }
+import server/private_rows { Private }
 import server/scenarios { TestClient, kill, start, wait }
-import ../share/figures { RuleDetails, setting }
+import ../share/figures { RuleDetails, Settings, setting }
 import ./account { signed_in }
 import ./adoption { adopted }
 import ./days
@@ -12,6 +14,7 @@ import ./plans { ShownPlan }
 import ./results
 import ./rules
 import ./sheet { planned_names }
+import ./state { Plan, Rule }
 import ./team {
   Team, add_pilot, adopt_draft, adopting, change_settings, enter, go_back, going_back_to, header,
   manager, remove_result, rows, upload, rename, retire, set_capacity, skip_to, team_with_two_plans,
@@ -331,6 +334,62 @@ test "the confirmation says what stands in the way" with test_tabs {
         "Travel no longer has “Far”. Its engineer can add it back.",
       ]
   })
+}
+
+// ## A setting that has gone
+
+test "the confirmation gives the name that brings back a setting that was renamed and removed"
+    with test_tabs {
+  play(() => {
+    team = team_with_two_plans()
+    (near, far) = (setting(2, "Near", 110, 7.25), setting(3, "Far", 30, 3))
+    change_settings(team.bo, team.travel, [near, setting(1, "Abroad", 30, 3)])
+    for settings in [Settings([near]), Settings([near, far])] {
+      change_settings(team.bo, team.travel, settings)
+      tab = confirmation(team.maya, 1)
+      expect tab.is_disabled("Go back")
+        and tab.texts(css("dialog li")) == [
+          "Travel no longer has “Far”, which was last named “Abroad”. Adding “Abroad” brings it back.",
+        ]
+    }
+
+    change_settings(team.bo, team.travel, [near, far, setting(4, "Abroad", 30, 3)])
+    tab = confirmation(team.maya, 1)
+    tab.click("Go back")
+    expect adopted(team.ann, 3) == ["Velocity Mid 90", "Travel Abroad 30", "Gift cards All 60"]
+    expect tab.texts(css("dd")) == ["300", "180", "120 to spare", "21.5", "−4.25 vs. plan 2"]
+  })
+}
+
+// Plan 1 has this setting of Velocity, and plan 2 is in force. A setting that Velocity doesn't have
+// is as it would be in older data, where it isn't in `Rule.removed`.
+fn state_that_adopted(chosen: Setting) -> State {
+  var db = State { capacity: 500 }
+  db.rules.put("v", Private("ann", Rule { details: velocity(), updated_at: Moment.epoch() }))
+  for i, adopted_setting in [chosen, setting(1, "Low", 40, 6)] {
+    line = Line { rule_id: "v", rule_name: "Velocity", engineer: "Ann", setting: adopted_setting }
+    plan = Plan {
+      capacity: 200,
+      lines: [line],
+      note: "",
+      adopted_by: "Maya",
+      adopted_at: Moment.epoch(),
+    }
+
+    db.plans.put(i + 1, Private("maya", plan))
+  }
+
+  db
+}
+
+fn conflicts_in(db: State) -> List<Text> {
+  maya = fake_user("maya")
+  review_of(db, maya, earlier_lines(db, maya, 1)).conflicts
+}
+
+test "a setting that went before the app kept track can't be brought back" {
+  expect conflicts_in(state_that_adopted(setting(4, "Max", 200, 14)))
+    == ["Velocity no longer has “Max”, and it can't be brought back."]
 }
 
 // ## Measured figures
