@@ -1,7 +1,9 @@
+import calls { Edit }
 import tasks
 import test_tabs { BrowserTab, css }
 import server/backend { fake_user }
 import server/private_rows { Private }
+import server/saved_state
 import server/scenarios { TestClient, kill, start, wait }
 import ../share/figures { RuleDetails, Settings, setting }
 import ./account { signed_in }
@@ -390,6 +392,46 @@ fn conflicts_in(db: State) -> List<Text> {
 test "a setting that went before the app kept track can't be brought back" {
   expect conflicts_in(state_that_adopted(setting(4, "Max", 200, 14)))
     == ["Velocity no longer has “Max”, and it can't be brought back."]
+}
+
+const names: List<Text> = ["Low", "Mid", "High", "Max", "MID", "Other"]
+
+type RowId = Int where 1 <= it <= 4
+type NameIndex = Int where 0 <= it <= 5
+type Form = List<(RowId, NameIndex)> where 1 <= it.size <= 3
+type Forms = List<Form> where it.size <= 6
+
+// Returns none if a form couldn't send these rows.
+fn after_saving(db: State, rows: List<Setting>) -> State? {
+  (ann, settings) = (fake_user("ann"), try Settings.of(rows))
+  var after = copy db, tx = saved_state.fake_tx("ann", Moment.epoch())
+  was = rules.one(ann, db, "v").details
+  _ = rules.update(ann, edit after, edit tx, "v", Edit.of(was, RuleDetails { ..was, settings }))
+  after
+}
+
+fn is_mended_by_adding(db: State, name: Str) -> Bool {
+  rows = rules.one(fake_user("ann"), db, "v").details.settings + [setting(99, name, 1, 0)]
+  after_saving(db, rows) is some(after) and conflicts_in(after).is_empty()
+}
+
+test "after any edits, adding the name that a refusal gives works, or it says that none would" (
+  is_unrecorded: Bool,
+  forms: Forms,
+) {
+  chosen = if is_unrecorded { setting(4, "Max", 200, 14) } else { setting(2, "Mid", 90, 11) }
+  var db = state_that_adopted(chosen)
+  for form in forms {
+    db = after_saving(db, form.map(((id, name)) => setting(id, names[name], 1, 0))) else continue
+    advice = conflicts_in(db).first() else continue
+    expect advice.starts_with("Velocity no longer has “{chosen.name}”")
+    if advice.ends_with("it can't be brought back.") {
+      expect not names.any(name => is_mended_by_adding(db, name))
+    } else {
+      last_quoted = advice.split_text("“").list().last()?.cut_text("”").0 else panic("it names one")
+      expect is_mended_by_adding(db, last_quoted)
+    }
+  }
 }
 
 // ## Measured figures
