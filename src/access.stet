@@ -9,7 +9,7 @@ import ../share/figures { Outcome, RuleDetails }
 import ../share/plan { Line }
 import ./in_force { History }
 import ./roles { Role }
-import ./state { Plan, Rule, State }
+import ./state { Plan, RemovedSetting, Rule, State }
 
 // The whole team may read every row. Taking a User is what keeps visitors out, since only a
 // signed-in call has one.
@@ -42,7 +42,7 @@ pub fn rule(db: State, id: Str) -> Private<Rule> {
   db.rules.get(id) else fail calls.not_found("There's no such rule.")
 }
 
-pub data ActiveRule { id: Text, owner_id: Text, details: RuleDetails }
+pub data ActiveRule { id: Text, owner_id: Text, details: RuleDetails, removed: List<RemovedSetting> }
 
 // The rules that a new plan has to cover, with the oldest first.
 pub fn active_rules(db: State, user: User) -> List<ActiveRule> {
@@ -63,7 +63,8 @@ pub fn active_rules(db: State, user: User) -> List<ActiveRule> {
     .filter(id => db.rules.get(id) is some(row) and not open(user, row).is_retired)
   ids.map(id => {
     row = db.rules.get(id) else panic("that's one of the table's keys")
-    ActiveRule { id, owner_id: row.owner, details: open(user, row).details }
+    Rule { details, removed, .. } = open(user, row)
+    ActiveRule { id, owner_id: row.owner, details, removed }
   })
 }
 

@@ -150,13 +150,20 @@ fn setting_of(rule: ActiveRule, earlier: [Line], held_id: Int?) -> Setting {
 // Returns why a rule can't have the earlier plan's setting, or none if it can.
 fn conflict(rule: ActiveRule, earlier: [Line], held_id: Int?) -> Text? {
   was = try setting_for(earlier, rule.id)
-  if find(rule.details.settings, was.id) is none {
-    return "{rule.details.name} no longer has “{was.name}”. Its engineer can add it back."
-  }
+  if find(rule.details.settings, was.id) is none { return lost_setting(rule, was) }
 
   held = try find(rule.details.settings, held_id)
   if held.id == was.id { return none }
   "{rule.details.name} is held at “{held.name}”. Release it on the sheet first."
+}
+
+// Only the name that a removed setting last had brings it back (src/setting_ids.stet).
+fn lost_setting(rule: ActiveRule, was: Setting) -> Text {
+  loss = "{rule.details.name} no longer has “{was.name}”"
+  last_name = rule.removed.first_where(it => it.id == was.id)?.name
+    else return "{loss}, and it can't be brought back."
+  if last_name == was.name { return "{loss}. Its engineer can add it back." }
+  "{loss}, which was last named “{last_name}”. Adding “{last_name}” brings it back."
 }
 
 // ## What the claims mean
