@@ -1,8 +1,7 @@
 # Notes
 
 ## Open questions
-- Should going back to a plan release the holds that disagree with it? For now it's refused until the manager releases them, since a hold is never overruled.
-- What should going back do with a rule that the earlier plan doesn't have? For now it's at its lightest unless it's held, which is nearest to that plan's workload. It could instead keep the setting that's in force.
+There are none.
 
 ## Rules that always hold
 Who may see and do what:
@@ -75,7 +74,7 @@ Results:
 Going back:
 - A manager or an admin can go back to any plan but the one in force. The new plan has that plan's settings with today's figures and names, and today's capacity.
 - A rule that has since been retired is left out. One that the earlier plan doesn't have is at its held setting, or else at its lightest, and the confirmation names it.
-- It's refused if one of the earlier plan's settings has been removed, if a rule is held at another setting, or for any reason that would stop the draft, such as being over capacity. The confirmation says why, and names each rule that's held or has lost its setting.
+- It's refused if one of the earlier plan's settings has been removed, while a rule is held at another setting, or for any reason that would stop the draft, such as being over capacity. The confirmation says why, and names each rule that's held or has lost its setting.
 - If a removed setting last had another name, the confirmation gives both, and says that adding the last one brings it back. If it went before the app kept track, no name would, and it says so.
 - The confirmation gives the new plan's measured totals and their warning, as the draft's review does. They don't stop her going back.
 - The confirmation shows things as they were when it was opened. If a plan has been adopted since, or the capacity or anything in the new plan has changed, she's told, and has to open it again. A change to results doesn't count as one.

@@ -15,8 +15,13 @@ NOTES.md has the rules in full.
 - Going back restores which setting each rule is at, and not what an engineer has since made of that setting. So its totals can differ from the earlier plan's.
 - Measured figures follow a setting through a rename or an edit. So if an engineer changes what a setting really does, its old days still count until newer ones replace them. To start afresh, she can remove it and add one with a new name.
 - A result's plan and setting are worked out when it's saved, by the server's clock and the times at which plans were adopted. They're wrong if that clock was.
+- If a rule's name is reused, uploading old days again counts them twice.
+- Zeros recorded for a retired rule count toward its measured figures, until a plan without it is adopted.
+- The warning about days starts afresh with each plan.
+- A file that's cut off, or has a pair of stray quotes, may be recorded as it reads.
 - An unquoted 1,000 is only noticed if it makes its row wider than the header. Under `Date,Rule,Referrals,Frauds,Note`, the row `2027-03-02,Velocity,1,000,5` is recorded as 1 referral and 0 frauds.
 - Managers are trusted to invite engineers. One could invite a second address of her own, hand it a rule and change the figures, and no screen would show it.
+- Only the server's log shows that an invitation couldn't be delivered.
 
 ## Starting it
 
