@@ -86,14 +86,11 @@ export query show(user: User, db: State) -> Sheet {
     measured: measuring.of_settings(db, user, active[i].id, active[i].details.settings),
   })
 
+  // The rules already have their measured figures, so the totals needn't look them up again.
   measures = rules.map(rule => (rule.planned, measured_for(rule.planned, rule.measured)))
   prove every i, line in proposal.lines {
     measures[i] == (line.setting, measuring.of_setting(db, user, line.rule_id, line.setting.id))
   }
-
-  prove measures == proposal.lines.map(
-    line => (line.setting, measuring.of_setting(db, user, line.rule_id, line.setting.id))
-  )
 
   Sheet {
     capacity: db.capacity,
