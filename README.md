@@ -29,7 +29,7 @@ NOTES.md has the rules in full.
 
 Sign in at http://127.0.0.1:8081, and invite the team from People. Nobody can join without an invitation, and only an engineer can add a rule. With no mail settings, each invitation's link is printed in the terminal. Admins give roles, and can demote or disable each other. Either ends the pending invitations that the person could no longer send.
 
-To check it, run `stet prove --thorough` and `stet test --thorough --scripts`. You need Node 22.15 or later, Chromium for the two tests of layout, and Python 3 for one script.
+To check it, run `stet prove --thorough` and `stet test --thorough --scripts`. You need Node 22.15 or later, Chromium for the tests of layout and of dropping files, and Python 3 for one script.
 
 To read it, start at src/state.stet (the data and its rules), src/access.stet (who may do what), src/suggestion.stet and src/results.stet. The page is in site/src/, and share/ has what both sides use.
 
@@ -65,13 +65,15 @@ Going back, for any saved data:
 - The new plan is exactly the one that the page says she saw, number and all. So going back is refused if that has changed, or another plan has been adopted since.
 - Otherwise it's refused only if the plan isn't an earlier one, one of its settings has been removed, a rule is held at a different setting, or for a reason that would stop the draft being adopted.
 - A rule that the earlier plan doesn't have is at its held setting, or else at one with the fewest referrals. Settling a tie is only tested.
-- The confirmation is only tested: the changes that it lists, the reasons that it gives, and that it sends what it showed on opening.
+- The server gives the confirmation the same measured totals as it would give the sheet for those settings. Adding them up, and warning of an excess, are only tested.
+- The rest of the confirmation is only tested: the changes that it lists, the reasons and advice that it gives, and that it sends what it showed on opening.
 
 What a setting adds, for any settings:
 - It's measured from whichever setting before it catches most, or the earlier of two such. So it has extra frauds exactly when it catches more than every setting before it. Working out the yield from that, showing it and naming that setting are only tested.
 
 Results, for any saved data:
 - When a file is recorded, each row that was read from it is saved, and every other result stays. The three counts add up to its rows. Reading the file's figures, accepting or refusing it, and which count a row goes in are only tested. So is what's saved when a result is entered, corrected or removed by hand.
+- A row's cells are only taken by the header's columns if it has no more of them than the header. Splitting a line into cells, and refusing the file for a wider row, are only tested.
 - Looking up a setting's results finds 28 at most. Each was recorded and counts toward that setting, so a missing one is never found as a zero.
 - An average needs 7 results. It rounds referrals up, and frauds to the nearest hundredth, halves up.
 - The rest of a measured figure is only tested: that the latest results are all found, once each, that just those are averaged, and that it's shown beside the right setting.
@@ -97,8 +99,10 @@ No change is saved if it would leave an invitation pending that its sender could
 
 ## What's only tested
 - The whole server against a plain model, on generated edits, holds, handovers, adoptions, going back and restarts (src/model.tests). That covers what the proofs leave out: that each edit saves what was asked for, which setting each row of an edit is, which settings a refit picks, the sheet's "Held" and "Refitted" marks, that the list of steps is given today's rules and capacity, how each drifted rule is described, that no other is listed, and reading plans back.
-- The same model on weeks of uploads, corrections, removals and changes of plan. It covers each day's totals and how many rules it's missing, the warning about days, measured figures, the draft's totals by them, and using them.
+- The same model on weeks of uploads, corrections, removals and changes of plan. It covers each day's totals and how many rules it's missing, the warning about days, measured figures, the draft's and each confirmation's totals by them, and using them.
 - Reading a CSV file and refusing a bad one (src/results_file.tests), and the order and marks on a day's page.
+- Uploading from the page, against a plain model of what's listed, recorded and reported as files are chosen, fail, and are tried again or removed (src/uploading.tests).
+- That going back shows the same totals and warning as the sheet's review, and that adding the name which a refusal gives brings the setting back, on generated cases (src/going_back.tests).
 - That no reply shows an email address to an engineer, or anything in a rule, a plan or a result to a visitor or a disabled account.
 - Invitations, against a plain model of who sent each, which links work and how many a change ends (src/invitations.tests).
 - Roles, and whom a rule can be handed to.

@@ -42,7 +42,12 @@ pub fn rule(db: State, id: Str) -> Private<Rule> {
   db.rules.get(id) else fail calls.not_found("There's no such rule.")
 }
 
-pub data ActiveRule { id: Text, owner_id: Text, details: RuleDetails, removed: List<RemovedSetting> }
+pub data ActiveRule {
+  id: Text,
+  owner_id: Text,
+  details: RuleDetails,
+  removed: List<RemovedSetting>,
+}
 
 // The rules that a new plan has to cover, with the oldest first.
 pub fn active_rules(db: State, user: User) -> List<ActiveRule> {
