@@ -85,9 +85,7 @@ view ReportNotice(report: Report) {
   >
     <div>
       match report.fate {
-        :recorded(
-          counts
-        ) => "{report.name}: {locale.number(counts.added)} added, {locale.number(counts.changed)} changed and {locale.number(counts.unchanged)} unchanged."
+        :recorded(counts) => "{report.name}: {describe(counts)}."
         :canceled => "{report.name} was canceled, and wasn't recorded."
         :refused(error) => {
           <strong>"{report.name} was refused."</strong>
@@ -106,4 +104,8 @@ view ReportNotice(report: Report) {
       <Icon name={icons.x}/>
     </button>
   </div>
+}
+
+fn describe(counts: Counts) -> Text {
+  "{locale.number(counts.added)} added, {locale.number(counts.changed)} changed and {locale.number(counts.unchanged)} unchanged"
 }
