@@ -9,7 +9,8 @@ import ./rules
 import ./sheet
 import ./suggestion { Drawn, drawn_rule }
 import ./team {
-  adopt_draft, adopting, change_settings, manager, new_team, retire, set_capacity, velocity,
+  adopt_draft, adopting, change_settings, manager, new_team, retire, set_capacity,
+  team_with_two_plans, velocity,
 }
 
 with scenarios
@@ -170,6 +171,41 @@ test "the review lists just what would change" with test_tabs {
     expect tab.has_text(css("dialog"), "It uses 200 of 210 daily reviews")
     expect tab.texts(css("dialog li"))
       == ["Travel Was “Far” Near 110 referrals, 7.25 frauds", "Gift cards Retired"]
+  })
+}
+
+test "a new capacity is adopted with the same settings, though they measure over it"
+    with test_tabs {
+  play(() => {
+    team = team_with_two_plans()
+    set_capacity(team.maya, 270)
+    tab = team.maya.open_tab("/")
+    tab.click("Review and adopt")
+    expect tab.texts(css("dialog p, dialog li")) == [
+      "It uses 260 of 270 daily reviews, and should catch 25.75 frauds. Once adopted, it can be replaced but never changed.",
+      "By measured figures, it sends 282 referrals a day and catches 25.96 frauds. That's 12 over capacity.",
+      "Every rule keeps the setting that's in force.",
+    ]
+
+    tab.click("Adopt")
+    expect tab.address() == "/plans/3" and tab.is_visible("Plan 3 is now in force.")
+    expect tab.texts(css("dd")) == ["270", "260", "10 to spare", "25.75", "+0.0 vs. plan 2"]
+    expect tab.texts(css("hgroup .badge")) == ["In force"]
+  })
+}
+
+// The sheet's own reason is only beside its button.
+test "a review that goes over capacity while it's open is refused when she presses" with test_tabs {
+  play(() => {
+    team = new_team()
+    tab = team.maya.open_tab("/")
+    tab.click("Review and adopt")
+    team.maya.send(Server.sheet.choose(team.travel, 2))
+    wait(5s)
+    expect tab.texts(css("dialog p")).size == 1 and tab.count(css("dialog textarea")) == 1
+    for _ in 0..2 { tab.click("Adopt") }
+    expect tab.has_text(css("dialog"), "This plan is 60 over capacity, so it can't be adopted.")
+    expect team.maya.send(Server.plans.list()).is_empty()
   })
 }
 

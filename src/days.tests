@@ -6,7 +6,7 @@ import ./main { play }
 import ./team {
   add_pilot, adopt_draft, change_settings, enter, header, manager, new_team, recorded,
   remove_result, rename, retire, rows, set_capacity, skip_to, team_after_the_week, team_with_a_plan,
-  team_with_three_plans, the_week, upload,
+  team_with_three_plans, team_with_two_plans, the_week, upload,
 }
 
 with scenarios, test_tabs
@@ -88,6 +88,25 @@ test "an incomplete day claims no room to spare, but shows any excess" {
     tab.click("Save")
     expect tab.is_visible("Incomplete")
     expect stats(tab) == ["224", "180 planned", "17", "21.5 planned", "200", "24 over capacity"]
+  })
+}
+
+test "a day names up to five rules that are missing, and counts any more" {
+  play(() => {
+    team = team_with_two_plans()
+    for name in ["A", "B", "C", "D"] { _ = add_pilot(team.ann, name: name) }
+    adopt_draft(team.maya)
+    skip_to(march(12))
+    enter(team.maya, 11, team.velocity, 100, 10)
+    tab = team.maya.open_tab("/results/2027-03-11")
+    expect tab.texts(css("hgroup .badge")) == ["Plan 3", "Incomplete"]
+    expect tab.is_visible("The totals leave out 6 rules, for which there's no result.")
+    expect stats(tab) == ["100", "280 planned", "10", "29.75 planned", "300"]
+
+    enter(team.maya, 11, team.travel, 110, 7)
+    tab.reload()
+    expect tab.has_text(css("main"), "The totals leave out Gift cards, A, B, C, and D, for which")
+    expect stats(tab) == ["210", "280 planned", "17", "29.75 planned", "300"]
   })
 }
 

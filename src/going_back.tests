@@ -317,6 +317,22 @@ test "the confirmation shows new figures, and the rules that have come or gone" 
   })
 }
 
+test "a confirmation that's over capacity says so between its totals, and asks for no note"
+    with test_tabs {
+  play(() => {
+    team = team_with_two_plans()
+    set_capacity(team.maya, 170)
+    tab = confirmation(team.maya, 1)
+    expect tab.texts(css("dialog p, dialog li")) == [
+      "Its settings would be adopted as plan 3. By today's figures, that uses 180 of 170 daily reviews, and should catch 21.5 frauds.",
+      "This plan is 10 over capacity, so it can't be adopted.",
+      "By measured figures, it sends 208 referrals a day and catches 21.71 frauds. That's 38 over capacity.",
+      "Travel Was “Near” Far 30 referrals, 3.0 frauds",
+    ]
+    expect tab.count(css("dialog textarea")) == 0 and tab.is_disabled("Go back")
+  })
+}
+
 test "the confirmation says what stands in the way" with test_tabs {
   play(() => {
     team = team_with_two_plans()

@@ -1,10 +1,13 @@
+import calls { Seen }
 import test_tabs { css }
 import server/scenarios { wait }
 import ../share/figures { RuleDetails, setting }
+import ./handover { Ownership }
 import ./main { play }
+import ./people { id_of }
 import ./rules
 import ./team {
-  adopt_draft, change_settings, go_back, manager, new_team, retire, set_capacity,
+  adopt_draft, change_settings, go_back, manager, new_team, rename, retire, set_capacity,
   team_with_two_plans,
 }
 
@@ -101,5 +104,28 @@ test "a plan that went back downloads as any other does" {
     tab.click("Download CSV")
     expect tab.downloads()[0].text().lines()[1..].join("; ")
       == "Velocity,ann,Mid,90,11.00; Travel,bo,Far,30,3.00; Gift cards,bo,All,60,7.50"
+  })
+}
+
+test "a download has the names as they were adopted, written so that Excel reads them" {
+  play(() => {
+    team = team_with_two_plans()
+    ownership = Ownership { rule_id: team.travel, owner_id: id_of(team.maya, "bo") }
+    team.maya.send(Server.handover.give(Seen.of(ownership), id_of(team.maya, "ann")))
+    rename(team.ann, team.travel, `Café, "late"`)
+    go_back(team.maya, 1)
+    tab = team.maya.open_tab("/plans/3")
+    tab.click("Download CSV")
+    lines = [
+      "Rule,Engineer,Setting,Referrals a day,Frauds caught a day",
+      "Velocity,ann,Mid,90,11.00",
+      `"Café, ""late""",ann,Far,30,3.00`,
+      "Gift cards,bo,All,60,7.50",
+    ]
+    expect tab.downloads()[0].name == "plan-3.csv"
+    expect tab.downloads()[0].body == concat(["\u{feff}", lines.join("\r\n"), "\r\n"])
+
+    tab.visit("/plans/1")
+    expect tab.texts(css("tbody tr"))[1] == "Travel bo Far 30 3.0"
   })
 }

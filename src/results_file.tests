@@ -126,6 +126,46 @@ test "the header names each column once" {
   expect read(header, context()).is_empty()
 }
 
+test "a header alone records nothing, and one that can't be read is the only fault" with scenarios {
+  play(() => {
+    maya = team_with_two_plans().maya
+    expect upload(maya, header) == (0, 0, 0)
+    expect maya.send(uploading(concat(["Date,Rule,Referrals,Frauds,Caf", [0xe9], "\n"]))) fails e
+      and said(e) == ["Line 1: It isn't UTF-8 text. Save the file as “CSV UTF-8”."]
+  })
+}
+
+test "a row with bad figures is the first for its day and rule, but one that's too wide isn't"
+    with scenarios {
+  play(() => {
+    maya = team_with_two_plans().maya
+    written = [
+      "Travel,36,3,x",
+      "Travel,36,3",
+      "Velocity,5,6",
+      "Velocity,6,5",
+      "{"x".repeat(321)},1,1",
+    ]
+    expect maya.send(uploading(header + written.map(row => "2027-03-09,{row}\n").join(""))) fails e
+      and said(e) == [
+        "Nothing was recorded, since the file has 4 bad rows.",
+        "Line 2: It has more cells than the header.",
+        "Line 4: It has more frauds (6) than referrals (5).",
+        "Line 5: Line 4 has the same day and rule.",
+        "Line 6: No rule is named “{"x".repeat(320)}…”.",
+      ]
+    expect recorded(maya).first() == "8 201/21.00"
+  })
+}
+
+test "a quote that's never closed is one more bad row, even in the header or beyond the limit" {
+  unclosed = "It can't be read as CSV: a quote isn't closed."
+  expect refusal_of("\"Date,Rule\nx")
+    == ["Nothing was recorded, since the file has 1 bad row.", "Line 1: {unclosed}"]
+  lines = List.filled_by(20_000, i => "{Date.from_day_number(i + 1)},Velocity,1,1\n")
+  expect refusal_of(header + lines.join("") + "\"open")[1..] == ["Line 20002: {unclosed}"]
+}
+
 test "a line that can't be read doesn't hide the faults after it" {
   file =
     concat([header, "2027-03-02,Caf", [0xe9], ",1,1\n2027-03-02,a\"b,1,1\n2027-03-02\n\"open\nx"])

@@ -7,7 +7,7 @@ import ../share/figures { Settings, setting }
 import ./account { joined, signed_in }
 import ./main { play }
 import ./state { Plan }
-import ./team { change_settings, manager, retire, velocity }
+import ./team { change_settings, manager, retire, team_with_two_plans, velocity }
 
 with scenarios
 
@@ -109,6 +109,23 @@ test "neither another engineer, a manager nor an admin can change a rule" with t
       expect change_settings(other, id, [setting(1, "Low", 1, 1)]) fails e and e.kind is :forbidden
       expect other.send(Server.rules.one(id)).details == velocity()
     }
+  })
+}
+
+test "a rule's form takes eight settings, and only its engineer can save it" with test_tabs {
+  play(() => {
+    team = team_with_two_plans()
+    tab = team.ann.open_tab("/rules/{team.velocity}/edit")
+    for _ in 0..4 { tab.click("Add a setting") }
+    expect not tab.is_disabled("Add a setting") and not tab.is_disabled("Save")
+    tab.click("Add a setting")
+    expect tab.is_disabled("Add a setting")
+    tab.click("Cancel")
+    expect tab.address() == "/rules/{team.velocity}"
+
+    other = team.bo.open_tab("/rules/{team.velocity}/edit")
+    expect other.is_visible("Only its own engineer can change this rule.")
+    expect other.is_disabled("Save")
   })
 }
 

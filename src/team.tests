@@ -160,8 +160,8 @@ pub fn team_with_two_plans() -> Team {
 }
 
 // Returns the id of a new rule that has one setting.
-pub fn add_pilot(engineer: TestClient) -> Text {
-  engineer.send(Server.rules.add(RuleDetails { name: "Pilot", settings: [setting(1, "On", 5, 1)] }))
+pub fn add_pilot(engineer: TestClient, name: RuleName = "Pilot") -> Text {
+  engineer.send(Server.rules.add(RuleDetails { name, settings: [setting(1, "On", 5, 1)] }))
 }
 
 pub fn rename(engineer: TestClient, id: Str, name: RuleName) {
