@@ -30,6 +30,10 @@ pub fn are_distinct(settings: [Setting]) -> Bool {
   ids.size == settings.size and names.size == settings.size
 }
 
+pub fn find_setting(settings: [Setting], id: Int?) -> Setting? {
+  settings.first_where(setting => setting.id == id)
+}
+
 pub fn total_referrals(settings: [Setting]) -> Int {
   settings.sum(setting => Int(setting.referrals))
 }

@@ -1,5 +1,5 @@
 // Combines the settings that a manager has chosen by hand with the suggestion.
-import ../share/figures { Setting, Settings }
+import ../share/figures { Setting, Settings, find_setting }
 import ./suggestion { is_plan, load, suggest }
 
 // `choices` has the id of the setting that was chosen for each rule, if any. With `refits`, the
@@ -38,15 +38,11 @@ pub fn adjust(rules: [Settings], choices: [Int?], capacity: Int, refits: Bool) -
   narrowed = List.filled_by(rules.size, rule => narrow(rules[rule], choices[rule]))
   if refits { return suggest(narrowed, capacity).settings }
   suggested = suggest(rules, capacity).settings
-  List.filled_by(rules.size, rule => find(rules[rule], choices[rule]) else suggested[rule])
-}
-
-pub fn find(settings: [Setting], id: Int?) -> Setting? {
-  settings.first_where(setting => setting.id == id)
+  List.filled_by(rules.size, rule => find_setting(rules[rule], choices[rule]) else suggested[rule])
 }
 
 fn narrow(settings: Settings, choice: Int?) -> Settings {
-  if find(settings, choice) is some(chosen) { [chosen] } else { settings }
+  if find_setting(settings, choice) is some(chosen) { [chosen] } else { settings }
 }
 
 // ## What the claims mean

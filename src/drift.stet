@@ -1,10 +1,9 @@
 // How far the rules have moved from the plan in force. That plan never changes, so without this
 // nobody would notice that its figures had stopped being true.
 import server/backend { User }
-import ../share/figures { Setting }
+import ../share/figures { Setting, find_setting }
 import ../share/plan { Line, setting_for }
 import ./access { ActiveRule }
-import ./adjusting
 import ./state { Rules, State }
 
 pub type Difference =
@@ -48,7 +47,7 @@ export query show(user: User, db: State) -> Drift? {
 // A setting that has been removed has no newer figures, so it counts as it was adopted.
 fn referrals_today(line: Line, active: [ActiveRule]) -> Int {
   rule = active.first_where(it => it.id == line.rule_id) else return 0
-  (adjusting.find(rule.details.settings, line.setting.id) else line.setting).referrals
+  (find_setting(rule.details.settings, line.setting.id) else line.setting).referrals
 }
 
 fn drifted(rule: ActiveRule, lines: [Line]) -> DriftedRule? {
@@ -57,7 +56,7 @@ fn drifted(rule: ActiveRule, lines: [Line]) -> DriftedRule? {
 
 fn difference_in(rule: ActiveRule, lines: [Line]) -> Difference? {
   was = setting_for(lines, rule.id) else return :added
-  now = adjusting.find(rule.details.settings, was.id) else return :setting_removed(was)
+  now = find_setting(rule.details.settings, was.id) else return :setting_removed(was)
   if now == was { none } else { :edited(was, now) }
 }
 

@@ -2,11 +2,10 @@
 // the same rules as any other, so it's made from today's rules and figures.
 import calls { Seen }
 import server/backend { Staff, Tx, User }
-import ../share/figures { Note, Setting, Totals }
+import ../share/figures { Note, Setting, Totals, find_setting }
 import ../share/plan { Line, setting_for }
 import ./access { ActiveRule }
 import ./account
-import ./adjusting { find }
 import ./adoption { Proposal }
 import ./measuring
 import ./state { State }
@@ -143,16 +142,16 @@ fn review_of(db: State, user: User, earlier: [Line]) -> Review {
 // A rule that the earlier plan doesn't have sent nothing then, so its lightest is nearest to that.
 fn setting_of(rule: ActiveRule, earlier: [Line], held_id: Int?) -> Setting {
   settings = rule.details.settings
-  if find(settings, setting_for(earlier, rule.id)?.id) is some(setting) { return setting }
-  find(settings, held_id) else lightest(settings)
+  if find_setting(settings, setting_for(earlier, rule.id)?.id) is some(setting) { return setting }
+  find_setting(settings, held_id) else lightest(settings)
 }
 
 // Returns why a rule can't have the earlier plan's setting, or none if it can.
 fn conflict(rule: ActiveRule, earlier: [Line], held_id: Int?) -> Text? {
   was = try setting_for(earlier, rule.id)
-  if find(rule.details.settings, was.id) is none { return lost_setting(rule, was) }
+  if find_setting(rule.details.settings, was.id) is none { return lost_setting(rule, was) }
 
-  held = try find(rule.details.settings, held_id)
+  held = try find_setting(rule.details.settings, held_id)
   if held.id == was.id { return none }
   "{rule.details.name} is held at “{held.name}”. Release it on the sheet first."
 }

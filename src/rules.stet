@@ -3,11 +3,10 @@ import calls { Edit, Seen }
 import unicode
 import server/backend { Tx, User }
 import server/private_rows { Private }
-import ../share/figures { RuleDetails, Setting, Settings }
+import ../share/figures { RuleDetails, Setting, Settings, find_setting }
 import ../share/plan { Line, setting_for }
 import ./access
 import ./account
-import ./adjusting
 import ./measuring
 import ./setting_ids
 import ./state { Rule, State }
@@ -96,7 +95,7 @@ fn with_setting(details: RuleDetails, setting: Setting) -> RuleDetails {
 }
 
 fn as_measured(db: State, user: User, id: Str, rule: Rule, setting_id: Int) -> Setting? {
-  setting = try adjusting.find(rule.details.settings, setting_id)
+  setting = try find_setting(rule.details.settings, setting_id)
   measuring.of_setting(db, user, id, setting_id)?.applied_to(setting)
 }
 

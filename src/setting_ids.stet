@@ -1,8 +1,7 @@
 // Works out which setting each row of a saved form is. Holds and plans refer to a setting by its
 // id, but people know it by its name, so an id goes with the name and not with the row.
 import unicode
-import ../share/figures { Setting, Settings }
-import ./adjusting
+import ../share/figures { Setting, Settings, find_setting }
 import ./state { RemovedSetting, Rule }
 
 // Gives each row the id of the setting that it is. A new setting gets an id that none of the rule's
@@ -32,7 +31,7 @@ fn known_id(row: Setting, rows: [Setting], rule: Rule) -> Int? {
     return back.id
   }
 
-  renamed = try adjusting.find(settings, row.id)
+  renamed = try find_setting(settings, row.id)
   if rows.any(other => is_same_name(other.name, renamed.name)) { none } else { renamed.id }
 }
 
@@ -48,7 +47,7 @@ fn unused_id(preferred: Int, taken: Set<Int>) -> Int {
 // Every setting that the rule has had, apart from these.
 pub fn removed_after(rule: Rule, settings: [Setting]) -> List<RemovedSetting> {
   ever = rule.removed + rule.details.settings.map(it => RemovedSetting { id: it.id, name: it.name })
-  ever.filter(it => adjusting.find(settings, it.id) is none)
+  ever.filter(it => find_setting(settings, it.id) is none)
 }
 
 // ## What the claims mean

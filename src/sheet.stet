@@ -2,12 +2,11 @@
 // worked out from the rules as they are now, so it can't fall behind them.
 import calls { Edit }
 import server/backend { Staff, User }
-import ../share/figures { Referrals, Setting, Settings, Totals }
+import ../share/figures { Referrals, Setting, Settings, Totals, find_setting }
 import ../share/measure { Measured, measured_for, measured_totals }
 import ../share/plan { Line, setting_for, settings_of }
 import ./access
 import ./account
-import ./adjusting
 import ./adoption { Proposal }
 import ./measuring
 import ./state { State }
@@ -122,7 +121,7 @@ export mutation choose(staff: Staff, edit db: State, rule_id: Text, setting_id: 
   row = access.rule(db, rule_id)
   rule = access.open(User.of_staff(staff), row)
   if rule.is_retired { fail calls.invalid("Its engineer has retired that rule.") }
-  if adjusting.find(rule.details.settings, setting_id) is none {
+  if find_setting(rule.details.settings, setting_id) is none {
     fail calls.invalid("Its engineer has removed that setting.")
   }
 
