@@ -14,7 +14,7 @@ import ./roles { Role }
 import ./rules
 import ./sheet
 import ./team {
-  adopt_draft, change_settings, enter, header, outcome, rows, set_capacity, skip_to,
+  adopt_draft, change_settings, enter, header, hold, outcome, rows, set_capacity, skip_to,
   team_with_a_plan, the_week, upload, using_measured, velocity,
 }
 
@@ -111,7 +111,7 @@ fn set_up_users(name: Str) -> Customer {
   expect signed_out.post("/_calls/sign_out", "").status() == 204
   ((clerk, _), (leaver, leaver_id)) = (invited("clerk-{name}", :manager), invited("left-{name}"))
   disabled_manager = disabled("gone-{name}", :manager)
-  admin.send(Server.sheet.choose(add_rule("Rule of {name}", user), 2))
+  hold(admin, add_rule("Rule of {name}", user), 2)
   use_measured_figures(user, id_of(admin, name), admin)
 
   // This gives the leaver something to lose.

@@ -3,11 +3,11 @@ import server/scenarios { becomes_true, kill, start }
 import ../share/figures { setting }
 import ./main { play }
 import ./sheet { planned_names, totals }
-import ./team { change_settings, new_team, restore, retire }
+import ./team { change_settings, hold, new_team, restore, retire }
 
 with scenarios, test_tabs
 
-test "a choice moves only its own rule, until the manager has the others refitted" {
+test "a hold moves only its own rule, until the manager has the others refitted" {
   play(() => {
     tab = new_team().maya.open_tab("/")
     tab.click("Travel: Near")
@@ -25,11 +25,11 @@ test "a choice moves only its own rule, until the manager has the others refitte
   })
 }
 
-test "choices outlast a restart, and each can be released" {
+test "holds outlast a restart, and each can be released" {
   play(() => {
     team = new_team()
-    team.maya.send(Server.sheet.choose(team.velocity, 1))
-    team.maya.send(Server.sheet.choose(team.gift_cards, 2))
+    hold(team.maya, team.velocity, 1)
+    hold(team.maya, team.gift_cards, 2)
     kill()
     start([])
     tab = team.maya.open_tab("/")
@@ -40,7 +40,7 @@ test "choices outlast a restart, and each can be released" {
   })
 }
 
-test "if a chosen setting is removed, its rule goes back to the suggestion and says so" {
+test "if a held setting is removed, its rule goes back to the suggestion and says so" {
   play(() => {
     team = new_team()
     tab = team.maya.open_tab("/")
@@ -51,21 +51,19 @@ test "if a chosen setting is removed, its rule goes back to the suggestion and s
   })
 }
 
-test "a setting that has gone can't be chosen from an old screen" {
+test "a setting that has gone can't be held from an old screen" {
   play(() => {
     team = new_team()
     retire(team.bo, team.travel)
-    expect team.maya.send(Server.sheet.choose(team.travel, 1)) fails e
-      and e.message.contains("retired")
-    expect team.maya.send(Server.sheet.choose(team.velocity, 9)) fails e
-      and e.message.contains("removed")
+    expect hold(team.maya, team.travel, 1) fails e and e.message.contains("retired")
+    expect hold(team.maya, team.velocity, 9) fails e and e.message.contains("removed")
   })
 }
 
-test "an engineer sees the manager's choices, and can't make or undo any" {
+test "an engineer sees the manager's holds, and can't make or undo any" {
   play(() => {
     team = new_team()
-    team.maya.send(Server.sheet.choose(team.velocity, 1))
+    hold(team.maya, team.velocity, 1)
     tab = team.ann.open_tab("/")
     expect planned_names(tab) == ["Low", "Far", "All"]
     expect tab.count(css("tbody button, aside button, aside input")) == 0
@@ -82,8 +80,8 @@ test "an engineer sees the manager's choices, and can't make or undo any" {
 test "a rule that was retired when all were released comes back without its hold" {
   play(() => {
     team = new_team()
-    team.maya.send(Server.sheet.choose(team.velocity, 1))
-    team.maya.send(Server.sheet.choose(team.travel, 2))
+    hold(team.maya, team.velocity, 1)
+    hold(team.maya, team.travel, 2)
     retire(team.bo, team.travel)
     team.maya.open_tab("/").click("Release all")
     restore(team.bo, team.travel)
@@ -101,9 +99,9 @@ test "after “Release all”, every rule follows the suggestion, whatever becam
   play(() => {
     team = new_team()
     fates = [(team.ann, team.velocity, velocity), (team.bo, team.travel, travel)]
-    team.maya.send(Server.sheet.choose(team.gift_cards, 1))
+    hold(team.maya, team.gift_cards, 1)
     for (engineer, id, fate) in fates {
-      if fate is not :never_held { team.maya.send(Server.sheet.choose(id, 2)) }
+      if fate is not :never_held { hold(team.maya, id, 2) }
       if fate is :loses_setting { change_settings(engineer, id, [setting(1, "Only", 5, 1)]) }
       if fate is :is_retired { retire(engineer, id) }
     }

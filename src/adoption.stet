@@ -6,7 +6,7 @@ import ../share/figures { Note, Referrals, Setting, total_referrals }
 import ../share/plan { Line, settings_of }
 import ./access { ActiveRule }
 import ./account
-import ./adjusting { adjust, is_held, keeps_choices }
+import ./adjusting { adjust, is_held, keeps_held_settings }
 import ./state { Plan, State }
 import ./suggestion { is_plan, load, suggest }
 
@@ -28,8 +28,8 @@ pub fn propose(db: State, user: User) -> Proposal {
 
   active = access.active_rules(db, user)
   rules = active.map(rule => rule.details.settings)
-  choices = active.map(rule => db.choices.get(rule.id))
-  planned = adjust(rules, choices, db.capacity else 0, db.refits)
+  holds = active.map(rule => db.choices.get(rule.id))
+  planned = adjust(rules, holds, db.capacity else 0, db.refits)
   lines = List.filled_by(active.size, i => Line {
     rule_id: active[i].id,
     rule_name: active[i].details.name,
@@ -47,7 +47,7 @@ pub fn propose(db: State, user: User) -> Proposal {
     prove other.size == active.size
       and every i in 0..active.size { other[i].rule_id == active[i].id }
     prove is_plan(rules, settings)
-    prove keeps_choices(rules, choices, settings)
+    prove keeps_held_settings(rules, holds, settings)
     prove load(settings) == referrals_of(other)
   }
 

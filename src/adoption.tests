@@ -9,7 +9,7 @@ import ./rules
 import ./sheet
 import ./suggestion { Drawn, drawn_rule }
 import ./team {
-  adopt_draft, adopting, change_settings, manager, new_team, retire, set_capacity,
+  adopt_draft, adopting, change_settings, hold, manager, new_team, retire, set_capacity,
   team_with_two_plans, velocity,
 }
 
@@ -23,7 +23,7 @@ pub fn adopted(client: TestClient, number: Int) -> List<Text> {
 test "a plan can use all of the capacity, but not one referral more" {
   play(() => {
     team = new_team(capacity: 259)
-    team.maya.send(Server.sheet.choose(team.travel, 2))
+    hold(team.maya, team.travel, 2)
     expect adopt_draft(team.maya) fails e
       and e.message == "This plan is 1 over capacity, so it can't be adopted."
     set_capacity(team.maya, 260)
@@ -64,7 +64,7 @@ test "nothing that happens later rewrites an adopted plan" {
   })
 }
 
-type Meanwhile = new_figures | new_rule | retirement | new_capacity | new_choice
+type Meanwhile = new_figures | new_rule | retirement | new_capacity | new_hold
 
 test "a plan isn't adopted if it has changed since the manager saw it" (meanwhile: Meanwhile) {
   play(() => {
@@ -75,7 +75,7 @@ test "a plan isn't adopted if it has changed since the manager saw it" (meanwhil
       :new_rule => _ = team.bo.send(Server.rules.add(RuleDetails { ..velocity(), name: "Speed" }))
       :retirement => retire(team.bo, team.travel)
       :new_capacity => set_capacity(manager("omar"), 199)
-      :new_choice => manager("omar").send(Server.sheet.choose(team.velocity, 1))
+      :new_hold => hold(manager("omar"), team.velocity, 1)
     }
 
     expect team.maya.send(stale) fails e and e.message.starts_with("The sheet has changed")
@@ -200,7 +200,7 @@ test "a review that goes over capacity while it's open is refused when she press
     team = new_team()
     tab = team.maya.open_tab("/")
     tab.click("Review and adopt")
-    team.maya.send(Server.sheet.choose(team.travel, 2))
+    hold(team.maya, team.travel, 2)
     wait(5s)
     expect tab.texts(css("dialog p")).size == 1 and tab.count(css("dialog textarea")) == 1
     for _ in 0..2 { tab.click("Adopt") }

@@ -19,8 +19,8 @@ import ./sheet { planned_names }
 import ./state { Plan, Rule }
 import ./team {
   Team, add_pilot, adopt_draft, adopting, change_settings, enter, go_back, going_back_to, header,
-  manager, remove_result, rows, upload, rename, retire, set_capacity, skip_to, team_with_two_plans,
-  velocity,
+  hold, manager, remove_result, rename, retire, rows, set_capacity, skip_to, team_with_two_plans,
+  upload, velocity,
 }
 
 with scenarios
@@ -58,7 +58,7 @@ test "a rule that the earlier plan doesn't have is at its lightest, unless it's 
     expect adopted(team.ann, 3)[3] == "Night Mid 90"
     go_back(team.maya, 1)
     expect adopted(team.ann, 4) == first_plan + ["Night Low 40"]
-    team.maya.send(Server.sheet.choose(night, 2))
+    hold(team.maya, night, 2)
     go_back(team.maya, 1)
     expect adopted(team.ann, 5) == first_plan + ["Night Mid 90"]
   })
@@ -79,8 +79,8 @@ test "going back can use all of today's capacity, by today's figures, but no mor
 test "going back never overrules a hold, and leaves the holds that agree with it" {
   play(() => {
     team = team_with_two_plans()
-    team.maya.send(Server.sheet.choose(team.velocity, 2))
-    team.maya.send(Server.sheet.choose(team.travel, 2))
+    hold(team.maya, team.velocity, 2)
+    hold(team.maya, team.travel, 2)
     expect_refusal(team, 1, "Travel is held at “Near”. Release it on the sheet first.")
 
     // A hold on a setting that has gone holds nothing.
@@ -136,11 +136,11 @@ type Meanwhile = new_plan | new_figures | new_rule | retirement | removal | new_
 test "nobody goes back if things have changed since they saw them" (meanwhile: Meanwhile) {
   play(() => {
     team = team_with_two_plans()
-    team.maya.send(Server.sheet.choose(team.velocity, 2))
+    hold(team.maya, team.velocity, 2)
     stale = going_back_to(team.maya, 1)
     match meanwhile {
       :new_plan => {
-        team.maya.send(Server.sheet.choose(team.gift_cards, 1))
+        hold(team.maya, team.gift_cards, 1)
         adopt_draft(manager("omar"))
         team.maya.send(Server.sheet.release([team.gift_cards]))
       }
@@ -343,7 +343,7 @@ test "the confirmation says what stands in the way" with test_tabs {
 
     tab.click("Cancel")
     set_capacity(team.maya, 400)
-    team.maya.send(Server.sheet.choose(team.velocity, 3))
+    hold(team.maya, team.velocity, 3)
     change_settings(team.bo, team.travel, [setting(2, "Near", 110, 7.25)])
     tab.click(button)
     expect tab.is_disabled("Go back")
@@ -532,9 +532,7 @@ test "going back shows the same totals and warning as adopting those settings wo
     going_back = figures_in(tab)
     tab.click("Cancel")
 
-    for line in lines {
-      team.maya.send(Server.sheet.choose(line.rule_id, line.setting.id))
-    }
+    for line in lines { hold(team.maya, line.rule_id, line.setting.id) }
 
     tab.click("Sheet")
     tab.click("Review and adopt")

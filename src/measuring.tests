@@ -11,9 +11,9 @@ import ./plans
 import ./rules
 import ./sheet { planned_names, totals }
 import ./team {
-  adopt_draft, change_settings, enter, header, remove_result, rename, retire, rows, set_capacity,
-  skip_to, team_after_the_week, team_with_a_plan, team_with_three_plans, the_week, upload,
-  uploading, using_measured,
+  adopt_draft, change_settings, enter, header, hold, remove_result, rename, retire, rows,
+  set_capacity, skip_to, team_after_the_week, team_with_a_plan, team_with_three_plans, the_week,
+  upload, uploading, using_measured,
 }
 
 with scenarios, test_tabs
@@ -192,7 +192,7 @@ test "a rule's page that's open gains measured figures when they come" {
 test "an engineer uses the measured figures of one setting and then another" {
   play(() => {
     team = team_with_a_plan()
-    team.maya.send(Server.sheet.choose(team.velocity, 1))
+    hold(team.maya, team.velocity, 1)
     adopt_draft(team.maya)
     skip_to(march(20))
     _ = upload(team.maya, the_week() + rows("Velocity", 11, 17, 50, 7))
@@ -207,7 +207,7 @@ test "an engineer uses the measured figures of one setting and then another" {
 test "using measured figures puts the settings back in order, and a hold stays with its setting" {
   play(() => {
     team = team_with_a_plan()
-    team.maya.send(Server.sheet.choose(team.velocity, 2))
+    hold(team.maya, team.velocity, 2)
     _ = upload(team.maya, header + rows("Velocity", 2, 8, 200, 20))
     team.ann.send(using_measured(team.ann, team.velocity, 2))
     rule = team.ann.send(Server.sheet.show()).rules[0]

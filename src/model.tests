@@ -22,8 +22,8 @@ import ./rules
 import ./sheet { Reason }
 import ./suggestion { Drawn, Small, drawn_rule, slow_suggestion }
 import ./team {
-  adopt_draft, change_settings, go_back, header, manager, outcome, set_capacity, skip_to, uploading,
-  using_measured,
+  adopt_draft, change_settings, go_back, header, hold, manager, outcome, set_capacity, skip_to,
+  uploading, using_measured,
 }
 
 type Which = first | second | third
@@ -292,7 +292,7 @@ fn act(action: Action, edit people: People, edit model: Model) {
     :hold(which, id) => {
       edit rule = model.rules[Int(which)]
       can_hold = not rule.is_retired and rule.setting(id) is not none
-      expect is_accepted(() => maya.send(Server.sheet.choose(rule.id, id))) == can_hold
+      expect is_accepted(() => hold(maya, rule.id, id)) == can_hold
       if can_hold { rule.held = id }
     }
     :release(which) => {

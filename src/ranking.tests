@@ -2,9 +2,8 @@ import test_tabs { css }
 import server/scenarios
 import ../share/figures { Referrals }
 import ./main { play }
-import ./sheet
 import ./suggestion { Drawn, drawn_rule }
-import ./team { change_settings, new_team }
+import ./team { change_settings, hold, new_team }
 
 with scenarios, test_tabs
 
@@ -34,7 +33,7 @@ test "a better step that didn't fit comes after the one that was taken in its pl
 test "the chart has the steps, the capacity and the draft in their places" {
   play(() => {
     team = new_team()
-    team.maya.send(Server.sheet.choose(team.gift_cards, 1))
+    hold(team.maya, team.gift_cards, 1)
     tab = team.ann.open_tab("/")
     expect tab.texts(css(".across text")) == ["0", "100", "200", "300", "400"]
     expect tab.texts(css(".up text")) == ["0", "10", "20", "30"]

@@ -3,14 +3,14 @@ import test_tabs { BrowserTab, css }
 import server/scenarios { kill, start }
 import ./main { play }
 import ./sheet { planned_names, totals }
-import ./team { Team, adopt_draft, new_team }
+import ./team { Team, adopt_draft, hold, new_team }
 
 with scenarios, test_tabs
 
 // Velocity is held at Mid, and plan 1 has Mid, Far and All, which send 180 of 200.
 fn team_holding_mid() -> Team {
   team = new_team()
-  team.maya.send(Server.sheet.choose(team.velocity, 2))
+  hold(team.maya, team.velocity, 2)
   adopt_draft(team.maya)
   team
 }

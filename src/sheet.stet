@@ -103,8 +103,8 @@ export query show(user: User, db: State) -> Sheet {
   }
 }
 
-fn reason_for(planned: Setting, suggested: Setting, choice: Int?) -> Reason {
-  match choice {
+fn reason_for(planned: Setting, suggested: Setting, hold: Int?) -> Reason {
+  match hold {
     some(id) => if id == planned.id { :held } else { :held_setting_removed }
     none => if planned == suggested { :suggested } else { :refitted }
   }
@@ -116,7 +116,7 @@ export mutation set_capacity(_: Staff, edit db: State, change: Edit<Referrals?>)
   db.capacity
 }
 
-// Holds a rule at one setting, whatever the suggestion does.
+// Holds a rule at one setting, whatever the suggestion does. Its name is in its route, so it stays.
 export mutation choose(staff: Staff, edit db: State, rule_id: Text, setting_id: Int) {
   row = access.rule(db, rule_id)
   rule = access.open(User.of_staff(staff), row)

@@ -70,7 +70,8 @@ pub type State {
   // How many referrals the staff can review in a day.
   pub capacity: Referrals? = none,
 
-  // The id of the setting that a manager holds a rule at, by the rule's id.
+  // The holds: the id of the setting that a manager holds a rule at, by the rule's id. Saved data
+  // knows the table by this name.
   pub choices: store.Table<Text, Int> = store.Table(),
 
   // Whether the rules that aren't held are suggested afresh, around those that are.

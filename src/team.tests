@@ -83,6 +83,10 @@ pub fn restore(engineer: TestClient, id: Str) {
   engineer.send(Server.rules.set_retired(Seen.of(engineer.send(Server.rules.one(id))), false))
 }
 
+pub fn hold(client: TestClient, rule_id: Str, setting_id: Int) {
+  client.send(Server.sheet.choose(rule_id, setting_id))
+}
+
 // The call that would adopt the sheet as it is now.
 pub fn adopting(client: TestClient) -> ExportCall<Int> {
   Server.adoption.adopt(Seen.of(client.send(Server.sheet.show()).proposal), "")
@@ -176,7 +180,7 @@ pub fn team_with_three_plans() -> Team {
   adopt_draft(team.maya)
   for (day, setting_id) in [(5, 1), (7, 2)] {
     skip_to(march(day), hour: 12)
-    team.maya.send(Server.sheet.choose(team.velocity, setting_id))
+    hold(team.maya, team.velocity, setting_id)
     adopt_draft(team.maya)
   }
 
