@@ -12,10 +12,9 @@ import ./people { id_of, invited }
 import ./results
 import ./roles { Role }
 import ./rules
-import ./sheet
 import ./team {
-  adopt_draft, change_settings, enter, header, hold, outcome, rows, set_capacity, skip_to,
-  team_with_a_plan, the_week, upload, using_measured, velocity,
+  adopt_draft, change_settings, draft_review, enter, header, hold, outcome, rows, set_capacity,
+  skip_to, team_with_a_plan, the_week, upload, using_measured, velocity,
 }
 
 // This fails if a user can see or change what's another's, or use what's only for staff. It finds
@@ -85,7 +84,7 @@ test "nobody outside the team can tell what's in a result" with scenarios {
       () => team.maya.post_call(Server.results.enter(march(3), team.velocity, outcome(99, 9))),
     )
 
-    guess = Server.going_back.confirm(1, Seen.of(team.maya.send(Server.sheet.show()).proposal), "")
+    guess = Server.going_back.confirm(1, Seen.of(draft_review(team.maya).proposal), "")
     for outsider in [leaver, anonymous()] {
       expect upload(outsider, the_week()) fails e and e.kind is :signed_out
       expect outsider.send(guess) fails e and e.kind is :signed_out

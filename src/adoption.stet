@@ -1,19 +1,15 @@
 // Adopting the sheet's draft, which makes it the plan in force.
 import calls { Seen }
 import server/backend { Staff, Tx, User }
-import server/private_rows { Private }
-import ../share/figures { Note, Referrals, Setting, total_referrals }
-import ../share/plan { Line, settings_of }
-import ./access { ActiveRule }
-import ./account
-import ./adjusting { adjust, is_held, keeps_held_settings }
-import ./state { Plan, State }
-import ./suggestion { is_plan, load, suggest }
+import ../share/figures { Note }
+import ../share/plan { Line }
+import ./access
+import ./adjusting { adjust, keeps_held_settings }
+import ./proposals { Proposal, obstacle, put_in_force }
+import ./state { State }
+import ./suggestion { is_plan, load }
 
-// The plan that would be adopted now. It has its number, so that of two managers who decide at
-// once, the second is told.
-pub data Proposal { number: Int, capacity: Referrals?, lines: List<Line> }
-
+// The draft, which is the suggestion as the holds adjust it.
 pub fn propose(db: State, user: User) -> Proposal {
   claim state.covers(result.lines, db.rules)
   claim state.keeps_holds(result.lines, db)
@@ -30,14 +26,12 @@ pub fn propose(db: State, user: User) -> Proposal {
   rules = active.map(rule => rule.details.settings)
   holds = active.map(rule => db.choices.get(rule.id))
   planned = adjust(rules, holds, db.capacity else 0, db.refits)
-  lines = List.filled_by(active.size, i => Line {
-    rule_id: active[i].id,
-    rule_name: active[i].details.name,
-    engineer: account.name_of(db, active[i].owner_id),
-    setting: planned[i],
-  })
+  proposal = Proposal(db, active, planned)
 
-  prove referrals_of(lines) == load(planned) by { prove lines.map(line => line.setting) == planned }
+  prove referrals_of(proposal.lines) == load(planned) by {
+    prove proposal.lines.map(line => line.setting) == planned
+  }
+
   prove every other: List<Line> {
     if db.refits and state.covers(other, db.rules) and state.keeps_holds(other, db) {
       load(planned) <= max(db.capacity else 0, referrals_of(other))
@@ -51,32 +45,10 @@ pub fn propose(db: State, user: User) -> Proposal {
     prove load(settings) == referrals_of(other)
   }
 
-  Proposal { number: db.plans.size() + 1, capacity: db.capacity, lines }
+  proposal
 }
 
 spec fn referrals_of(lines: [Line]) -> Int { lines.sum(line => line.setting.referrals) }
-
-// Returns why a proposal can't be adopted, or none if it can. The sheet shows this too.
-pub fn obstacle(proposal: Proposal, in_force: Plan?) -> Text? {
-  claim (result is none)
-    == (proposal.capacity is some(limit)
-      and not proposal.lines.is_empty()
-      and proposal.lines.sum(line => line.setting.referrals) <= limit
-      and not (in_force is some(last) and last.capacity == limit and last.lines == proposal.lines))
-
-  capacity = proposal.capacity else return "Enter the daily capacity before you adopt a plan."
-  if proposal.lines.is_empty() { return "There are no rules to plan for." }
-  excess = total_referrals(settings_of(proposal.lines)) - capacity
-  if excess > 0 {
-    return "This plan is {excess.with_commas()} over capacity, so it can't be adopted."
-  }
-
-  if in_force is some(plan) and plan.capacity == capacity and plan.lines == proposal.lines {
-    return "This plan is already in force."
-  }
-
-  none
-}
 
 // Returns the plan's number.
 export mutation adopt(
@@ -108,31 +80,4 @@ export mutation adopt(
     "The sheet has changed since you saw it. Check the plan, and adopt it again.",
   )
   put_in_force(edit db, user, proposal, note, none, tx.user_id, tx.now)
-}
-
-// Saves a proposal as the next plan, unless there's an obstacle. Returns the plan's number.
-pub fn put_in_force(
-  edit db: State,
-  user: User,
-  proposal: Proposal,
-  note: Note,
-  back_to: Int?,
-  user_id: Str,
-  now: Moment,
-) -> Int {
-  if obstacle(proposal, access.plan_in_force(db, user)) is some(reason) {
-    fail calls.invalid(reason)
-  }
-
-  plan = Plan {
-    capacity: proposal.capacity else panic("having no capacity is an obstacle"),
-    lines: proposal.lines,
-    note,
-    adopted_by: account.name_of(db, user_id),
-    adopted_at: now,
-    back_to,
-  }
-
-  db.plans.insert(proposal.number, Private(user_id, plan))
-  proposal.number
 }

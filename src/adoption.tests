@@ -6,12 +6,12 @@ import ../share/figures { RuleDetails, setting }
 import ./main { play }
 import ./plans { ShownPlan }
 import ./rules
-import ./sheet
 import ./suggestion { Drawn, drawn_rule }
 import ./team {
-  adopt_draft, adopting, change_settings, hold, manager, new_team, retire, set_capacity,
-  team_with_two_plans, velocity,
+  adopt_draft, adopting, change_settings, draft_review, hold, manager, new_team, retire,
+  set_capacity, team_with_two_plans, velocity,
 }
+import ./account
 
 with scenarios
 
@@ -248,7 +248,7 @@ test "each figure that's adopted was in the review, or was already in force" (
   play(() => {
     team = new_team()
     if has_plan { adopt_draft(team.maya) }
-    in_force = team.maya.send(Server.sheet.show()).in_force
+    in_force = draft_review(team.maya).in_force
     for (engineer, id, drawn) in [
       (team.ann, team.velocity, redrawn.0),
       (team.bo, team.travel, redrawn.1),

@@ -1,33 +1,31 @@
-// Going back to an earlier plan, which adopts its settings again as a new plan. That has to follow
-// the same rules as any other, so it's made from today's rules and figures.
+// Going back to an earlier plan, which adopts its settings again as a new plan. That's proposed and
+// reviewed as any other is (proposals.stet). It differs in which setting each rule gets, in the
+// conflicts that can stop it, and in the new plan's mark.
 import calls { Seen }
+import format { Flat }
 import server/backend { Staff, Tx, User }
-import ../share/figures { Note, Setting, Totals, find_setting }
+import ../share/figures { Note, Setting, find_setting }
 import ../share/plan { Line, setting_for }
 import ./access { ActiveRule }
 import ./account
-import ./adoption { Proposal }
 import ./measuring
+import ./proposals { Proposal, Review, put_in_force }
 import ./state { State }
 import ./suggestion { lightest }
 
-// What the confirmation shows. While there are conflicts, the proposal can't be adopted.
-pub data Review {
-  proposal: Proposal,
-  in_force: List<Line>,
-  conflicts: List<Text>,
-  obstacle: Text?,
-  measured_totals: Totals?,  // The proposal's, if any of its settings has measured figures.
-}
+// While there are conflicts, the proposal can't be adopted. In a reply, the review's fields are
+// beside `conflicts`.
+pub data Confirmation { review: Flat<Review>, conflicts: List<Text> }
 
-export query review(staff: Staff, db: State, number: Int) -> Review {
+export query review(staff: Staff, db: State, number: Int) -> Confirmation {
   // Its measured totals are those that the sheet would give for the same settings.
   claim if succeeds {
-    result.measured_totals == measuring.of_plan(db, User.of_staff(staff), result.proposal.lines)
+    shown = result.review.value
+    shown.measured_totals == measuring.of_plan(db, User.of_staff(staff), shown.proposal.lines)
   }
 
   user = User.of_staff(staff)
-  review_of(db, user, earlier_lines(db, user, number))
+  confirmation_for(db, user, earlier_lines(db, user, number))
 }
 
 // Returns the new plan's number.
@@ -71,20 +69,21 @@ export mutation confirm(
   claim succeeds
     == (number < (old db).plans.size()
       and (old db).plans.row(number) is some(row)
-      and review_of(old db, User.of_staff(staff), state.inside(row).lines)
-        is Review { proposal, conflicts, obstacle, .. }
-      and seen.value == proposal
+      and confirmation_for(old db, User.of_staff(staff), state.inside(row).lines)
+        is Confirmation { review: shown, conflicts }
+      and seen.value == shown.value.proposal
       and conflicts.is_empty()
-      and obstacle is none)
+      and shown.value.obstacle is none)
 
   user = User.of_staff(staff)
-  current = review_of(db, user, earlier_lines(db, user, number))
+  current = confirmation_for(db, user, earlier_lines(db, user, number))
+  proposal = current.review.value.proposal
   seen.check_unchanged(
-    current.proposal,
+    proposal,
     "Things have changed since you opened this, so you haven't gone back. Cancel, and check again.",
   )
   if current.conflicts.first() is some(conflict) { fail calls.invalid(conflict) }
-  adoption.put_in_force(edit db, user, current.proposal, note, number, tx.user_id, tx.now)
+  put_in_force(edit db, user, proposal, note, number, tx.user_id, tx.now)
 }
 
 fn earlier_lines(db: State, user: User, number: Int) -> List<Line> {
@@ -93,25 +92,25 @@ fn earlier_lines(db: State, user: User, number: Int) -> List<Line> {
   earlier.lines
 }
 
-fn review_of(db: State, user: User, earlier: [Line]) -> Review {
-  claim state.covers(result.proposal.lines, db.rules)
-  claim state.has_current_names(result.proposal.lines, db)
-  claim result.proposal.capacity == db.capacity
-    and result.obstacle == adoption.obstacle(result.proposal, access.plan_in_force(db, user))
+fn confirmation_for(db: State, user: User, earlier: [Line]) -> Confirmation {
+  spec proposed = result.review.value.proposal
+  claim state.covers(proposed.lines, db.rules)
+  claim state.has_current_names(proposed.lines, db)
+  claim proposed.capacity == db.capacity
+    and result.review.value.obstacle == proposals.obstacle(proposed, access.plan_in_force(db, user))
 
   // There's a conflict just if the plan would lack an earlier setting, or would overrule a hold.
-  claim result.conflicts.is_empty() == every line in result.proposal.lines {
+  claim result.conflicts.is_empty() == every line in proposed.lines {
     if setting_for(earlier, line.rule_id) is some(was) { can_return_to(was.id, line.rule_id, db) }
   }
 
   claim if result.conflicts.is_empty() {
-    state.has_settings_of(result.proposal.lines, earlier)
-      and state.keeps_holds(result.proposal.lines, db)
+    state.has_settings_of(proposed.lines, earlier) and state.keeps_holds(proposed.lines, db)
   }
 
   // Going back is for lightening the load, so a rule that the earlier plan doesn't have sends no
   // more than it must, unless a manager has asked for that.
-  claim every line in result.proposal.lines {
+  claim every line in proposed.lines {
     if setting_for(earlier, line.rule_id) is none and db.rules.row(line.rule_id) is some(row) {
       db.choices.row(line.rule_id) == line.setting.id
         or every other in state.inside(row).details.settings {
@@ -121,37 +120,28 @@ fn review_of(db: State, user: User, earlier: [Line]) -> Review {
   }
 
   active = access.active_rules(db, user)
-  lines = active.map(rule => Line {
-    rule_id: rule.id,
-    rule_name: rule.details.name,
-    engineer: account.name_of(db, rule.owner_id),
-    setting: setting_of(rule, earlier, db.choices.get(rule.id)),
-  })
-
-  proposal = Proposal { number: db.plans.size() + 1, capacity: db.capacity, lines }
-  in_force = access.plan_in_force(db, user)
-  Review {
-    obstacle: adoption.obstacle(proposal, in_force),
-    measured_totals: measuring.of_plan(db, user, proposal.lines),
-    proposal,
-    in_force: in_force?.lines else [],
+  settings = active.map(rule => setting_of(rule, earlier, db.choices.get(rule.id)))
+  proposal = Proposal(db, active, settings)
+  measured_totals = measuring.of_plan(db, user, proposal.lines)
+  Confirmation {
+    review: Flat(Review(db, user, proposal, measured_totals)),
     conflicts: active.filter_map(rule => conflict(rule, earlier, db.choices.get(rule.id))),
   }
 }
 
 // A rule that the earlier plan doesn't have sent nothing then, so its lightest is nearest to that.
-fn setting_of(rule: ActiveRule, earlier: [Line], held_id: Int?) -> Setting {
+fn setting_of(rule: ActiveRule, earlier: [Line], hold: Int?) -> Setting {
   settings = rule.details.settings
   if find_setting(settings, setting_for(earlier, rule.id)?.id) is some(setting) { return setting }
-  find_setting(settings, held_id) else lightest(settings)
+  find_setting(settings, hold) else lightest(settings)
 }
 
 // Returns why a rule can't have the earlier plan's setting, or none if it can.
-fn conflict(rule: ActiveRule, earlier: [Line], held_id: Int?) -> Text? {
+fn conflict(rule: ActiveRule, earlier: [Line], hold: Int?) -> Text? {
   was = try setting_for(earlier, rule.id)
   if find_setting(rule.details.settings, was.id) is none { return lost_setting(rule, was) }
 
-  held = try find_setting(rule.details.settings, held_id)
+  held = try find_setting(rule.details.settings, hold)
   if held.id == was.id { return none }
   "{rule.details.name} is held at “{held.name}”. Release it on the sheet first."
 }

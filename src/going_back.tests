@@ -1,4 +1,5 @@
 import calls { Edit }
+import json
 import tasks
 import test_tabs { BrowserTab, css }
 import server/backend { fake_user }
@@ -18,9 +19,9 @@ import ./rules
 import ./sheet { planned_names }
 import ./state { Plan, Rule }
 import ./team {
-  Team, add_pilot, adopt_draft, adopting, change_settings, enter, go_back, going_back_to, header,
-  hold, manager, remove_result, rename, retire, rows, set_capacity, skip_to, team_with_two_plans,
-  upload, velocity,
+  Team, add_pilot, adopt_draft, adopting, change_settings, enter, go_back, going_back_review,
+  going_back_to, header, hold, manager, remove_result, rename, retire, rows, set_capacity, skip_to,
+  team_with_two_plans, upload, velocity,
 }
 
 with scenarios
@@ -181,6 +182,24 @@ test "going back adds one whole plan, even if the server crashes or its disk fai
     _ = simulate(() => same_key.post_call(call))
     expect same_key.send(call) == 3
     expect adopted(maya, 3) == first_plan and marks(maya) == [1, none, none]
+  })
+}
+
+// Scripts such as test/large_team.py find these fields by their place in a reply.
+test "the sheet and a confirmation both have the review's fields at the top of their replies" {
+  play(() => {
+    maya = team_with_two_plans().maya
+    set_capacity(maya, 69)
+    for reply in [
+      maya.post_call(Server.sheet.show()),
+      maya.post_call(Server.going_back.review(1)),
+    ] {
+      fields = json.parse(reply.body)
+      expect fields.at("proposal").at("number").int() == 3
+      expect fields.at("obstacle").text().contains("over capacity")
+      expect fields.at("in_force").item(1).at("setting").at("name").text() == "Near"
+      expect fields.at("measured_totals").at("referrals").int() > 69
+    }
   })
 }
 
@@ -402,7 +421,7 @@ fn state_that_adopted(chosen: Setting) -> State {
 
 fn conflicts_in(db: State) -> List<Text> {
   maya = fake_user("maya")
-  review_of(db, maya, earlier_lines(db, maya, 1)).conflicts
+  confirmation_for(db, maya, earlier_lines(db, maya, 1)).conflicts
 }
 
 test "a setting that went before the app kept track can't be brought back" {
@@ -526,7 +545,7 @@ test "going back shows the same totals and warning as adopting those settings wo
     }
 
     number = if to_second { 2 } else { 1 }
-    lines = team.maya.send(Server.going_back.review(number)).proposal.lines
+    lines = going_back_review(team.maya, number).proposal.lines
     set_capacity(team.maya, lines.sum(line => Int(line.setting.referrals)) + spare)
     tab = confirmation(team.maya, number)
     going_back = figures_in(tab)

@@ -10,7 +10,6 @@ import ../share/plan { Line }
 import ./account { signed_in }
 import ./days
 import ./drift { Difference }
-import ./going_back
 import ./handover { Ownership }
 import ./in_force { march }
 import ./main { play }
@@ -22,8 +21,8 @@ import ./rules
 import ./sheet { Reason }
 import ./suggestion { Drawn, Small, drawn_rule, slow_suggestion }
 import ./team {
-  adopt_draft, change_settings, go_back, header, hold, manager, outcome, set_capacity, skip_to,
-  uploading, using_measured,
+  adopt_draft, change_settings, go_back, going_back_review, header, hold, manager, outcome,
+  set_capacity, skip_to, uploading, using_measured,
 }
 
 type Which = first | second | third
@@ -416,7 +415,8 @@ fn act_on_results(action: ResultAction, edit people: People, edit model: Model) 
 fn expect_same_sheet(client: TestClient, model: Model) {
   shown = client.send(Server.sheet.show())
   (active, suggested, draft) = (model.active(), model.suggested(), model.draft())
-  expect shown.proposal.lines == draft and (shown.obstacle is none) == model.may_adopt(draft)
+  review = shown.review.value
+  expect review.proposal.lines == draft and (review.obstacle is none) == model.may_adopt(draft)
   for i, rule in active {
     reason: Reason = if rule.setting(rule.held) is not none {
       :held
@@ -515,13 +515,13 @@ fn expect_same_measures(client: TestClient, model: Model) {
       == found.map(((it, count)) => (it.id, it.referrals, it.frauds, count))
   }
 
-  expect shown.measured_totals == model.measured_totals(model.draft())
+  expect shown.review.value.measured_totals == model.measured_totals(model.draft())
 }
 
 fn expect_same_confirmations(maya: TestClient, model: Model) {
   for number in 1..model.plans.size {
     lines = model.going_back(number) else continue
-    shown = maya.send(Server.going_back.review(number))
+    shown = going_back_review(maya, number)
     expect (shown.proposal.lines, shown.measured_totals) == (lines, model.measured_totals(lines))
   }
 }

@@ -1,14 +1,16 @@
 // The tuning sheet, which the whole team shares. Only the manager's entries are saved. The rest is
 // worked out from the rules as they are now, so it can't fall behind them.
 import calls { Edit }
+import format { Flat }
 import server/backend { Staff, User }
-import ../share/figures { Referrals, Setting, Settings, Totals, find_setting }
+import ../share/figures { Referrals, Setting, Settings, find_setting }
 import ../share/measure { Measured, measured_for, measured_totals }
-import ../share/plan { Line, setting_for, settings_of }
+import ../share/plan { setting_for, settings_of }
 import ./access
 import ./account
-import ./adoption { Proposal }
+import ./adoption
 import ./measuring
+import ./proposals { Review }
 import ./state { State }
 import ./suggestion { suggest }
 
@@ -32,10 +34,7 @@ pub data Sheet {
   refits: Bool,
   rules: List<SheetRule>,
   held_ids: List<Text>,  // This has retired rules too, since one keeps its hold when it's restored.
-  proposal: Proposal,
-  obstacle: Text?,
-  in_force: List<Line>,      // This is empty until a plan has been adopted.
-  measured_totals: Totals?,  // The draft's, if any of its settings has measured figures.
+  review: Flat<Review>,  // The draft's. In a reply, its fields are among the sheet's own.
 }
 
 export query show(user: User, db: State) -> Sheet {
@@ -43,9 +42,10 @@ export query show(user: User, db: State) -> Sheet {
 
   // The settings that it shows as planned are those that would be adopted.
   claim if succeeds {
-    result.proposal == adoption.propose(db, user)
-      and result.rules.size == result.proposal.lines.size
-      and every i, line in result.proposal.lines {
+    proposal = result.review.value.proposal
+    proposal == adoption.propose(db, user)
+      and result.rules.size == proposal.lines.size
+      and every i, line in proposal.lines {
         result.rules[i].id == line.rule_id and result.rules[i].planned == line.setting
       }
   }
@@ -64,15 +64,23 @@ export query show(user: User, db: State) -> Sheet {
 
   // Its measured totals are those that going back to the same settings would give.
   claim if succeeds {
-    result.measured_totals == measuring.of_plan(db, user, result.proposal.lines)
+    review = result.review.value
+    review.measured_totals == measuring.of_plan(db, user, review.proposal.lines)
   }
 
   active = access.active_rules(db, user)
   suggestion = suggest(active.map(rule => rule.details.settings), db.capacity else 0)
   proposal = adoption.propose(db, user)
-  in_force = access.plan_in_force(db, user)
-  lines_in_force = in_force?.lines else []
   planned = settings_of(proposal.lines)
+
+  // The rules and the draft's totals share these, so that each is looked up only once.
+  measured = active.map(rule => measuring.of_settings(db, user, rule.id, rule.details.settings))
+  measures = List.filled_by(active.size, i => (planned[i], measured_for(planned[i], measured[i])))
+  prove every i, line in proposal.lines {
+    measures[i] == (line.setting, measuring.of_setting(db, user, line.rule_id, line.setting.id))
+  }
+
+  review = Review(db, user, proposal, measured_totals(measures))
   rules = List.filled_by(active.size, i => SheetRule {
     id: active[i].id,
     name: active[i].details.name,
@@ -81,25 +89,16 @@ export query show(user: User, db: State) -> Sheet {
     suggested: suggestion.settings[i],
     planned: planned[i],
     reason: reason_for(planned[i], suggestion.settings[i], db.choices.get(active[i].id)),
-    in_force: setting_for(lines_in_force, active[i].id),
-    measured: measuring.of_settings(db, user, active[i].id, active[i].details.settings),
+    in_force: setting_for(review.in_force, active[i].id),
+    measured: measured[i],
   })
-
-  // The rules already have their measured figures, so the totals needn't look them up again.
-  measures = rules.map(rule => (rule.planned, measured_for(rule.planned, rule.measured)))
-  prove every i, line in proposal.lines {
-    measures[i] == (line.setting, measuring.of_setting(db, user, line.rule_id, line.setting.id))
-  }
 
   Sheet {
     capacity: db.capacity,
     refits: db.refits,
-    measured_totals: measured_totals(measures),
     rules,
     held_ids: db.choices.all().keys(),
-    obstacle: adoption.obstacle(proposal, in_force),
-    proposal,
-    in_force: lines_in_force,
+    review: Flat(review),
   }
 }
 

@@ -10,6 +10,7 @@ import ./going_back
 import ./in_force { march }
 import ./measuring
 import ./people { invited }
+import ./proposals { Review }
 import ./results { Counts, Entry }
 import ./rules { RuleVersion, ShownRule }
 import ./sheet
@@ -87,17 +88,22 @@ pub fn hold(client: TestClient, rule_id: Str, setting_id: Int) {
   client.send(Server.sheet.choose(rule_id, setting_id))
 }
 
+pub fn draft_review(client: TestClient) -> Review { client.send(Server.sheet.show()).review.value }
+
+pub fn going_back_review(client: TestClient, number: Int) -> Review {
+  client.send(Server.going_back.review(number)).review.value
+}
+
 // The call that would adopt the sheet as it is now.
 pub fn adopting(client: TestClient) -> ExportCall<Int> {
-  Server.adoption.adopt(Seen.of(client.send(Server.sheet.show()).proposal), "")
+  Server.adoption.adopt(Seen.of(draft_review(client).proposal), "")
 }
 
 pub fn adopt_draft(client: TestClient) { _ = client.send(adopting(client)) }
 
 // The call that would go back to a plan, as its confirmation shows it now.
 pub fn going_back_to(client: TestClient, number: Int) -> ExportCall<Int> {
-  shown = client.send(Server.going_back.review(number))
-  Server.going_back.confirm(number, Seen.of(shown.proposal), "")
+  Server.going_back.confirm(number, Seen.of(going_back_review(client, number).proposal), "")
 }
 
 pub fn go_back(client: TestClient, number: Int) { _ = client.send(going_back_to(client, number)) }

@@ -5,19 +5,19 @@ import widgets/dialog
 import widgets/toasts
 import ../../share/figures { total_frauds, total_referrals }
 import ../../share/plan { Line, change_in, dropped, settings_of }
-import ../../src/adoption { Proposal }
-import ../../src/sheet { Sheet }
+import ../../src/adoption
+import ../../src/proposals { Proposal, Review }
 import ./measured_figures { MeasuredTotals }
 import ./words
 
-pub view AdoptButton(sheet: Sheet) {
-  live decision = calls.deciding_on(sheet.proposal)
+pub view AdoptButton(review: Review) {
+  live decision = calls.deciding_on(review.proposal)
   var is_open = false
 
-  <button class="primary" disabled={sheet.obstacle is not none} on.click={@is_open = true}>
+  <button class="primary" disabled={review.obstacle is not none} on.click={@is_open = true}>
     "Review and adopt"
   </button>
-  if sheet.obstacle is some(reason) { <small class="muted">{reason}</small> }
+  if review.obstacle is some(reason) { <small class="muted">{reason}</small> }
   if @is_open {
     <dialog.Dialog aria-label="Adopt this plan" on.close={@is_open = false}>
       <form
@@ -27,11 +27,11 @@ pub view AdoptButton(sheet: Sheet) {
           router.push("/plans/{number}")
         }
       >
-        <Heading proposal={sheet.proposal}/>
-        if sheet.measured_totals is some(totals) {
-          <MeasuredTotals totals={totals} capacity={sheet.capacity}/>
+        <Heading proposal={review.proposal}/>
+        if review.measured_totals is some(totals) {
+          <MeasuredTotals totals={totals} capacity={review.proposal.capacity}/>
         }
-        <Changes lines={sheet.proposal.lines} in_force={sheet.in_force}/>
+        <Changes lines={review.proposal.lines} in_force={review.in_force}/>
         <div><label>"Note for the team (optional)" <textarea name="note"></textarea></label></div>
         <footer>
           <button type="button" on.click={@is_open = false}>"Cancel"</button>

@@ -7,8 +7,9 @@ import widgets/dialog
 import widgets/toasts
 import ../../share/figures { Totals }
 import ../../share/plan { Line, dropped, settings_of }
-import ../../src/going_back { Review }
+import ../../src/going_back { Confirmation }
 import ../../src/plans { ShownPlan }
+import ../../src/proposals { Review }
 import ./adopt_button { Changes }
 import ./measured_figures { MeasuredTotals }
 import ./words
@@ -19,13 +20,14 @@ pub view BackTo(number: Int) {
 
 pub view GoBackButton(earlier: ShownPlan) {
   // This doesn't follow changes, so no press can undo a plan that was adopted after it opened.
-  var opened: Review? = none
+  var opened: Confirmation? = none
 
   <button on.click={@opened = await Server.going_back.review(earlier.number)}>
     <Icon name={icons.undo_2}/>
     "Go back to this plan"
   </button>
-  if @opened is some(review) {
+  if @opened is some(confirmation) {
+    review = confirmation.review.value
     <dialog.Dialog aria-label="Go back to plan {earlier.number}" on.close={@opened = none}>
       <form
         on.submit={
@@ -35,11 +37,11 @@ pub view GoBackButton(earlier: ShownPlan) {
           router.push("/plans/{number}")
         }
       >
-        can_go_back = review.conflicts.is_empty() and review.obstacle is none
-        if review.conflicts.is_empty() {
+        can_go_back = confirmation.conflicts.is_empty() and review.obstacle is none
+        if confirmation.conflicts.is_empty() {
           <Preview earlier={earlier} review={review}/>
         } else {
-          <Conflicts number={earlier.number} conflicts={review.conflicts}/>
+          <Conflicts number={earlier.number} conflicts={confirmation.conflicts}/>
         }
         if can_go_back {
           <div><label>"Note for the team (optional)" <textarea name="note"></textarea></label></div>

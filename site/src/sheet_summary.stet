@@ -25,13 +25,13 @@ pub view Summary(sheet: Sheet, ranking: Ranking, manages: Bool) {
       <LoadMeter referrals={@planned.referrals} capacity={capacity}/>
       if ranking.start.referrals > capacity { <NothingFits fewest={ranking.start.referrals}/> }
     }
-    if sheet.measured_totals is some(totals) {
+    if sheet.review.value.measured_totals is some(totals) {
       <MeasuredTotals totals={totals} capacity={sheet.capacity}/>
     }
     <Curve ranking={ranking} draft={@planned} capacity={sheet.capacity}/>
     if manages {
       <Adjustments sheet={sheet}/>
-      <AdoptButton sheet={sheet}/>
+      <AdoptButton review={sheet.review.value}/>
     }
   </aside>
 }
