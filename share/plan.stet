@@ -21,6 +21,11 @@ pub fn change_in(line: Line, earlier: [Line]) -> Change {
   if was.has_same_figures(line.setting) { :unchanged } else { :new_figures(was) }
 }
 
+// The later plan's lines for the rules that the earlier one doesn't have.
+pub fn added(earlier: [Line], later: [Line]) -> List<Line> {
+  later.filter(line => setting_for(earlier, line.rule_id) is none)
+}
+
 // The earlier plan's lines for the rules that the later one doesn't have.
 pub fn dropped(earlier: [Line], later: [Line]) -> List<Line> {
   earlier.filter(line => setting_for(later, line.rule_id) is none)

@@ -2,17 +2,12 @@
 import calls { Seen }
 import icons { Icon }
 import locale
-import router
 import widgets/dialog
-import widgets/toasts
-import ../../share/figures { Totals }
-import ../../share/plan { Line, dropped, settings_of }
+import ../../share/plan { Line, added, dropped }
 import ../../src/going_back { Confirmation }
 import ../../src/plans { ShownPlan }
 import ../../src/proposals { Review }
-import ./adopt_button { Changes }
-import ./measured_figures { MeasuredTotals }
-import ./words
+import ./plan_review { NoteAndButtons, PlanReview, describe_totals, show_new_plan }
 
 pub view BackTo(number: Int) {
   <a class="badge" href="/plans/{number}">"Back to plan {number}"</a>
@@ -33,49 +28,37 @@ pub view GoBackButton(earlier: ShownPlan) {
         on.submit={
           // allow(unchecked-edit): no refresh reaches the review, so it's just what she read.
           number = await Server.going_back.confirm(earlier.number, Seen.of(review.proposal), form)
-          toasts.show("Plan {number} is now in force.", kind: :success)
-          router.push("/plans/{number}")
+          show_new_plan(number)
         }
       >
-        can_go_back = confirmation.conflicts.is_empty() and review.obstacle is none
         if confirmation.conflicts.is_empty() {
           <Preview earlier={earlier} review={review}/>
         } else {
           <Conflicts number={earlier.number} conflicts={confirmation.conflicts}/>
         }
-        if can_go_back {
-          <div><label>"Note for the team (optional)" <textarea name="note"></textarea></label></div>
-        }
-        <footer>
-          <button type="button" on.click={@opened = none}>"Cancel"</button>
-          <button class="primary" disabled={not can_go_back}>"Go back"</button>
-        </footer>
+        <NoteAndButtons
+          verb="Go back"
+          can_adopt={confirmation.conflicts.is_empty() and review.obstacle is none}
+          on.cancel={@opened = none}
+        />
       </form>
     </dialog.Dialog>
   }
 }
 
+// Unlike the draft's review, this opens even if there's an obstacle, so it has to show that. It
+// also names the rules that have come or gone since the earlier plan.
 view Preview(earlier: ShownPlan, review: Review) {
-  live proposal = review.proposal
-  live totals = Totals(settings_of(@proposal.lines))
-  live added = dropped(@proposal.lines, earlier.lines)
-  live retired = dropped(earlier.lines, @proposal.lines)
+  live newer = added(earlier.lines, review.proposal.lines)
+  live retired = dropped(earlier.lines, review.proposal.lines)
 
-  // Otherwise the note gets the focus, and a long list opens scrolled to its end.
-  <hgroup tabindex="-1" autofocus>
-    <h2>"Go back to plan {earlier.number}?"</h2>
-    <p>
-      "Its settings would be adopted as plan {@proposal.number}. By today's figures, that uses {words.referrals(@totals.referrals)} of {words.referrals(@proposal.capacity else 0)} daily reviews, and should catch {words.frauds(@totals.frauds)} frauds."
-    </p>
-  </hgroup>
-  if review.obstacle is some(reason) { <p class="alert danger">{reason}</p> }
-  if review.measured_totals is some(measured) {
-    <MeasuredTotals totals={measured} capacity={@proposal.capacity}/>
-  }
-  <Changes lines={@proposal.lines} in_force={review.in_force}/>
-  if not @added.is_empty() {
+  <PlanReview title="Go back to plan {earlier.number}?" review={review} alert={review.obstacle}>
+    "Its settings would be adopted as plan {review.proposal.number}. "
+    "By today's figures, that {describe_totals(review.proposal)}."
+  </PlanReview>
+  if not @newer.is_empty() {
     <p class="muted">
-      "Not in plan {earlier.number}, so at the lightest setting unless held: {names(@added)}"
+      "Not in plan {earlier.number}, so at the lightest setting unless held: {names(@newer)}"
     </p>
   }
   if not @retired.is_empty() {
