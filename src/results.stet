@@ -56,12 +56,12 @@ fn record_all(edit db: State, user: User, entries: [Entry], user_id: Str, now: M
     }
   }
 
-  claim only_records(old db, db, user_id, now)
+  claim changes_only_results(old db, db, user_id, now)
 
   history = access.history(db, user)
   var counts = Counts {}
   for done, entry in entries {
-    invariant only_records(old db, db, user_id, now)
+    invariant changes_only_results(old db, db, user_id, now)
     invariant counts.added + counts.changed + counts.unchanged == done
     invariant every date: Date {
       every rule_id: Text {
@@ -173,7 +173,7 @@ spec fn after_rows(db: State, entries: [Entry], date: Date, rule_id: Str) -> Out
 }
 
 // Only days and results have changed, and each as `State.rules` asks.
-spec fn only_records(before: State, after: State, user_id: Str, now: Moment) -> Bool {
+spec fn changes_only_results(before: State, after: State, user_id: Str, now: Moment) -> Bool {
   identical(after, State { ..before, days: after.days, results: after.results })
     and (every date: Date {
       identical(after.days.row(date), before.days.row(date))

@@ -4,7 +4,7 @@ import time { Date }
 import unicode
 import server/members
 import server/private_rows { Private }
-import server/saved_state
+import server/saved_state { Tx }
 import server/store
 import ../share/figures { Note, Outcome, Referrals, RuleDetails, Setting, SettingName }
 import ../share/plan { Line }
@@ -97,7 +97,7 @@ pub const store_options: saved_state.Options = saved_state.Options {
     token_transport: :cookie,
     names: :confirmed_emails,
     // So that an admin who leaves can be removed by another. Any admin can then demote or disable
-    // the rest, so say that in your README.
+    // the rest.
     top_role: Role.admin.rank(),
   },
 }
@@ -107,167 +107,115 @@ pub State is saved_state.Stored {
   keeps_jobs = true
   staff_role = Role.manager.rank()  // The lowest rank for an export that takes `Staff`.
 
-  // This runs after every change, whichever mutation, job or sign-up made it. If a rule is broken,
-  // nothing is saved. state.tests breaks each one on purpose.
-  fn rules(before: State, after: State, edit tx: saved_state.Tx) {
-    // A new table won't compile until it's listed here. Give it a rule, or write `name: _`.
-    State { names, rules, senders, capacity, choices, refits, plans, days, results } = after
-    manages = roles.manages(tx.role)
+  // This runs after every change, whichever mutation or job made it. If a rule is broken, nothing
+  // is saved. Each subject's rules are under its heading below, and state.tests breaks each on
+  // purpose.
+  fn rules(before: State, after: State, edit tx: Tx) {
+    // A new table won't compile until it's listed here, so that it isn't left without a rule.
+    State {
+      names: _,
+      senders: _,
+      rules: _,
+      capacity: _,
+      choices: _,
+      refits: _,
+      plans: _,
+      days: _,
+      results: _,
+    } = after
 
-    only_own_name = names.all_changes(before.names, (member_id, _, _) => member_id == tx.user_id)
-    kept_own_name =
-      tx.keeps_rule("only a manager can set someone else's name", only_own_name or manages)
-    proved require kept_own_name
+    guard_people(before, after, edit tx)
+    guard_detection_rules(before, after, edit tx)
+    guard_sheet(before, after, edit tx)
+    guard_plans(before, after, edit tx)
+    guard_results(before, after, edit tx)
 
-    // This reads every row, since a change to an account can break it without touching one.
-    could_be_sent = senders.all().to_list().all(((invitee_id, sender_id)) => {
-      (some(invitee), some(sender)) =
-        (tx.members.get(invitee_id), tx.members.get(sender_id)) else return false
-      invitee.invited and access.could_invite(sender, invitee)
-    })
-
-    tx.guard_rule("an invitation is pending only while its sender could send it", could_be_sent)
-
-    only_own_rules = rules.all_changes(before.rules, (_, old_row, new_row) => {
-      now = new_row else return false
-      was = old_row else return now.owner == tx.user_id and not manages
-      if manages {
-        inside(now) == inside(was)
-      } else {
-        was.owner == tx.user_id and now.owner == was.owner
-      }
-    })
-
-    kept_own_rules = tx.keeps_rule(
-      "only its engineer changes a rule, and only a manager hands it over",
-      only_own_rules,
+    // This rule spans three subjects. One proved rule has to stay here, since a function with no
+    // `proved require` of its own doesn't pass its helpers' on to the mutations.
+    changes_no_rule_or_plan = after.rules.all_changes(before.rules, (_, _, _) => false)
+      and after.plans.all_changes(before.plans, (_, _, _) => false)
+    kept_apart = tx.keeps_rule(
+      "recording results changes no rule or plan",
+      changes_no_rule_or_plan or has_same_results(before, after),
     )
-    proved require kept_own_rules
-
-    has_own_name = rules.all_changes(before.rules, (id, old_row, new_row) => {
-      now = new_row else return true
-      name = inside(now).details.name
-      (old_row is some(was) and inside(was).details.name == name) or is_free(name, id, rules)
-    })
-
-    kept_names = tx.keeps_rule("no rule is given a name that another has", has_own_name)
-    proved require kept_names
-
-    // The sheet takes each setting to be a step up from those before it.
-    is_ordered = rules.all_new_values(
-      before.rules,
-      row => inside(row).details.settings,
-      settings => settings.is_sorted_by(setting => setting.referrals),
-    )
-
-    kept_order = tx.keeps_rule("a rule's settings are in order of referrals", is_ordered)
-    proved require kept_order
-
-    // Holds and plans refer to a setting by its id, so an id that left its name would take them
-    // along.
-    ids_follow_names = rules.all_changes(before.rules, (_, old_row, new_row) => {
-      (some(was), some(now)) = (old_row, new_row) else return true
-      keeps_ids(inside(was).details.settings, inside(now).details.settings)
-    })
-
-    kept_ids =
-      tx.keeps_rule("a setting keeps its id while its rule keeps its name", ids_follow_names)
-    proved require kept_ids
-
-    is_same_sheet = capacity == before.capacity
-      and refits == before.refits
-      and choices.all_changes(before.choices, (_, _, _) => false)
-    kept_sheet = tx.keeps_rule("only a manager changes the sheet", manages or is_same_sheet)
-    proved require kept_sheet
-
-    plans_are_fixed = plans.all_old_rows(before.plans, _ => false)
-    kept_plans = tx.keeps_rule("an adopted plan is never changed or removed", plans_are_fixed)
-    proved require kept_plans
-
-    by_manager =
-      plans.all_new_values(before.plans, row => row.owner, id => manages and id == tx.user_id)
-    kept_adopters = tx.keeps_rule("only a manager adopts a plan, in their own name", by_manager)
-    proved require kept_adopters
-
-    fits = all_new_plans(before, after, (_, plan) => {
-      capacity is some(limit) and plan.lines.sum(line => Int(line.setting.referrals)) <= limit
-    })
-
-    kept_capacity = tx.keeps_rule("no plan is adopted over capacity", fits)
-    proved require kept_capacity
-
-    is_whole = all_new_plans(before, after, (_, plan) => covers(plan.lines, rules))
-    kept_whole = tx.keeps_rule("a new plan has exactly one setting of each active rule", is_whole)
-    proved require kept_whole
-
-    is_as_held = all_new_plans(before, after, (_, plan) => keeps_holds(plan.lines, after))
-    kept_holds = tx.keeps_rule("a new plan has each setting that a manager holds", is_as_held)
-    proved require kept_holds
-
-    is_true_record = all_new_plans(before, after, (_, plan) => {
-      capacity == plan.capacity
-        and has_current_names(plan.lines, after)
-        and plan.adopted_by == account.name_of(after, tx.user_id)
-        and plan.adopted_at == tx.now
-    })
-
-    kept_record = tx.keeps_rule("a new plan records the capacity, names and time", is_true_record)
-    proved require kept_record
-
-    // The plan in force is found by counting them, so a gap would leave none in force.
-    is_next = all_new_plans(before, after, (number, _) => number == before.plans.size() + 1)
-    kept_numbers = tx.keeps_rule("a new plan has the next number", is_next)
-    proved require kept_numbers
-
-    is_news = all_new_plans(before, after, (number, plan) => {
-      not plan.lines.is_empty()
-        and not (plans.get(number - 1) is some(last)
-          and inside(last).capacity == plan.capacity
-          and inside(last).lines == plan.lines)
-    })
-
-    kept_news = tx.keeps_rule("a new plan isn't empty, or a repeat of the last", is_news)
-    proved require kept_news
-
-    is_marked_truly = all_new_plans(before, after, (number, plan) => {
-      back_to = plan.back_to else return true
-      back_to < number - 1
-        and plans.get(back_to) is some(earlier)
-        and has_settings_of(plan.lines, inside(earlier).lines)
-    })
-
-    kept_marks = tx.keeps_rule("a plan that goes back has the earlier settings", is_marked_truly)
-    proved require kept_marks
-
-    is_same_record = days.all_changes(before.days, (_, _, _) => false)
-      and results.all_changes(before.results, (_, _, _) => false)
-    kept_results = tx.keeps_rule("only a manager changes results", manages or is_same_record)
-    proved require kept_results
-
-    only_records = is_same_record
-      or (rules.all_changes(before.rules, (_, _, _) => false)
-        and plans.all_changes(before.plans, (_, _, _) => false))
-    kept_apart = tx.keeps_rule("recording results changes no rule or plan", only_records)
     proved require kept_apart
-
-    // These two copy every plan, which a change that records nothing can do without.
-    is_true_day = is_same_record or are_true_days(before, after, tx.user_id, tx.now)
-    kept_days = tx.keeps_rule("a day has ended, and records its plan and its change", is_true_day)
-    proved require kept_days
-
-    counts_truly = is_same_record or count_truly(before, after)
-    kept_counts =
-      tx.keeps_rule("a result counts toward the setting that was in force all day", counts_truly)
-    proved require kept_counts
-
-    has_its_results = days.all_changes(before.days, (date, _, _) => is_listed_truly(after, date))
-      and results.all_changes(before.results, (key, _, _) => is_listed_truly(after, key.0))
-    tx.guard_rule("a day is recorded just while it has results", has_its_results)
   }
 }
 
+// ## People
+
+fn guard_people(before: State, after: State, edit tx: Tx) {
+  only_own_name =
+    after.names.all_changes(before.names, (member_id, _, _) => member_id == tx.user_id)
+  kept_own_name = tx.keeps_rule(
+    "only a manager can set someone else's name",
+    only_own_name or roles.manages(tx.role),
+  )
+  proved require kept_own_name
+
+  // This reads every row, since a change to an account can break it without touching one.
+  could_be_sent = after.senders.all().to_list().all(((invitee_id, sender_id)) => {
+    (some(invitee), some(sender)) =
+      (tx.members.get(invitee_id), tx.members.get(sender_id)) else return false
+    invitee.invited and access.could_invite(sender, invitee)
+  })
+
+  tx.guard_rule("an invitation is pending only while its sender could send it", could_be_sent)
+}
+
+// ## Detection rules
+
+fn guard_detection_rules(before: State, after: State, edit tx: Tx) {
+  manages = roles.manages(tx.role)
+  only_own_rules = after.rules.all_changes(before.rules, (_, old_row, new_row) => {
+    now = new_row else return false
+    was = old_row else return now.owner == tx.user_id and not manages
+    if manages {
+      inside(now) == inside(was)
+    } else {
+      was.owner == tx.user_id and now.owner == was.owner
+    }
+  })
+
+  kept_own_rules = tx.keeps_rule(
+    "only its engineer changes a rule, and only a manager hands it over",
+    only_own_rules,
+  )
+  proved require kept_own_rules
+
+  has_own_name = after.rules.all_changes(before.rules, (id, old_row, new_row) => {
+    now = new_row else return true
+    name = inside(now).details.name
+    (old_row is some(was) and inside(was).details.name == name)
+      or is_name_free(name, id, after.rules)
+  })
+
+  kept_names = tx.keeps_rule("no rule is given a name that another has", has_own_name)
+  proved require kept_names
+
+  // The sheet takes each setting to be a step up from those before it.
+  is_ordered = after.rules.all_new_values(
+    before.rules,
+    row => inside(row).details.settings,
+    settings => settings.is_sorted_by(setting => setting.referrals),
+  )
+
+  kept_order = tx.keeps_rule("a rule's settings are in order of referrals", is_ordered)
+  proved require kept_order
+
+  // Holds and plans refer to a setting by its id, so an id that left its name would take them
+  // along.
+  ids_follow_names = after.rules.all_changes(before.rules, (_, old_row, new_row) => {
+    (some(was), some(now)) = (old_row, new_row) else return true
+    keeps_ids(inside(was).details.settings, inside(now).details.settings)
+  })
+
+  kept_ids = tx.keeps_rule("a setting keeps its id while its rule keeps its name", ids_follow_names)
+  proved require kept_ids
+}
+
 // Whether no rule but the one with this id has the name. Retired rules count, and case doesn't.
-fn is_free(name: Str, id: Str, rules: Rules) -> Bool {
+fn is_name_free(name: Str, id: Str, rules: Rules) -> Bool {
   claim result == no_other_is_named(name, id, rules)
 
   wanted = unicode.name_key(name)
@@ -297,6 +245,83 @@ fn keeps_ids(earlier: [Setting], later: [Setting]) -> Bool {
   })
 }
 
+// ## The sheet
+
+fn guard_sheet(before: State, after: State, edit tx: Tx) {
+  sheet_unchanged = after.capacity == before.capacity
+    and after.refits == before.refits
+    and after.choices.all_changes(before.choices, (_, _, _) => false)
+  kept_sheet =
+    tx.keeps_rule("only a manager changes the sheet", roles.manages(tx.role) or sheet_unchanged)
+  proved require kept_sheet
+}
+
+// ## Plans
+
+fn guard_plans(before: State, after: State, edit tx: Tx) {
+  plans_are_fixed = after.plans.all_old_rows(before.plans, _ => false)
+  kept_plans = tx.keeps_rule("an adopted plan is never changed or removed", plans_are_fixed)
+  proved require kept_plans
+
+  manages = roles.manages(tx.role)
+  by_manager =
+    after.plans.all_new_values(before.plans, row => row.owner, id => manages and id == tx.user_id)
+  kept_adopters = tx.keeps_rule("only a manager adopts a plan, in their own name", by_manager)
+  proved require kept_adopters
+
+  fits = all_new_plans(before, after, (_, plan) => {
+    after.capacity is some(limit) and plan.lines.sum(line => Int(line.setting.referrals)) <= limit
+  })
+
+  kept_capacity = tx.keeps_rule("no plan is adopted over capacity", fits)
+  proved require kept_capacity
+
+  covers_rules = all_new_plans(before, after, (_, plan) => covers(plan.lines, after.rules))
+  kept_cover = tx.keeps_rule("a new plan has exactly one setting of each active rule", covers_rules)
+  proved require kept_cover
+
+  is_as_held = all_new_plans(before, after, (_, plan) => keeps_holds(plan.lines, after))
+  kept_holds = tx.keeps_rule("a new plan has each setting that a manager holds", is_as_held)
+  proved require kept_holds
+
+  has_current_details = all_new_plans(before, after, (_, plan) => {
+    after.capacity == plan.capacity
+      and has_current_names(plan.lines, after)
+      and plan.adopted_by == account.name_of(after, tx.user_id)
+      and plan.adopted_at == tx.now
+  })
+
+  kept_details =
+    tx.keeps_rule("a new plan has the current capacity, names and time", has_current_details)
+  proved require kept_details
+
+  // The plan in force is found by counting them, so a gap would leave none in force.
+  has_next_number = all_new_plans(before, after, (number, _) => number == before.plans.size() + 1)
+  kept_numbers = tx.keeps_rule("a new plan has the next number", has_next_number)
+  proved require kept_numbers
+
+  is_not_empty_or_repeated = all_new_plans(before, after, (number, plan) => {
+    not plan.lines.is_empty()
+      and not (after.plans.get(number - 1) is some(last)
+        and inside(last).capacity == plan.capacity
+        and inside(last).lines == plan.lines)
+  })
+
+  kept_no_repeats =
+    tx.keeps_rule("a new plan isn't empty, or a repeat of the last", is_not_empty_or_repeated)
+  proved require kept_no_repeats
+
+  has_earlier_settings = all_new_plans(before, after, (number, plan) => {
+    back_to = plan.back_to else return true
+    back_to < number - 1
+      and after.plans.get(back_to) is some(earlier)
+      and has_settings_of(plan.lines, inside(earlier).lines)
+  })
+
+  kept_marks = tx.keeps_rule("a plan that goes back has the earlier settings", has_earlier_settings)
+  proved require kept_marks
+}
+
 // Whether each plan that a change saves passes this test, which is also given its number.
 fn all_new_plans(before: State, after: State, passes: fn(Int, Plan) -> Bool) -> Bool {
   after.plans.all_changes(before.plans, (number, _, new_row) => {
@@ -312,6 +337,10 @@ pub fn covers(lines: [Line], rules: Rules) -> Bool {
       line => rules.get(line.rule_id) is some(row)
         and inside(row).details.settings.has(line.setting)
     )
+}
+
+pub fn active_ids(rules: Rules) -> List<Text> {
+  rules.all().keys().filter(id => rules.get(id) is some(row) and not inside(row).is_retired)
 }
 
 // Whether each rule that a manager holds is at that setting, unless the setting has been removed.
@@ -340,8 +369,40 @@ pub fn has_settings_of(lines: [Line], earlier: [Line]) -> Bool {
   )
 }
 
+// ## Results
+
+fn guard_results(before: State, after: State, edit tx: Tx) {
+  results_unchanged = has_same_results(before, after)
+  kept_results =
+    tx.keeps_rule("only a manager changes results", roles.manages(tx.role) or results_unchanged)
+  proved require kept_results
+
+  // The next two rules copy every plan, which a change that records nothing can do without.
+  kept_days = tx.keeps_rule(
+    "a day has ended, and has its plan, and who changed it and when",
+    results_unchanged or days_have_ended_and_are_stamped(before, after, tx.user_id, tx.now),
+  )
+  proved require kept_days
+
+  kept_counts = tx.keeps_rule(
+    "a result counts toward the setting that was in force all day",
+    results_unchanged or results_count_toward_setting_in_force(before, after),
+  )
+  proved require kept_counts
+
+  days_match = after.days.all_changes(before.days, (date, _, _) => day_matches_results(after, date))
+  results_match =
+    after.results.all_changes(before.results, (key, _, _) => day_matches_results(after, key.0))
+  tx.guard_rule("a day is recorded just while it has results", days_match and results_match)
+}
+
+fn has_same_results(before: State, after: State) -> Bool {
+  after.days.all_changes(before.days, (_, _, _) => false)
+    and after.results.all_changes(before.results, (_, _, _) => false)
+}
+
 // Whether each day that a change saves has ended, and has its plan, that user and that time.
-fn are_true_days(before: State, after: State, user_id: Str, now: Moment) -> Bool {
+fn days_have_ended_and_are_stamped(before: State, after: State, user_id: Str, now: Moment) -> Bool {
   history = history_of(after)
   after.days.all_changes(before.days, (date, _, new_row) => {
     row = new_row else return true
@@ -353,7 +414,7 @@ fn are_true_days(before: State, after: State, user_id: Str, now: Moment) -> Bool
 }
 
 // Whether each result that a change saves counts toward the setting that was in force all its day.
-fn count_truly(before: State, after: State) -> Bool {
+fn results_count_toward_setting_in_force(before: State, after: State) -> Bool {
   history = history_of(after)
   after.results.all_changes(before.results, (key, _, new_row) => {
     row = new_row else return true
@@ -361,7 +422,8 @@ fn count_truly(before: State, after: State) -> Bool {
   })
 }
 
-fn is_listed_truly(db: State, date: Date) -> Bool {
+// Whether the date has a row in `days` if it has any results, and none otherwise.
+fn day_matches_results(db: State, date: Date) -> Bool {
   db.days.has(date) == (db.results.count_under(date) > 0)
 }
 
@@ -369,9 +431,7 @@ pub fn history_of(db: State) -> History {
   db.plans.all().to_list().map(it => (it.0, copy inside(it.1)))
 }
 
-pub fn active_ids(rules: Rules) -> List<Text> {
-  rules.all().keys().filter(id => rules.get(id) is some(row) and not inside(row).is_retired)
-}
+// ## Looking inside a row
 
 // This is for `State.rules` and for claims alone, as the claim in main.stet makes sure.
 pub fn inside<T>(row: Private<T>) -> read T {

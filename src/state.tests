@@ -176,7 +176,7 @@ test "a new plan has each setting that a manager holds, unless it has been remov
   })
 }
 
-test "a new plan records the capacity, names and time as they were" {
+test "a new plan has the current capacity, names and time" {
   line = line_for("old")
   plan = plan_of([line])
   for untrue in [
@@ -186,7 +186,7 @@ test "a new plan records the capacity, names and time as they were" {
     plan_of([Line { ..line, rule_name: "Speed" }]),
     plan_of([Line { ..line, engineer: "Maya" }]),
   ] {
-    expect broken_by_adopting(untrue) == "a new plan records the capacity, names and time"
+    expect broken_by_adopting(untrue) == "a new plan has the current capacity, names and time"
   }
 }
 
@@ -280,8 +280,8 @@ test "recording results changes no rule or plan" {
   })
 }
 
-test "a day has ended, and records its plan and its change" {
-  rule = "a day has ended, and records its plan and its change"
+test "a day has ended, and has its plan, and who changed it and when" {
+  rule = "a day has ended, and has its plan, and who changed it and when"
   too_early = Date.of(2027, 2, 28) else panic("that's a date")
   expect broken_in_march(db => record(edit db, each(march(3), too_early))) == rule
   expect broken_in_march(db => record(edit db, march(2), plan_number: 2)) == rule
