@@ -12,7 +12,6 @@
 .sign-in-again[open] { display: grid; gap: 1rem }
 .sign-in-again > .row { order: -1 }
 .sign-in-again::backdrop { background: var(--background) }
-fieldset[name=code] { display: contents }
 
 .shell > main.flow:not(.narrow) { max-width: 88rem }
 main.narrow > form { max-width: none }
