@@ -1,10 +1,12 @@
 // A plan is a list of lines. Each has its own copy of its names and figures, so that no later
 // change to a rule can reach it.
-import ./figures { Setting }
+import ./figures { Setting, Totals }
 
 pub data Line { key rule_id: Text, rule_name: Text, engineer: Text, setting: Setting }
 
 pub fn settings_of(lines: [Line]) -> List<Setting> { lines.map(line => line.setting) }
+
+pub fn totals_of(lines: [Line]) -> Totals { Totals(settings_of(lines)) }
 
 pub fn setting_for(lines: [Line], rule_id: Str) -> Setting? {
   lines.first_where(line => line.rule_id == rule_id)?.setting

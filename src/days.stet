@@ -3,7 +3,7 @@ import calls
 import time { Date }
 import server/backend { User }
 import ../share/figures { Frauds, Outcome, Setting, Totals }
-import ../share/plan { setting_for, settings_of }
+import ../share/plan { setting_for, totals_of }
 import ./access
 import ./account
 import ./state { Plan, State }
@@ -35,7 +35,7 @@ fn summarize(db: State, user: User, date: Date, plan_number: Int, plan: Plan) ->
     date,
     plan_number,
     capacity: plan.capacity,
-    expected: Totals(settings_of(plan.lines)),
+    expected: totals_of(plan.lines),
     real: real_totals(db, user, date),
     missing_count: plan.lines.count(
       line => line.setting.referrals > 0 and not db.results.has((date, line.rule_id))

@@ -1,8 +1,9 @@
 // The plans that have been adopted.
 import calls
+import format { Flat }
 import server/backend { User }
-import ../share/figures { Frauds, total_frauds, total_referrals }
-import ../share/plan { Line, settings_of }
+import ../share/figures { Totals }
+import ../share/plan { Line, totals_of }
 import ./access
 import ./state { State }
 
@@ -36,8 +37,7 @@ export query one(user: User, db: State, number: Int) -> ShownPlan {
 pub data ListedPlan {
   key number: Int,
   capacity: Int,
-  referrals: Int,
-  frauds: Frauds,
+  totals: Flat<Totals>,  // In a reply, its fields are among the plan's own.
   note: Text,
   adopted_by: Text,
   adopted_at: Moment,
@@ -49,12 +49,10 @@ export query list(user: User, db: State) -> List<ListedPlan> {
   db.plans.all().reversed().map(row => {
     saved = row.value()
     plan = access.open(user, saved)
-    settings = settings_of(plan.lines)
     ListedPlan {
       number: row.key(),
       capacity: plan.capacity,
-      referrals: total_referrals(settings),
-      frauds: total_frauds(settings),
+      totals: Flat(totals_of(plan.lines)),
       note: plan.note,
       adopted_by: plan.adopted_by,
       adopted_at: plan.adopted_at,

@@ -1,8 +1,7 @@
 // What a manager sees and does as she adopts a plan, whether it's the draft or she's going back.
 import router
 import widgets/toasts
-import ../../share/figures { Totals }
-import ../../share/plan { Line, change_in, dropped, settings_of }
+import ../../share/plan { Line, change_in, dropped, totals_of }
 import ../../src/proposals { Proposal, Review }
 import ./measured_figures { MeasuredTotals }
 import ./words
@@ -23,7 +22,7 @@ pub view PlanReview(title: Str, review: Review, alert: Text? = none, children: v
 
 // Says what a plan uses and catches, as the rest of a sentence that begins with "It".
 pub fn describe_totals(proposal: Proposal) -> Text {
-  totals = Totals(settings_of(proposal.lines))
+  totals = totals_of(proposal.lines)
   capacity = words.referrals(proposal.capacity else 0)
   "uses {words.referrals(totals.referrals)} of {capacity} daily reviews, and should catch {words.frauds(totals.frauds)} frauds"
 }

@@ -4,8 +4,7 @@ import fields
 import icons { Icon }
 import locale
 import extra/data_table
-import ../../share/figures { total_frauds, total_referrals }
-import ../../share/plan { Line, change_in, dropped, settings_of }
+import ../../share/plan { Line, change_in, dropped, totals_of }
 import ../../src/account
 import ../../src/drift
 import ../../src/plans { ShownPlan }
@@ -56,7 +55,7 @@ view PlanScreen(number: Int) at "/plans/{number}" in Shell {
 }
 
 view PlanTotals(adopted: ShownPlan) {
-  live settings = settings_of(adopted.lines)
+  live totals = totals_of(adopted.lines)
 
   <dl class="stats">
     <div>
@@ -65,14 +64,14 @@ view PlanTotals(adopted: ShownPlan) {
     </div>
     <div>
       <dt>"Referrals a day"</dt>
-      <dd>{words.referrals(total_referrals(@settings))}</dd>
-      <dd><Spare referrals={total_referrals(@settings)} capacity={adopted.capacity}/></dd>
+      <dd>{words.referrals(@totals.referrals)}</dd>
+      <dd><Spare referrals={@totals.referrals} capacity={adopted.capacity}/></dd>
     </div>
     <div>
       <dt>"Frauds caught a day"</dt>
-      <dd>{words.frauds(total_frauds(@settings))}</dd>
+      <dd>{words.frauds(@totals.frauds)}</dd>
       if adopted.previous is some(previous) {
-        change = total_frauds(@settings) - total_frauds(settings_of(previous))
+        change = @totals.frauds - totals_of(previous).frauds
         <dd>"{words.frauds_change(change)} vs. plan {adopted.number - 1}"</dd>
       }
     </div>

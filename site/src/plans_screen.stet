@@ -2,12 +2,13 @@
 import fields
 import locale
 import extra/data_table { DataTable }
+import ../../share/figures { Totals }
 import ../../src/plans { ListedPlan }
 import ./going_back { BackTo }
 import ./layout { Shell }
 import ./words
 
-data PlanRow { plan: ListedPlan }
+data PlanRow { plan: ListedPlan, totals: Totals }
 
 PlanRow is fields.Fields
 
@@ -19,10 +20,10 @@ view PlansScreen() at "/plans" in Shell {
     data_table.column("plan.adopted_by", "By"),
     data_table.column("plan.note", "Note", sortable: false, cell_class: "wrap"),
     data_table.column("plan.capacity", "Capacity"),
-    data_table.column("plan.referrals", "Referrals"),
-    data_table.column("plan.frauds", "Frauds caught"),
+    data_table.column("totals.referrals", "Referrals"),
+    data_table.column("totals.frauds", "Frauds caught"),
   ]
-  live rows = @adopted.map(plan => PlanRow { plan })
+  live rows = @adopted.map(plan => PlanRow { plan, totals: plan.totals.value })
   live table = data_table.table(@rows, row => "{row.plan.number}", @columns)
 
   <title>"Adopted plans"</title>
@@ -47,8 +48,8 @@ view PlansScreen() at "/plans" in Shell {
           }
           "plan.adopted_at" => "{locale.date_time(plan.adopted_at)}"
           "plan.capacity" => "{words.referrals(plan.capacity)}"
-          "plan.referrals" => "{words.referrals(plan.referrals)}"
-          "plan.frauds" => "{words.frauds(plan.frauds)}"
+          "totals.referrals" => "{words.referrals(row.totals.referrals)}"
+          "totals.frauds" => "{words.frauds(row.totals.frauds)}"
           else => "{@table.cell_text(row, field)}"
         }
       }
