@@ -38,9 +38,14 @@ fn summarize(db: State, user: User, date: Date, plan_number: Int, plan: Plan) ->
     expected: totals_of(plan.lines),
     real: real_totals(db, user, date),
     missing_count: plan.lines.count(
-      line => line.setting.referrals > 0 and not db.results.has((date, line.rule_id))
+      line => is_missing(db, date, line.rule_id, line.setting.referrals)
     ),
   }
+}
+
+// A result is only missing if the day's plan expected referrals from its rule.
+fn is_missing(db: State, date: Date, rule_id: Str, expected: Int) -> Bool {
+  expected > 0 and not db.results.has((date, rule_id))
 }
 
 fn real_totals(db: State, user: User, date: Date) -> Totals {
@@ -103,7 +108,7 @@ pub fn look_up(db: State, user: User, date: Date) -> ShownDay {
       planned,
       outcome,
       overrun: outcome.map(it => Int(it.referrals) - expected),
-      is_missing: outcome is none and expected > 0,
+      is_missing: is_missing(db, date, id, expected),
     }
   })
 

@@ -34,13 +34,13 @@ view DayScreen(date: Date) at "/results/{date}" in Shell {
         <RemoveDayButton day={@day}/>
       }
     </header>
-    <DayTotals summary={@day.summary}/>
+    <DayTotals summary={@day.summary} is_complete={@missing.is_empty()}/>
     if not @missing.is_empty() { <MissingNotice names={@missing}/> }
     <RulesTable date={date} rules={@day.rules} manages={@me.manages}/>
   </main>
 }
 
-view DayTotals(summary: DaySummary) {
+view DayTotals(summary: DaySummary, is_complete: Bool) {
   <dl class="stats">
     <div>
       <dt>"Referrals"</dt>
@@ -56,7 +56,7 @@ view DayTotals(summary: DaySummary) {
       <dt>"The plan's capacity"</dt>
       <dd>{words.referrals(summary.capacity)}</dd>
       // A missing result could use up any room that seems to be left.
-      if summary.missing_count == 0 or summary.real.referrals > summary.capacity {
+      if is_complete or summary.real.referrals > summary.capacity {
         <dd><Spare referrals={summary.real.referrals} capacity={summary.capacity}/></dd>
       }
     </div>
