@@ -9,6 +9,7 @@ import ../../src/results { Entry }
 import ./layout { Shell }
 import ./load_meter { Spare }
 import ./result_actions { CorrectDialog, EnterButton, EnterDialog, RemoveButton, RemoveDayButton }
+import ./table_columns { figure_column }
 import ./words
 
 view DayScreen(date: Date) at "/results/{date}" in Shell {
@@ -140,8 +141,4 @@ view RulesTable(date: Date, rules: [DayRule], manages: Bool) {
       <EnterDialog date={date} rule={rule} on.close={@open_id = none}/>
     }
   }
-}
-
-fn figure_column(field: Str, label: Str) -> data_table.Column {
-  data_table.column(field, label, numeric: true, has_data: false)
 }

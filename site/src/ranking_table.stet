@@ -2,6 +2,7 @@
 import fields
 import extra/data_table
 import ../../src/ranking { RankedStep, Ranking }
+import ./table_columns { figure_column }
 import ./words
 
 data Row { ranked: RankedStep }
@@ -11,9 +12,9 @@ Row is fields.Fields
 pub view RankingTable(ranking: Ranking, capacity: Int?) {
   live columns = [
     data_table.column("ranked.rule_name", "Step", sortable: false, cell_class: "wrap"),
-    data_table.column("rate", "Yield", numeric: true, has_data: false),
-    data_table.column("referrals", "Referrals", numeric: true, has_data: false),
-    data_table.column("frauds", "Frauds caught", numeric: true, has_data: false),
+    figure_column("rate", "Yield"),
+    figure_column("referrals", "Referrals"),
+    figure_column("frauds", "Frauds caught"),
     data_table.column("outcome", "Outcome", has_data: false),
   ]
   live rows = ranking.steps.map(ranked => Row { ranked })

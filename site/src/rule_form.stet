@@ -1,4 +1,6 @@
-// Where an engineer enters a rule and its settings.
+// Where an engineer enters a rule and its settings. The two screens share their fields and buttons.
+// Each has its own form tag and Autosave, since those have to be in the view that declares the
+// draft.
 import drafts
 import editing { Draft }
 import icons { Icon }
@@ -37,18 +39,7 @@ view NewRuleScreen() at "/rules/new" in Shell {
     >
       <RuleFields rule={edit @draft}/>
       <drafts.Autosave name="rule"/>
-      <footer>
-        <button
-          type="button"
-          on.click={
-            form.reset()
-            router.push("/rules")
-          }
-        >
-          "Cancel"
-        </button>
-        <button class="primary" disabled={@me.manages}>"Add rule"</button>
-      </footer>
+      <RuleButtons verb="Add rule" may_save={not @me.manages} cancel_to="/rules"/>
     </form>
   </main>
 }
@@ -79,20 +70,24 @@ view EditRuleScreen(id: Text) at "/rules/{id}/edit" in Shell {
     >
       <RuleFields rule={edit @draft}/>
       <drafts.Autosave name="rule"/>
-      <footer>
-        <button
-          type="button"
-          on.click={
-            form.reset()
-            router.push("/rules/{id}")
-          }
-        >
-          "Cancel"
-        </button>
-        <button class="primary" disabled={not @rule.may_edit}>"Save"</button>
-      </footer>
+      <RuleButtons verb="Save" may_save={@rule.may_edit} cancel_to="/rules/{id}"/>
     </form>
   </main>
+}
+
+view RuleButtons(verb: Str, may_save: Bool, cancel_to: Href) {
+  <footer>
+    <button
+      type="button"
+      on.click={
+        form.reset()
+        router.push(cancel_to)
+      }
+    >
+      "Cancel"
+    </button>
+    <button class="primary" disabled={not may_save}>{verb}</button>
+  </footer>
 }
 
 view RuleFields(edit rule: Draft<RuleDetails>) {

@@ -13,6 +13,7 @@ import ../../src/rules { RuleVersion, ShownRule }
 import ./layout { Shell }
 import ./measured_figures { OffEstimate }
 import ./rule_actions { HandOverButton, RetireButton, UseMeasuredButton }
+import ./table_columns { figure_column }
 import ./words
 
 view RuleScreen(id: Text) at "/rules/{id}" in Shell {
@@ -112,8 +113,4 @@ view MeasuredCell(setting: Setting, mean: Measured, children: view()) {
     </div>
     children()
   </div>
-}
-
-fn figure_column(field: Str, label: Str) -> data_table.Column {
-  data_table.column(field, label, numeric: true, has_data: false)
 }
