@@ -1,4 +1,5 @@
 // A rule's settings, and the daily figures that its engineer expects of each.
+import time { Date }
 import unicode
 
 pub const max_settings = 8
@@ -66,3 +67,6 @@ pub fn RuleDetails.ordered(self) -> RuleDetails {
 // What a rule really sent and caught on one day. Frauds are counted in whole payments here.
 pub data Outcome { referrals: Referrals, frauds: Referrals }
   where frauds <= referrals, "There can't be more frauds than referrals."
+
+// A result, as it's read from a file or shown to a manager.
+pub data Entry { date: Date, rule_id: Text, outcome: Outcome }

@@ -25,6 +25,15 @@ pub fn plan_on(history: History, date: Date) -> Int? {
   history[try first_of(history, date)].0
 }
 
+// Returns why a day can't have results, or none if it can.
+pub fn date_fault(history: History, date: Date, now: Moment) -> Text? {
+  claim (result is none) == (end_of(date) <= now and plan_on(history, date) is not none)
+
+  if now < end_of(date) { return "{date} hasn't ended yet, in UTC." }
+  if plan_on(history, date) is none { return "No plan was in force when {date} began." }
+  none
+}
+
 // The id of the setting that the rule was at from the start of the day to its end, if there's one.
 pub fn setting_all_day(history: History, date: Date, rule_id: Str) -> Int? {
   // At no moment of the day was there no plan, or one that had the rule any other way.

@@ -4,7 +4,7 @@ import calls { Edit, Seen }
 import time { Date }
 import server/scenarios { TestClient, kill, start }
 import ../share/figures {
-  Frauds, Outcome, Referrals, RuleDetails, RuleName, Setting, Settings, Totals,
+  Entry, Frauds, Outcome, Referrals, RuleDetails, RuleName, Setting, Settings, Totals,
 }
 import ../share/plan { Line }
 import ./account { signed_in }
@@ -16,7 +16,7 @@ import ./main { play }
 import ./people { invited }
 import ./plans
 import ./ranking
-import ./results { Counts, Entry }
+import ./results { Counts }
 import ./rules
 import ./sheet { Reason }
 import ./suggestion { Drawn, Small, drawn_rule, slow_suggestion }

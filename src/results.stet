@@ -4,24 +4,12 @@ import time { Date }
 import unicode
 import server/backend { Staff, Tx, User }
 import server/private_rows { Private }
-import ../share/figures { Outcome }
+import ../share/figures { Entry, Outcome }
 import ./access
 import ./days { ShownDay }
 import ./in_force { History }
 import ./results_file { Context }
 import ./state { Day, Result, State }
-
-pub data Entry { date: Date, rule_id: Text, outcome: Outcome }
-
-// Returns why a day can't have results, or none if it can.
-pub fn date_fault(history: History, date: Date, now: Moment) -> Text? {
-  claim (result is none)
-    == (in_force.end_of(date) <= now and in_force.plan_on(history, date) is not none)
-
-  if now < in_force.end_of(date) { return "{date} hasn't ended yet, in UTC." }
-  if in_force.plan_on(history, date) is none { return "No plan was in force when {date} began." }
-  none
-}
 
 pub data Counts { added: Int = 0, changed: Int = 0, unchanged: Int = 0 }
 
@@ -155,7 +143,10 @@ fn save(
 
 // This refuses a day that can't have results.
 fn mark_changed(edit db: State, history: History, date: Date, user_id: Str, now: Moment) {
-  if date_fault(history, date, now) is some(reason) { fail calls.invalid(reason, field: "date") }
+  if in_force.date_fault(history, date, now) is some(reason) {
+    fail calls.invalid(reason, field: "date")
+  }
+
   plan_number = in_force.plan_on(history, date) else panic("having no plan is a fault")
   db.days.put(date, Private(user_id, Day { plan_number, changed_at: now }))
 }

@@ -2,7 +2,7 @@
 import calls { Edit, ExportCall, Seen }
 import time { Date }
 import server/scenarios { TestClient, checkpoint, move_clock }
-import ../share/figures { Outcome, Referrals, RuleDetails, RuleName, Settings, setting }
+import ../share/figures { Entry, Outcome, Referrals, RuleDetails, RuleName, Settings, setting }
 import ../share/measure { measured_for }
 import ./adoption
 import ./days
@@ -11,7 +11,7 @@ import ./in_force { march }
 import ./measuring
 import ./people { invited }
 import ./proposals { Review }
-import ./results { Counts, Entry }
+import ./results { Counts }
 import ./rules { RuleVersion, ShownRule }
 import ./sheet
 

@@ -3,9 +3,9 @@ import fields
 import locale
 import time { Date }
 import extra/data_table
+import ../../share/figures { Entry }
 import ../../src/account
 import ../../src/days { DayRule, DaySummary }
-import ../../src/results { Entry }
 import ./layout { Shell }
 import ./load_meter { Spare }
 import ./result_actions { CorrectDialog, EnterButton, EnterDialog, RemoveButton, RemoveDayButton }

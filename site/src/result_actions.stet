@@ -9,9 +9,9 @@ import time { Date }
 import widgets/combobox { Option }
 import widgets/dialog
 import widgets/toasts
-import ../../share/figures { Outcome }
+import ../../share/figures { Entry, Outcome }
 import ../../src/days { DayRule, ShownDay }
-import ../../src/results { Entry }
+import ../../src/results
 import ../../src/rules
 import ./layout { Field }
 

@@ -64,16 +64,19 @@ pub view ResultsUpload() {
       </small>
     </div>
     <uploads.UploadList/>
-    for entry in uploads.queue if entry.stage is not :failed(_, _) { <OnItsWay name={entry.name}/> }
+    for entry in uploads.queue if entry.stage is not :failed(_, _) {
+      <ClearEarlierReports name={entry.name}/>
+    }
     <div class="reports stack">
       for report in @reports { <ReportNotice report={report}/> }
     </div>
   </uploads.DropZone>
 }
 
-// This appears when a file is chosen, and also on "Try again", for which the list has no event.
-view OnItsWay(name: Str) {
-  task forget_earlier_reports { @reports.retain(report => report.name != name) }
+// This draws nothing. It's a view so that its task runs whenever a file starts on its way, even by
+// "Try again", for which the list of uploads has no event.
+view ClearEarlierReports(name: Str) {
+  task clear { @reports.retain(report => report.name != name) }
 }
 
 view ReportNotice(report: Report) {
