@@ -6,15 +6,16 @@ import ../share/figures { RuleDetails, RuleName, setting }
 import ./account { joined, signed_in }
 import ./going_back
 import ./handover { Ownership }
-import ./in_force { march }
 import ./main { play }
 import ./people { id_of, invited }
+import ./readings { draft_review }
 import ./results
 import ./roles { Role }
 import ./rules
+import ./samples { march }
 import ./team {
-  adopt_draft, change_settings, draft_review, enter, header, hold, outcome, rows, set_capacity,
-  skip_to, team_with_a_plan, the_week, upload, using_measured, velocity,
+  adopt_draft, change_settings, enter, header, hold, outcome, rows, set_capacity, skip_to,
+  team_with_a_plan, the_week, upload, using_measured, velocity,
 }
 
 // This fails if a user can see or change what's another's, or use what's only for staff. It finds

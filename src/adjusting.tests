@@ -2,8 +2,9 @@ import test_tabs { css }
 import server/scenarios { becomes_true, kill, start }
 import ../share/figures { setting }
 import ./main { play }
-import ./sheet { planned_names, totals }
+import ./readings { planned_names, totals }
 import ./team { change_settings, hold, new_team, restore, retire }
+import ./sheet
 
 with scenarios, test_tabs
 

@@ -5,20 +5,16 @@ import server/scenarios { TestClient, kill, start, wait }
 import ../share/figures { RuleDetails, setting }
 import ./main { play }
 import ./plans { ShownPlan }
+import ./readings { adopted, draft_review }
 import ./rules
-import ./suggestion { Drawn, drawn_rule }
+import ./samples { Drawn, drawn_rule }
 import ./team {
-  adopt_draft, adopting, change_settings, draft_review, hold, manager, new_team, retire,
-  set_capacity, team_with_two_plans, velocity,
+  adopt_draft, adopting, change_settings, hold, manager, new_team, retire, set_capacity,
+  team_with_two_plans, velocity,
 }
 import ./account
 
 with scenarios
-
-pub fn adopted(client: TestClient, number: Int) -> List<Text> {
-  lines = client.send(Server.plans.one(number)).lines
-  lines.map(line => "{line.rule_name} {line.setting.name} {line.setting.referrals}")
-}
 
 test "a plan can use all of the capacity, but not one referral more" {
   play(() => {

@@ -1,12 +1,13 @@
 import test_tabs { BrowserTab, css }
 import server/scenarios { TestClient, wait }
 import ../share/figures { setting }
-import ./in_force { march }
 import ./main { play }
+import ./readings { recorded, warnings }
+import ./samples { march }
 import ./team {
-  add_pilot, adopt_draft, change_settings, enter, header, manager, new_team, recorded,
-  remove_result, rename, retire, rows, set_capacity, skip_to, team_after_the_week, team_with_a_plan,
-  team_with_three_plans, team_with_two_plans, the_week, upload,
+  add_pilot, adopt_draft, change_settings, enter, header, manager, new_team, remove_result, rename,
+  retire, rows, set_capacity, skip_to, team_after_the_week, team_with_a_plan, team_with_three_plans,
+  team_with_two_plans, the_week, upload,
 }
 
 with scenarios, test_tabs
@@ -146,10 +147,6 @@ test "a rule goes by its present name, and one that's not in the plan counts in 
 }
 
 // ## The sheet's warning
-
-pub fn warnings(client: TestClient) -> List<Text> {
-  client.open_tab("/").texts(css(".overload strong"))
-}
 
 test "the sheet warns how many of the latest 7 recorded days were over capacity" {
   play(() => {

@@ -8,30 +8,24 @@ import server/saved_state
 import server/scenarios { TestClient, kill, start, wait }
 import ../share/figures { RuleDetails, Settings, setting }
 import ./account { signed_in }
-import ./adoption { adopted }
 import ./days
-import ./in_force { march }
 import ./main { play }
-import ./measuring { measured }
 import ./plans { ShownPlan }
+import ./readings { adopted, going_back_review, marks, measured, planned_names }
 import ./results
 import ./rules
-import ./sheet { planned_names }
+import ./samples { march }
 import ./state { Plan, Rule }
 import ./team {
-  Team, add_pilot, adopt_draft, adopting, change_settings, enter, go_back, going_back_review,
-  going_back_to, header, hold, manager, remove_result, rename, retire, rows, set_capacity, skip_to,
-  team_with_two_plans, upload, velocity,
+  Team, add_pilot, adopt_draft, adopting, change_settings, enter, go_back, going_back_to, header,
+  hold, manager, remove_result, rename, retire, rows, set_capacity, skip_to, team_with_two_plans,
+  upload, velocity,
 }
+import ./sheet
 
 with scenarios
 
 const first_plan: List<Text> = ["Velocity Mid 90", "Travel Far 30", "Gift cards All 60"]
-
-// Which plan each one went back to, with the newest first.
-fn marks(client: TestClient) -> List<Int?> {
-  client.send(Server.plans.list()).map(plan => plan.back_to)
-}
 
 fn expect_refusal(team: Team, number: Int, message: Str) {
   (sheet_before, plans_before) = (team.ann.send(Server.sheet.show()), marks(team.ann))

@@ -1,7 +1,6 @@
 import ../share/figures { setting }
 import ../share/plan { Line }
-
-pub fn march(day: Int) -> Date { Date.of(2027, 3, day) else panic("March has no such day") }
+import ./samples { march }
 
 // Each plan is adopted at a time, with Velocity at the setting that has this id, or without it.
 fn history_of(plans: [(Moment, Int?)]) -> History {

@@ -4,28 +4,20 @@ import time { Date }
 import server/scenarios { TestClient, becomes_true, kill, start, wait }
 import ../share/figures { setting }
 import ./account
-import ./days { warnings }
-import ./in_force { march }
 import ./main { play }
 import ./plans
+import ./readings { measured, planned_names, totals, warnings }
 import ./rules
-import ./sheet { planned_names, totals }
+import ./samples { march }
 import ./team {
   adopt_draft, change_settings, enter, header, hold, remove_result, rename, retire, rows,
   set_capacity, skip_to, team_after_the_week, team_with_a_plan, team_with_three_plans, the_week,
   upload, uploading, using_measured,
 }
+import ./days
+import ./sheet
 
 with scenarios, test_tabs
-
-// Each of a rule's settings that has measured figures, as in "Mid 118/11.71 over 7".
-pub fn measured(client: TestClient, id: Str) -> List<Text> {
-  all = client.send(Server.measuring.of_rule(id))
-  client.send(Server.rules.one(id)).details.settings.filter_map(setting => {
-    mean = try measure.measured_for(setting, all)
-    "{setting.name} {mean.referrals}/{mean.frauds} over {mean.day_count}"
-  })
-}
 
 test "a missing result isn't averaged as zero, and a result of zero is" {
   play(() => {

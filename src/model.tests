@@ -11,18 +11,19 @@ import ./account { signed_in }
 import ./days
 import ./drift { Difference }
 import ./handover { Ownership }
-import ./in_force { march }
 import ./main { play }
 import ./people { invited }
 import ./plans
 import ./ranking
+import ./readings { going_back_review }
 import ./results { Counts }
 import ./rules
+import ./samples { Drawn, Small, drawn_rule, march }
 import ./sheet { Reason }
-import ./suggestion { Drawn, Small, drawn_rule, slow_suggestion }
+import ./suggestion { slow_suggestion }
 import ./team {
-  adopt_draft, change_settings, go_back, going_back_review, header, hold, manager, outcome,
-  set_capacity, skip_to, uploading, using_measured,
+  adopt_draft, change_settings, go_back, header, hold, manager, outcome, set_capacity, skip_to,
+  uploading, using_measured,
 }
 
 type Which = first | second | third

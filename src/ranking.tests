@@ -2,7 +2,7 @@ import test_tabs { css }
 import server/scenarios
 import ../share/figures { Referrals }
 import ./main { play }
-import ./suggestion { Drawn, drawn_rule }
+import ./samples { Drawn, drawn_rule }
 import ./team { change_settings, hold, new_team }
 
 with scenarios, test_tabs

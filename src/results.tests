@@ -2,12 +2,13 @@ import tasks
 import server/scenarios { anonymous, kill, start }
 import ../share/figures { RuleDetails, setting }
 import ./account { signed_in }
-import ./in_force { march }
 import ./main { play }
 import ./people { id_of, invited }
+import ./readings { recorded }
+import ./samples { march }
 import ./team {
-  adopt_draft, set_capacity, enter, header, manager, outcome, recorded, remove_result, retire, rows,
-  skip_to, team_after_the_week, team_with_a_plan, the_week, uploading,
+  adopt_draft, enter, header, manager, outcome, remove_result, retire, rows, set_capacity, skip_to,
+  team_after_the_week, team_with_a_plan, the_week, uploading,
 }
 import ./rules
 

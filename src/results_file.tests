@@ -1,10 +1,9 @@
 import server/scenarios
-import ./in_force { march }
 import ./main { play }
+import ./readings { recorded }
+import ./samples { march }
 import ./state { Plan }
-import ./team {
-  header, outcome, recorded, rows, team_with_a_plan, team_with_two_plans, upload, uploading,
-}
+import ./team { header, outcome, rows, team_with_a_plan, team_with_two_plans, upload, uploading }
 
 // It's 10 March, and a plan has been in force since the year 1970.
 fn context() -> Context {

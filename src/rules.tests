@@ -77,7 +77,7 @@ test "a manager can't add a rule" with test_tabs {
   })
 }
 
-test "a rule shows what each stricter setting adds to the one before" with test_tabs {
+test "a rule's page shows each setting's extra referrals, extra frauds and yield" with test_tabs {
   play(() => {
     ann = joined("ann")
     id = ann.send(Server.rules.add(velocity()))

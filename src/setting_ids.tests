@@ -2,7 +2,7 @@
 import test_tabs { BrowserTab, css }
 import server/scenarios { kill, start }
 import ./main { play }
-import ./sheet { planned_names, totals }
+import ./readings { planned_names, totals }
 import ./team { Team, adopt_draft, hold, new_team }
 
 with scenarios, test_tabs

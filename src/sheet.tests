@@ -2,14 +2,11 @@ import test_tabs { BrowserTab, css }
 import server/scenarios { becomes_true }
 import ../share/figures { Frauds, FraudsCaught, setting }
 import ./main { play }
-import ./suggestion { Small }
+import ./readings { planned_names, totals }
+import ./samples { Small }
 import ./team { change_settings, manager, new_team, retire }
 
 with scenarios, test_tabs
-
-pub fn planned_names(tab: BrowserTab) -> List<Text> { tab.texts(css(".tile.planned .name")) }
-
-pub fn totals(tab: BrowserTab) -> List<Text> { tab.texts(css("aside dd")) }
 
 test "an empty sheet says what to do first" {
   play(() => {
@@ -41,7 +38,7 @@ test "the suggestion follows the capacity that the manager enters" {
   })
 }
 
-test "each setting shows what it adds to the one before" {
+test "the sheet shows each setting's extra referrals, extra frauds and yield" {
   play(() => {
     tab = new_team().ann.open_tab("/")
     expect tab.texts(css("tbody tr:first-child .tile")) == [

@@ -1,8 +1,4 @@
-import ../share/figures { Frauds, FraudsCaught, Referrals, setting }
-
-fn rule_with(figures: [(Referrals, FraudsCaught)]) -> Settings {
-  List.filled_by(figures.size, i => setting(i, "Level {i}", figures[i].0, figures[i].1))
-}
+import ./samples { Drawn, drawn_rule, rule_with }
 
 // Returns the position of the suggested setting in each rule.
 fn suggested(rules: [Settings], capacity: Int) -> List<Int> {
@@ -46,16 +42,6 @@ test "if nothing fits, each rule is at its lightest, wherever that's listed" {
 }
 
 // ## Against a slow model
-
-// Small figures make ties and exact fits common.
-pub type Small = Int where 0 <= it <= 12
-pub type Drawn = List<(Small, Small)> where 1 <= it.size <= 5
-
-pub fn drawn_rule(drawn: Drawn) -> Settings {
-  rule_with(drawn.map(((referrals, halves)) => {
-    (Referrals(referrals), FraudsCaught(Frauds.units(min(referrals, halves) * 50)))
-  }))
-}
 
 // Tries every plan that differs in one rule, and sorts them by their rate.
 pub fn slow_suggestion(rules: [Settings], capacity: Int) -> List<Setting> {

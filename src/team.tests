@@ -7,12 +7,12 @@ import ../share/measure { measured_for }
 import ./adoption
 import ./days
 import ./going_back
-import ./in_force { march }
 import ./measuring
 import ./people { invited }
-import ./proposals { Review }
+import ./readings { draft_review, going_back_review }
 import ./results { Counts }
 import ./rules { RuleVersion, ShownRule }
+import ./samples { march }
 import ./sheet
 
 pub fn manager(name: Str = "maya") -> TestClient { invited(name, :manager).0 }
@@ -86,12 +86,6 @@ pub fn restore(engineer: TestClient, id: Str) {
 
 pub fn hold(client: TestClient, rule_id: Str, setting_id: Int) {
   client.send(Server.sheet.choose(rule_id, setting_id))
-}
-
-pub fn draft_review(client: TestClient) -> Review { client.send(Server.sheet.show()).review.value }
-
-pub fn going_back_review(client: TestClient, number: Int) -> Review {
-  client.send(Server.going_back.review(number)).review.value
 }
 
 // The call that would adopt the sheet as it is now.
@@ -215,9 +209,4 @@ pub fn remove_result(client: TestClient, day: Int, rule_id: Str) {
   rule = client.send(Server.days.one(march(day))).rules.first_where(it => it.id == rule_id)
   seen = Entry { date: march(day), rule_id, outcome: rule?.outcome else panic("it has no result") }
   client.send(Server.results.remove(Seen.of(seen)))
-}
-
-// Each recorded day and its real totals, as in "2 190/20.00", with the newest first.
-pub fn recorded(client: TestClient) -> List<Text> {
-  client.send(Server.days.list()).map(it => "{it.date.day} {it.real.referrals}/{it.real.frauds}")
 }

@@ -2,12 +2,11 @@
 import calls { Edit }
 import test_tabs { BrowserTab, css, in_row }
 import server/scenarios { wait }
-import ./in_force { march }
 import ./main { play }
+import ./readings { recorded }
 import ./results
-import ./team {
-  Team, header, outcome, recorded, rows, team_with_a_plan, team_with_two_plans, the_week,
-}
+import ./samples { march }
+import ./team { Team, header, outcome, rows, team_with_a_plan, team_with_two_plans, the_week }
 
 with scenarios, test_tabs
 

@@ -4,7 +4,7 @@ import server/scenarios { wait }
 import ../share/figures { setting }
 import ./main { play }
 import ./rules
-import ./suggestion { Drawn, drawn_rule }
+import ./samples { Drawn, drawn_rule }
 import ./team { change_settings, new_team }
 
 with scenarios, test_tabs
