@@ -1,10 +1,7 @@
-import calls { Edit }
 import json
 import tasks
 import test_tabs { BrowserTab, css }
 import server/backend { fake_user }
-import server/private_rows { Private }
-import server/saved_state
 import server/scenarios { TestClient, kill, start, wait }
 import ../share/figures { RuleDetails, Settings, setting }
 import ./account { signed_in }
@@ -15,11 +12,10 @@ import ./readings { adopted, going_back_review, marks, measured, planned_names }
 import ./results
 import ./rules
 import ./samples { march }
-import ./state { Plan, Rule }
 import ./team {
   Team, add_pilot, adopt_draft, adopting, change_settings, enter, go_back, going_back_to, header,
-  hold, manager, remove_result, rename, retire, rows, set_capacity, skip_to, team_with_two_plans,
-  upload, velocity,
+  hold, manager, remove_result, rename, retire, rows, save_velocity, set_capacity, skip_to,
+  state_that_adopted, team_with_two_plans, upload, velocity,
 }
 import ./sheet
 
@@ -392,34 +388,14 @@ test "the confirmation gives the name that brings back a setting that was rename
   })
 }
 
-// Plan 1 has this setting of Velocity, and plan 2 is in force. A setting that Velocity doesn't have
-// is as it would be in older data, where it isn't in `Rule.removed`.
-fn state_that_adopted(chosen: Setting) -> State {
-  var db = State { capacity: 500 }
-  db.rules.put("v", Private("ann", Rule { details: velocity(), updated_at: Moment.epoch() }))
-  for i, adopted_setting in [chosen, setting(1, "Low", 40, 6)] {
-    line = Line { rule_id: "v", rule_name: "Velocity", engineer: "Ann", setting: adopted_setting }
-    plan = Plan {
-      capacity: 200,
-      lines: [line],
-      note: "",
-      adopted_by: "Maya",
-      adopted_at: Moment.epoch(),
-    }
-
-    db.plans.put(i + 1, Private("maya", plan))
-  }
-
-  db
-}
-
+// The conflicts in going back to plan 1.
 fn conflicts_in(db: State) -> List<Text> {
   maya = fake_user("maya")
   confirmation_for(db, maya, earlier_lines(db, maya, 1)).conflicts
 }
 
 test "a setting that went before the app kept track can't be brought back" {
-  expect conflicts_in(state_that_adopted(setting(4, "Max", 200, 14)))
+  expect conflicts_in(state_that_adopted([setting(4, "Max", 200, 14), setting(1, "Low", 40, 6)]))
     == ["Velocity no longer has “Max”, and it can't be brought back."]
 }
 
@@ -432,10 +408,8 @@ type Forms = List<Form> where it.size <= 6
 
 // Returns none if a form couldn't send these rows.
 fn after_saving(db: State, rows: List<Setting>) -> State? {
-  (ann, settings) = (fake_user("ann"), try Settings.of(rows))
-  var after = copy db, tx = saved_state.fake_tx("ann", Moment.epoch())
-  was = rules.one(ann, db, "v").details
-  _ = rules.update(ann, edit after, edit tx, "v", Edit.of(was, RuleDetails { ..was, settings }))
+  var after = copy db
+  _ = save_velocity(edit after, try Settings.of(rows))
   after
 }
 
@@ -448,12 +422,12 @@ test "after any edits, adding the name that a refusal gives works, or it says th
   is_unrecorded: Bool,
   forms: Forms,
 ) {
-  chosen = if is_unrecorded { setting(4, "Max", 200, 14) } else { setting(2, "Mid", 90, 11) }
-  var db = state_that_adopted(chosen)
+  earlier = if is_unrecorded { setting(4, "Max", 200, 14) } else { setting(2, "Mid", 90, 11) }
+  var db = state_that_adopted([earlier, setting(1, "Low", 40, 6)])
   for form in forms {
     db = after_saving(db, form.map(((id, name)) => setting(id, names[name], 1, 0))) else continue
     advice = conflicts_in(db).first() else continue
-    expect advice.starts_with("Velocity no longer has “{chosen.name}”")
+    expect advice.starts_with("Velocity no longer has “{earlier.name}”")
     if advice.ends_with("it can't be brought back.") {
       expect not names.any(name => is_mended_by_adding(db, name))
     } else {

@@ -1,13 +1,13 @@
 import tasks
 import test_tabs { BrowserTab, css }
-import server/backend { fake_user }
-import server/saved_state
 import server/scenarios { anonymous, wait }
 import ../share/figures { Settings, setting }
 import ./account { joined, signed_in }
 import ./main { play }
-import ./state { Plan }
-import ./team { change_settings, manager, retire, team_with_two_plans, velocity }
+import ./team {
+  change_settings, manager, retire, save_velocity, state_that_adopted, team_with_two_plans,
+  velocity,
+}
 
 with scenarios
 
@@ -206,38 +206,16 @@ test "of two engineers who take one name at once, one succeeds" {
 
 // Older data can have a hold or a plan whose setting has gone, and isn't in `Rule.removed`.
 test "a new setting doesn't take over the hold or the count of one that went unrecorded" {
-  var db = State {}, tx = saved_state.fake_tx("ann", Moment.epoch())
-  db.rules.put("v", Private("ann", Rule { details: velocity(), updated_at: tx.now }))
+  var db = state_that_adopted([setting(5, "Max", 9, 1)])
   db.choices.put("v", 4)
-  gone = Line {
-    rule_id: "v",
-    rule_name: "Velocity",
-    engineer: "Ann",
-    setting: setting(5, "Max", 9, 1),
-  }
-
-  plan = Plan { capacity: 9, lines: [gone], note: "", adopted_by: "Maya", adopted_at: tx.now }
-  db.plans.put(1, Private("maya", plan))
-
-  settings: Settings = [setting(each(1, 4, 5), "Minimal", 10, 2), setting(2, "Low", 40, 6)]
-  change = Edit.of(velocity(), RuleDetails { ..velocity(), settings })
-  saved = update(fake_user("ann"), edit db, edit tx, "v", change)
-  expect saved.settings.map(it => it.id) == [6, 1]
+  rows: Settings = [setting(each(1, 4, 5), "Minimal", 10, 2), setting(2, "Low", 40, 6)]
+  expect save_velocity(edit db, rows).map(it => it.id) == [6, 1]
 }
 
 test "a new setting doesn't take over the days of one that only an earlier plan remembers" {
-  var db = State {}, tx = saved_state.fake_tx("ann", Moment.epoch())
-  db.rules.put("v", Private("ann", Rule { details: velocity(), updated_at: tx.now }))
-  for i, adopted in [setting(4, "Max", 9, 1), setting(1, "Low", 40, 6)] {
-    line = Line { rule_id: "v", rule_name: "Velocity", engineer: "Ann", setting: adopted }
-    plan = Plan { capacity: 40, lines: [line], note: "", adopted_by: "Maya", adopted_at: tx.now }
-    db.plans.put(i + 1, Private("maya", plan))
-  }
-
-  settings: Settings = [setting(each(1, 4), "Minimal", 10, 2), setting(2, "Low", 40, 6)]
-  change = Edit.of(velocity(), RuleDetails { ..velocity(), settings })
-  saved = update(fake_user("ann"), edit db, edit tx, "v", change)
-  expect saved.settings.map(it => it.id) == [5, 1]
+  var db = state_that_adopted([setting(4, "Max", 9, 1), setting(1, "Low", 40, 6)])
+  rows: Settings = [setting(each(1, 4), "Minimal", 10, 2), setting(2, "Low", 40, 6)]
+  expect save_velocity(edit db, rows).map(it => it.id) == [5, 1]
 }
 
 // ## Unsaved work

@@ -17,8 +17,8 @@ fn rule_of(
   Private(owner, Rule { details, updated_at: Moment.epoch(), is_retired })
 }
 
-fn line_for(rule_id: Str, chosen: Setting = setting(1, "Low", 10, 1)) -> Line {
-  Line { rule_id, rule_name: "Velocity", engineer: "Ann", setting: chosen }
+fn line_for(rule_id: Str, planned: Setting = setting(1, "Low", 10, 1)) -> Line {
+  Line { rule_id, rule_name: "Velocity", engineer: "Ann", setting: planned }
 }
 
 // A plan as Maya would adopt it now.
@@ -26,19 +26,35 @@ fn plan_of(lines: [Line]) -> Plan {
   Plan { capacity: 10, lines, note: "", adopted_by: "Maya", adopted_at: Moment.epoch() }
 }
 
-// Returns the first rule that `user_id` would break by this edit. It starts from a State in which
-// Ann has one active rule and one retired, with a capacity of 10 and a plan adopted for 12.
-fn broken_by(user_id: Str, role: Int, make_edit: fn(edit State)) -> Text? {
-  var before = State { capacity: 10 }
-  before.names.insert("ann", "Ann")
-  before.names.insert("maya", "Maya")
-  before.rules.insert("old", rule_of("ann"))
-  before.rules.insert("retired", rule_of("ann", name: "Travel", is_retired: true))
-  before.plans.insert(1, Private("maya", Plan { ..plan_of([line_for("old")]), capacity: 12 }))
-  var after = copy before, tx = saved_state.fake_tx(user_id, Moment.epoch(), role)
+// Ann has one rule, Maya is her manager, and the capacity is 10.
+fn small_team() -> State {
+  var db = State { capacity: 10 }
+  db.names.insert("ann", "Ann")
+  db.names.insert("maya", "Maya")
+  db.rules.insert("old", rule_of("ann"))
+  db
+}
+
+// Returns the first rule that this edit would break.
+fn first_broken(
+  before: State,
+  make_edit: fn(edit State),
+  user_id: Str = "maya",
+  role: Int = Role.manager.rank(),
+  now: Moment = Moment.epoch(),
+) -> Text? {
+  var after = copy before, tx = saved_state.fake_tx(user_id, now, role)
   make_edit(edit after)
   saved_state.run_rules(before, after, edit tx)
   tx.broken_rule.map(error => "{error.text()}")
+}
+
+// Ann also has a retired rule, and a plan was adopted for a capacity of 12.
+fn broken_by(user_id: Str, role: Int, make_edit: fn(edit State)) -> Text? {
+  var before = small_team()
+  before.rules.insert("retired", rule_of("ann", name: "Travel", is_retired: true))
+  before.plans.insert(1, Private("maya", Plan { ..plan_of([line_for("old")]), capacity: 12 }))
+  first_broken(before, make_edit, user_id: user_id, role: role)
 }
 
 fn is_allowed(user_id: Str, role: Int = 0, make_edit: fn(edit State)) -> Bool {
@@ -50,6 +66,8 @@ fn broken_by_manager(make_edit: fn(edit State)) -> Text? {
 }
 
 fn manager_may(make_edit: fn(edit State)) -> Bool { broken_by_manager(make_edit) is none }
+
+// ## People
 
 test "only a manager can set someone else's name" {
   expect is_allowed("ann", current => current.names.put("ann", "Annie"))
@@ -81,6 +99,8 @@ test "an invitation is pending only while its sender could send it" {
   saved_state.run_rules(saved, saved, edit tx)
   expect (tx.broken_rule is none) == could
 }
+
+// ## Detection rules
 
 test "only its own engineer can add or change a rule" {
   edited = rule_of("ann", name: "Speed", referrals: 5)
@@ -123,6 +143,8 @@ test "a setting keeps its id while its rule keeps its name, in any case" {
     == "a setting keeps its id while its rule keeps its name"
   expect broken_by_saving([setting(1, each("Low", "LOW", "Lenient"), 20, 2)]) is none
 }
+
+// ## The sheet
 
 test "only a manager changes the sheet" {
   expect manager_may(current => current.capacity = 5)
@@ -203,28 +225,21 @@ test "a new plan isn't empty, or a repeat of the last" {
   })
 
   // Only an engineer can retire a rule, so this starts from a State that has none.
-  before = State { capacity: 10 }
-  var after = copy before, tx = saved_state.fake_tx("maya", Moment.epoch(), Role.manager.rank())
-  after.names.put("maya", "Maya")
-  after.plans.put(1, Private("maya", plan_of([])))
-  saved_state.run_rules(before, after, edit tx)
-  expect tx.broken_rule is some(error) and error.text() == rule
+  expect rule == first_broken(State { capacity: 10 }, current => {
+    current.names.put("maya", "Maya")
+    current.plans.put(1, Private("maya", plan_of([])))
+  })
 }
 
 // Plans 1 and 2 have Velocity at Low, with older figures, and plan 3 is in force with it Off.
-fn broken_by_going_back(back_to: Int, chosen: Setting, earlier_rule: Str = "old") -> Text? {
-  var before = State { capacity: 10 }
-  before.names.insert("ann", "Ann")
-  before.names.insert("maya", "Maya")
-  before.rules.insert("old", rule_of("ann"))
+fn broken_by_going_back(back_to: Int, planned: Setting, earlier_rule: Str = "old") -> Text? {
+  var before = small_team()
   earlier = Private("maya", plan_of([line_for(earlier_rule, setting(1, "Lenient", 8, 1))]))
   before.plans.insert(1, earlier)
   before.plans.insert(2, earlier)
   before.plans.insert(3, Private("maya", plan_of([line_for("old", setting(3, "Off", 1, 0))])))
-  var after = copy before, tx = saved_state.fake_tx("maya", Moment.epoch(), Role.manager.rank())
-  after.plans.insert(4, Private("maya", Plan { ..plan_of([line_for("old", chosen)]), back_to }))
-  saved_state.run_rules(before, after, edit tx)
-  tx.broken_rule.map(error => "{error.text()}")
+  plan = Plan { ..plan_of([line_for("old", planned)]), back_to }
+  first_broken(before, current => current.plans.insert(4, Private("maya", plan)))
 }
 
 test "a plan that goes back has the earlier settings, for each rule that the two share" {
@@ -255,15 +270,11 @@ fn broken_in_march(
   user_id: Str = "maya",
   role: Role = :manager,
 ) -> Text? {
-  var before = State { capacity: 10 }
-  before.rules.insert("old", rule_of("ann"))
+  var before = small_team()
   plan = Plan { ..plan_of([line_for("old")]), adopted_at: march(1).start_of_day() - 1h }
   before.plans.insert(1, Private("maya", plan))
   record(edit before, march(1))
-  var after = copy before, tx = saved_state.fake_tx(user_id, march(3).start_of_day(), role.rank())
-  make_edit(edit after)
-  saved_state.run_rules(before, after, edit tx)
-  tx.broken_rule.map(error => "{error.text()}")
+  first_broken(before, make_edit, user_id: user_id, role: role.rank(), now: march(3).start_of_day())
 }
 
 test "only a manager changes results" {

@@ -1,9 +1,13 @@
 // The people and rules that the scenes share.
 import calls { Edit, ExportCall, Seen }
 import time { Date }
+import server/backend { fake_user }
+import server/private_rows { Private }
+import server/saved_state
 import server/scenarios { TestClient, checkpoint, move_clock }
-import ../share/figures { Entry, Outcome, Referrals, RuleDetails, RuleName, Settings, setting }
+import ../share/figures { Entry, Outcome, Referrals, RuleDetails, RuleName, Setting, Settings, setting }
 import ../share/measure { measured_for }
+import ../share/plan { Line }
 import ./adoption
 import ./days
 import ./going_back
@@ -14,6 +18,7 @@ import ./results { Counts }
 import ./rules { RuleVersion, ShownRule }
 import ./samples { march }
 import ./sheet
+import ./state { Plan, Rule, State }
 
 pub fn manager(name: Str = "maya") -> TestClient { invited(name, :manager).0 }
 
@@ -209,4 +214,28 @@ pub fn remove_result(client: TestClient, day: Int, rule_id: Str) {
   rule = client.send(Server.days.one(march(day))).rules.first_where(it => it.id == rule_id)
   seen = Entry { date: march(day), rule_id, outcome: rule?.outcome else panic("it has no result") }
   client.send(Server.results.remove(Seen.of(seen)))
+}
+
+// ## Without a server
+
+// Ann has Velocity, whose id is "v", and a plan has been adopted with each of these settings in
+// turn. One that Velocity doesn't have is as it would be in older data: not in `Rule.removed`.
+pub fn state_that_adopted(settings: [Setting]) -> State {
+  var db = State { capacity: 500 }
+  db.rules.put("v", Private("ann", Rule { details: velocity(), updated_at: Moment.epoch() }))
+  for i, adopted in settings {
+    line = Line { rule_id: "v", rule_name: "Velocity", engineer: "Ann", setting: adopted }
+    plan = Plan { capacity: 200, lines: [line], note: "", adopted_by: "Maya", adopted_at: Moment.epoch() }
+    db.plans.put(i + 1, Private("maya", plan))
+  }
+
+  db
+}
+
+// Saves Velocity's form as Ann, and returns the settings with the ids that they were given.
+pub fn save_velocity(edit db: State, settings: Settings) -> Settings {
+  var tx = saved_state.fake_tx("ann", Moment.epoch())
+  was = rules.one(fake_user("ann"), db, "v").details
+  change = Edit.of(was, RuleDetails { ..was, settings })
+  rules.update(fake_user("ann"), edit db, edit tx, "v", change).settings
 }
