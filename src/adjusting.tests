@@ -3,8 +3,8 @@ import server/scenarios { becomes_true, kill, start }
 import ../share/figures { setting }
 import ./main { play }
 import ./readings { planned_names, totals }
-import ./team { change_settings, hold, new_team, restore, retire }
 import ./sheet
+import ./team { change_settings, hold, new_team, restore, retire }
 
 with scenarios, test_tabs
 

@@ -3,6 +3,7 @@ import tasks
 import test_tabs { css }
 import server/scenarios { TestClient, kill, start, wait }
 import ../share/figures { RuleDetails, setting }
+import ./account
 import ./main { play }
 import ./plans { ShownPlan }
 import ./readings { adopted, draft_review }
@@ -12,7 +13,6 @@ import ./team {
   adopt_draft, adopting, change_settings, hold, manager, new_team, retire, set_capacity,
   team_with_two_plans, velocity,
 }
-import ./account
 
 with scenarios
 

@@ -4,18 +4,18 @@ import time { Date }
 import server/scenarios { TestClient, becomes_true, kill, start, wait }
 import ../share/figures { setting }
 import ./account
+import ./days
 import ./main { play }
 import ./plans
 import ./readings { measured, planned_names, totals, warnings }
 import ./rules
 import ./samples { march }
+import ./sheet
 import ./team {
   adopt_draft, change_settings, enter, header, hold, remove_result, rename, retire, rows,
   set_capacity, skip_to, team_after_the_week, team_with_a_plan, team_with_three_plans, the_week,
   upload, uploading, using_measured,
 }
-import ./days
-import ./sheet
 
 with scenarios, test_tabs
 

@@ -5,12 +5,12 @@ import ./account { signed_in }
 import ./main { play }
 import ./people { id_of, invited }
 import ./readings { recorded }
+import ./rules
 import ./samples { march }
 import ./team {
   adopt_draft, enter, header, manager, outcome, remove_result, retire, rows, set_capacity, skip_to,
   team_after_the_week, team_with_a_plan, the_week, uploading,
 }
-import ./rules
 
 with scenarios
 

@@ -5,7 +5,9 @@ import server/backend { fake_user }
 import server/private_rows { Private }
 import server/saved_state
 import server/scenarios { TestClient, checkpoint, move_clock }
-import ../share/figures { Entry, Outcome, Referrals, RuleDetails, RuleName, Setting, Settings, setting }
+import ../share/figures {
+  Entry, Outcome, Referrals, RuleDetails, RuleName, Setting, Settings, setting,
+}
 import ../share/measure { measured_for }
 import ../share/plan { Line }
 import ./adoption
@@ -122,6 +124,9 @@ pub fn team_with_a_plan() -> Team {
   team
 }
 
+// That plan, as `readings.adopted` gives it.
+pub const first_plan: List<Text> = ["Velocity Mid 90", "Travel Far 30", "Gift cards All 60"]
+
 pub const header = "Date,Rule,Referrals,Frauds\n"
 
 // A row for each day from `first` to `last` of March.
@@ -225,7 +230,14 @@ pub fn state_that_adopted(settings: [Setting]) -> State {
   db.rules.put("v", Private("ann", Rule { details: velocity(), updated_at: Moment.epoch() }))
   for i, adopted in settings {
     line = Line { rule_id: "v", rule_name: "Velocity", engineer: "Ann", setting: adopted }
-    plan = Plan { capacity: 200, lines: [line], note: "", adopted_by: "Maya", adopted_at: Moment.epoch() }
+    plan = Plan {
+      capacity: 200,
+      lines: [line],
+      note: "",
+      adopted_by: "Maya",
+      adopted_at: Moment.epoch(),
+    }
+
     db.plans.put(i + 1, Private("maya", plan))
   }
 
