@@ -1,5 +1,6 @@
 // The people and rules that the scenes share.
 import calls { Edit, ExportCall, Seen }
+import test_tabs { BrowserTab, css }
 import time { Date }
 import server/backend { fake_user }
 import server/private_rows { Private }
@@ -156,6 +157,11 @@ pub fn uploading(bytes: [u8]) -> ExportCall<Counts> {
 pub fn upload(client: TestClient, file: Str) -> (Int, Int, Int) {
   counts = client.send(uploading(file))
   (counts.added, counts.changed, counts.unchanged)
+}
+
+pub fn choose_file(tab: BrowserTab, name: Str, text: Str) {
+  tab.add_file(name, "text/csv", text)
+  tab.type(css("input[type=file]"), name)
 }
 
 pub fn team_after_the_week() -> Team {

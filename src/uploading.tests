@@ -6,14 +6,11 @@ import ./main { play }
 import ./readings { recorded }
 import ./results
 import ./samples { march }
-import ./team { Team, header, outcome, rows, team_with_a_plan, team_with_two_plans, the_week }
+import ./team {
+  Team, choose_file, header, outcome, rows, team_with_a_plan, team_with_two_plans, the_week,
+}
 
 with scenarios, test_tabs
-
-fn choose_file(tab: BrowserTab, name: Str, text: Str) {
-  tab.add_file(name, "text/csv", text)
-  tab.type(css("input[type=file]"), name)
-}
 
 test "a manager is told what became of each file, even if the reply is lost" {
   play(() => {
